@@ -1,0 +1,16 @@
+fn settled_speed(head: HeadTurn) -> Speed {
+  var speed: Speed = launch_speed
+  for _ in 0..2000 { speed = speed_after_tick(speed, head) }
+  speed
+}
+
+expect drag_percent(0) == 100
+expect drag_percent(1) == 103
+expect drag_percent(40) == 260
+expect drag_percent(-40) == 260
+
+// Top speed falls with the square root of drag, and 75 / √2.6 is 46.5.
+test "a dive settles at 75 m/s with her head straight, and at 46.5 with it turned 40 degrees" {
+  expect settled_speed(0) == 75_000
+  expect settled_speed(40) / 100 == 465
+}
