@@ -1,0 +1,47 @@
+// Where the falcon believes the scrap to be. This file knows nothing of the real scrap, and no
+// other file can write a marker's fields, so all that a marker learns comes through `update`.
+import ./falcon { ticks_per_second }
+import ./vector { Vector }
+
+// How fast the wind carries a scrap, in meters a second.
+pub type Drift = Int where 1 <= it <= 30
+
+pub type Marker {
+  pub readonly last_seen: Vector,
+  // How far the scrap could have drifted since then, in millimeters.
+  pub readonly spread: Int,
+}
+  claim @spread >= 0
+
+pub fn Marker.seen_at(position: Vector) -> Marker {
+  claim identical(result.last_seen, position) and result.spread == 0
+
+  Marker { last_seen: position, spread: 0 }
+}
+
+// Takes in one tick of looking. `sighting` is none if she didn't see the scrap.
+pub fn Marker.update(edit self, sighting: Vector?, drift: Drift) {
+  claim if sighting is some(position) { identical(@last_seen, position) and @spread == 0 }
+  claim if sighting is none {
+    identical(@last_seen, old @last_seen) and @spread > old @spread
+  }
+
+  if sighting is some(position) {
+    @last_seen = position
+    @spread = 0
+  } else {
+    @spread += drift * 1000 / ticks_per_second
+  }
+}
+
+pub fn Marker.is_in_sight(self) -> Bool { @spread == 0 }
+pub fn Marker.radius(self) -> F64 { F64(@spread) / 1000.0 }
+
+test "a guess stays where she last saw the scrap, and spreads as fast as the wind blows" {
+  var marker = Marker.seen_at(Vector { x: 5.0 })
+  for _ in 0..100 { marker.update(none, 12) }
+  expect marker.last_seen == Vector { x: 5.0 } and marker.radius() == 24.0
+
+  marker.update(Vector { x: 9.0 }, 12)
+  expect marker.last_seen == Vector { x: 9.0 } and marker.is_in_sight()
+}

@@ -1,0 +1,26 @@
+import ./course { Wind }
+import ./tower { Tower }
+
+fn after_ten_seconds(wind: Wind, seed: Int, towers: List<Tower> = []) -> Vector {
+  course = Course { towers, drop_point: Vector {}, wind, fall_seconds: 10 }
+  var scrap = Scrap(course.drop_point, seed)
+  for _ in 0..500 { scrap.drift(course) }
+  scrap.position
+}
+
+test "a steady wind carries a scrap straight along" {
+  end = after_ten_seconds(Wind { angle: 90.0, swing: 0.0, drift: 7 }, 1)
+  expect end.distance_to(Vector { y: 70.0 }) < 0.001
+}
+
+test "a seed always gives the same gusts, and another seed gives others" {
+  wind = Wind { angle: 0.0, swing: 120.0, drift: 10 }
+  expect after_ten_seconds(wind, 1) == after_ten_seconds(wind, 1)
+  expect after_ten_seconds(wind, 1).distance_to(after_ten_seconds(wind, 2)) > 1.0
+}
+
+test "a scrap slides along a wall, well clear of it" {
+  wall = Tower(60.0, 0.0, 20.0, 900.0)
+  end = after_ten_seconds(Wind { angle: 30.0, swing: 0.0, drift: 10 }, 1, towers: [wall])
+  expect end.x.is_near(28.0, 0.2) and end.y.is_near(50.0, 0.001)
+}
