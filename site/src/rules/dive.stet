@@ -1,0 +1,104 @@
+// One dive after one scrap, a tick at a time.
+import ./course { Course, balcony }
+import ./drag { speed_after_tick }
+import ./falcon { Controls, Falcon, ticks_per_second }
+import ./marker { Marker }
+import ./scrap { Scrap }
+import ./sight { can_see }
+import ./vector { Vector }
+
+// She can snatch a scrap that's this close.
+pub const reach = 13.0
+const wing_clearance = 3.0
+
+pub type Miss = fell | tower | gave_up
+pub type Outcome = caught | missed(Miss)
+
+// The scrap is private, so the code that steers or draws a dive has only the marker to go by.
+pub type Dive {
+  pub readonly course: Course,
+  pub readonly falcon: Falcon,
+  pub readonly marker: Marker,
+  pub readonly ticks: Int = 0,
+  pub readonly outcome: Outcome? = none,
+  scrap: Scrap,
+}
+  // No scrap hangs in the air for ever: by the time it's due at the street, the dive has ended.
+  claim 0 <= @ticks <= @course.fall_seconds * ticks_per_second
+  claim if @outcome is none { @ticks < @course.fall_seconds * ticks_per_second }
+
+// She has watched her parent from the balcony, so she sets off knowing where the scrap was dropped.
+pub fn Dive.new(take course: Course, heading: F64, seed: Int) -> Dive {
+  claim result.outcome is none and result.ticks == 0
+  claim identical(result.marker, Marker.seen_at(course.drop_point))
+
+  Dive {
+    falcon: Falcon { position: balcony, heading },
+    marker: Marker.seen_at(course.drop_point),
+    scrap: Scrap(course.drop_point, seed),
+    course,
+  }
+}
+
+pub fn Dive.tick(edit self, controls: Controls) {
+  spec was_flying = old @outcome is none
+
+  // An ending is final, and until then time always moves on.
+  claim if was_flying { @ticks == old @ticks + 1 } else { identical(self, old self) }
+  claim identical(@course, old @course)
+  claim if was_flying {
+    (@outcome == some(Outcome.caught)) == (@falcon.position.distance_to(@scrap.position) <= reach)
+  }
+
+  // The marker moves to the scrap if she can see it. Otherwise it stays put, and spreads.
+  claim if was_flying {
+    if can_see(@falcon.position, @falcon.gaze(), @scrap.position, @course.towers) {
+      identical(@marker.last_seen, @scrap.position) and @marker.spread == 0
+    } else {
+      identical(@marker.last_seen, old @marker.last_seen) and @marker.spread > old @marker.spread
+    }
+  }
+
+  // However her head came to be turned, she pays for it.
+  claim if was_flying {
+    @falcon.speed == speed_after_tick(old @falcon.speed, @falcon.head)
+  }
+
+  if @outcome is not none { return }
+  @falcon.fly(controls, search_bearing(@falcon, @marker, @ticks))
+  @scrap.drift(@course)
+  is_seen = can_see(@falcon.position, @falcon.gaze(), @scrap.position, @course.towers)
+  @marker.update(if is_seen { @scrap.position } else { none }, @course.wind.drift)
+  @ticks += 1
+  @outcome = judge(@falcon.position, @scrap.position, @course, @ticks)
+}
+
+// Leaving a scrap to fall is a miss, but a dive that has ended keeps its ending.
+pub fn Dive.give_up(edit self) {
+  claim identical(self, Dive { ..old self, outcome: old @outcome else Outcome.missed(:gave_up) })
+
+  if @outcome is none { @outcome = :missed(:gave_up) }
+}
+
+// Where the scrap really was at the end, which stays a secret until then.
+pub fn Dive.final_scrap_position(self) -> Vector? {
+  claim (result is none) == (@outcome is none)
+
+  if @outcome is none { none } else { @scrap.position }
+}
+
+// A catch comes first, so a scrap that's snatched at the last instant counts.
+fn judge(falcon: Vector, scrap: Vector, course: Course, ticks: Int) -> Outcome? {
+  if falcon.distance_to(scrap) <= reach { return :caught }
+  if course.towers.any(tower => tower.covers(falcon, margin: wing_clearance)) {
+    return :missed(:tower)
+  }
+
+  if ticks >= course.fall_seconds * ticks_per_second { :missed(:fell) } else { none }
+}
+
+// A turned head sweeps from side to side across the guess, since the scrap may be anywhere in it.
+fn search_bearing(falcon: Falcon, marker: Marker, ticks: Int) -> F64 {
+  half_width = marker.radius().atan2(falcon.position.distance_to(marker.last_seen)).to_degrees()
+  falcon.bearing_of(marker.last_seen) + half_width * (F64(ticks) * 0.15).sin()
+}

@@ -1,0 +1,82 @@
+import ./course { Wind }
+import ./tower { Tower }
+
+const gusty = Wind { angle: 90.0, swing: 120.0, drift: 12 }
+const calm = Wind { angle: 0.0, swing: 0.0, drift: 1 }
+
+fn course_in(wind: Wind, distance: F64, towers: List<Tower> = []) -> Course {
+  Course { towers, drop_point: Vector { x: distance }, wind, fall_seconds: 10 }
+}
+
+fn after(take dive: Dive, ticks: Int, controls: Controls = Controls {}) -> Dive {
+  for _ in 0..ticks { dive.tick(controls) }
+  dive
+}
+
+test "flying into a scrap catches it, and nothing afterward undoes that" {
+  var dive = after(Dive(course_in(calm, 200.0), 0.0, 1), 600)
+  expect dive.outcome == some(:caught) and dive.ticks < 200
+  dive.give_up()
+  expect dive.outcome == some(:caught)
+}
+
+test "a scrap that she never reaches is missed as it meets the street" {
+  dive = after(Dive(course_in(calm, 200.0), 90.0, 1), 499)
+  expect dive.outcome is none and dive.final_scrap_position() is none
+  expect after(dive, 1).outcome == some(:missed(:fell))
+}
+
+test "flying into a tower is a miss" {
+  dive = after(Dive(course_in(calm, 200.0, towers: [Tower(100.0, 0.0, 20.0, 20.0)]), 0.0, 1), 600)
+  expect dive.outcome == some(:missed(:tower)) and 87.0 < dive.falcon.position.x < 89.0
+}
+
+test "a scrap that's snatched on the last tick is a catch, and not a miss as well" {
+  expect judge(Vector {}, Vector { x: 13.0 }, course_in(calm, 0.0), 500) == some(:caught)
+  expect judge(Vector {}, Vector { x: 13.1 }, course_in(calm, 0.0), 500) == some(:missed(:fell))
+}
+
+test "flying straight at a distant scrap loses it, and turning her head finds it again" {
+  blind = after(Dive(course_in(gusty, 600.0), 0.0, 1), 200)
+  expect blind.marker.last_seen == Vector { x: 600.0 } and blind.marker.radius() == 48.0
+  looking = after(blind, 50, controls: Controls { is_turning_head: true })
+  expect looking.marker.is_in_sight() and looking.marker.last_seen == looking.scrap.position
+}
+
+// A player's hands, for a fifth of a second.
+type Move = left | right | level | look
+
+fn controls_for(move: Move) -> Controls {
+  match move {
+    :left => Controls { bank: -1.0 }
+    :right => Controls { bank: 1.0 }
+    :level => Controls {}
+    :look => Controls { is_turning_head: true }
+  }
+}
+
+test "the real scrap is always inside the guess" (moves: List<Move>, seed: u16) {
+  var dive = Dive(course_in(gusty, 300.0, towers: [Tower(300.0, 70.0, 60.0, 40.0)]), -40.0, seed)
+  for move in moves {
+    for _ in 0..10 {
+      dive.tick(controls_for(move))
+      expect dive.marker.last_seen.distance_to(dive.scrap.position) <= dive.marker.radius() + 1e-6
+    }
+  }
+}
+
+test "until she sees a scrap, its gusts change nothing that she does" (
+  moves: List<Move>,
+  seed: u16,
+) {
+  course = course_in(gusty, 900.0)
+  var one = Dive(course, 0.0, seed), other = Dive(course, 0.0, Int(seed) + 1)
+  for move in moves {
+    for _ in 0..10 {
+      one.tick(controls_for(move))
+      other.tick(controls_for(move))
+      if one.marker.is_in_sight() or other.marker.is_in_sight() { return }
+      expect one.marker == other.marker and one.falcon == other.falcon
+    }
+  }
+}
