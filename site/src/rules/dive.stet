@@ -2,17 +2,15 @@
 import ./course { Course, balcony }
 import ./drag { speed_after_tick }
 import ./falcon { Controls, Falcon, ticks_per_second }
+import ./flight { Flight, Outcome, Snapshot }
 import ./marker { Marker }
 import ./scrap { Scrap }
 import ./sight { can_see }
 import ./vector { Vector }
 
 // She can snatch a scrap that's this close.
-pub const reach = 13.0
+pub const reach = 14.0
 const wing_clearance = 3.0
-
-pub type Miss = fell | tower | gave_up
-pub type Outcome = caught | missed(Miss)
 
 // The scrap is private, so the code that steers or draws a dive has only the marker to go by.
 pub type Dive {
@@ -21,7 +19,9 @@ pub type Dive {
   pub readonly marker: Marker,
   pub readonly ticks: Int = 0,
   pub readonly outcome: Outcome? = none,
+  pub readonly track: List<Snapshot>,
   scrap: Scrap,
+  scrap_path: List<Vector>,
 }
   // No scrap hangs in the air for ever: by the time it's due at the street, the dive has ended.
   claim 0 <= @ticks <= @course.fall_seconds * ticks_per_second
@@ -32,10 +32,14 @@ pub fn Dive.new(take course: Course, heading: F64, seed: Int) -> Dive {
   claim result.outcome is none and result.ticks == 0
   claim identical(result.marker, Marker.seen_at(course.drop_point))
 
+  falcon = Falcon { position: balcony, heading }
+  marker = Marker.seen_at(course.drop_point)
   Dive {
-    falcon: Falcon { position: balcony, heading },
-    marker: Marker.seen_at(course.drop_point),
+    falcon,
+    marker,
+    track: [Snapshot { falcon, marker }],
     scrap: Scrap(course.drop_point, seed),
+    scrap_path: [course.drop_point],
     course,
   }
 }
@@ -70,6 +74,8 @@ pub fn Dive.tick(edit self, controls: Controls) {
   is_seen = can_see(@falcon.position, @falcon.gaze(), @scrap.position, @course.towers)
   @marker.update(if is_seen { @scrap.position } else { none }, @course.wind.drift)
   @ticks += 1
+  @track.push(Snapshot { falcon: @falcon, marker: @marker })
+  @scrap_path.push(@scrap.position)
   @outcome = judge(@falcon.position, @scrap.position, @course, @ticks)
 }
 
@@ -80,11 +86,12 @@ pub fn Dive.give_up(edit self) {
   if @outcome is none { @outcome = :missed(:gave_up) }
 }
 
-// Where the scrap really was at the end, which stays a secret until then.
-pub fn Dive.final_scrap_position(self) -> Vector? {
+// The whole story, including where the scrap really went, which stays a secret until the end.
+pub fn Dive.flight(self) -> Flight? {
   claim (result is none) == (@outcome is none)
+  claim if result is some(flight) { @outcome == some(flight.outcome) }
 
-  if @outcome is none { none } else { @scrap.position }
+  Flight { outcome: try @outcome, track: @track, scrap_path: @scrap_path }
 }
 
 // A catch comes first, so a scrap that's snatched at the last instant counts.

@@ -22,7 +22,7 @@ test "flying into a scrap catches it, and nothing afterward undoes that" {
 
 test "a scrap that she never reaches is missed as it meets the street" {
   dive = after(Dive(course_in(calm, 200.0), 90.0, 1), 499)
-  expect dive.outcome is none and dive.final_scrap_position() is none
+  expect dive.outcome is none and dive.flight() is none
   expect after(dive, 1).outcome == some(:missed(:fell))
 }
 
@@ -32,8 +32,8 @@ test "flying into a tower is a miss" {
 }
 
 test "a scrap that's snatched on the last tick is a catch, and not a miss as well" {
-  expect judge(Vector {}, Vector { x: 13.0 }, course_in(calm, 0.0), 500) == some(:caught)
-  expect judge(Vector {}, Vector { x: 13.1 }, course_in(calm, 0.0), 500) == some(:missed(:fell))
+  expect judge(Vector {}, Vector { x: 14.0 }, course_in(calm, 0.0), 500) == some(:caught)
+  expect judge(Vector {}, Vector { x: 14.1 }, course_in(calm, 0.0), 500) == some(:missed(:fell))
 }
 
 test "flying straight at a distant scrap loses it, and turning her head finds it again" {

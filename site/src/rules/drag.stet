@@ -17,9 +17,9 @@ const thinness_of_air = top_speed * top_speed * 100 / pull
 // Her drag, as a percentage of what it is with her head straight.
 pub fn drag_percent(head: HeadTurn) -> Int {
   claim (result == 100) == (head == 0)
-  claim 100 <= result <= 432
+  claim 100 <= result <= 502
 
-  100 + 3 * head.abs() + head * head / 40
+  100 + 4 * head.abs() + head * head / 40
 }
 
 pub fn speed_after_tick(speed: Speed, head: HeadTurn) -> Speed {

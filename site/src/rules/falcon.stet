@@ -7,7 +7,7 @@ pub const ticks_per_second = 50
 pub const tick_seconds = 1.0 / F64(ticks_per_second)
 
 // In a full bank she turns this many degrees a second.
-pub const turn_rate = 125.0
+pub const turn_rate = 140.0
 
 // Rolling into a bank is slower than leveling out, so a tap makes a small correction and a turn
 // stops when it's let go.

@@ -1,0 +1,38 @@
+// The record of a dive that has ended, and the figures that can be read from it.
+import ./falcon { Falcon, tick_seconds }
+import ./marker { Marker }
+import ./vector { Vector }
+
+pub type Miss = fell | tower | gave_up
+pub type Outcome = caught | missed(Miss)
+
+pub data Snapshot { falcon: Falcon, marker: Marker }
+
+// How she's getting on with the scrap. A turned head counts as turned, whatever it sees.
+pub type Look = sideways | head_turned | blind
+
+pub fn Snapshot.look(self) -> Look {
+  if @falcon.head != 0 { return :head_turned }
+  if @marker.is_in_sight() { :sideways } else { :blind }
+}
+
+// Both lists have an entry for the launch, and then one for each tick.
+pub data Flight { outcome: Outcome, track: List<Snapshot>, scrap_path: List<Vector> }
+
+pub fn Flight.is_catch(self) -> Bool { @outcome == :caught }
+pub fn Flight.ticks(self) -> Int { @track.size - 1 }
+pub fn Flight.seconds(self) -> F64 { F64(@ticks()) * tick_seconds }
+
+pub fn Flight.meters(self) -> F64 {
+  @track[1..].sum(snapshot => snapshot.falcon.meters_per_second() * tick_seconds)
+}
+
+pub fn Flight.top_speed(self) -> F64 {
+  @track.map(snapshot => snapshot.falcon.meters_per_second()).max() else 0.0
+}
+
+// The share of her time that she spent in one way, rounded down.
+pub fn Flight.percent(self, look: Look) -> Int {
+  if @ticks() == 0 { return 0 }
+  100 * @track[1..].count(snapshot => snapshot.look() == look) / @ticks()
+}
