@@ -1,0 +1,52 @@
+import ./course { balcony }
+import ./feathers { count_feathers }
+import ./flight { Flight }
+import ./pilot { Eye, fly, fly_spiral, fly_straight, hold_in_band }
+import ./tower { clear_distance }
+
+// The flight that each lesson's advice describes.
+fn as_advised(lesson: Lesson, seed: Int) -> Flight {
+  course = lesson.course()
+  match lesson {
+    :other_eye | :downtown => fly_spiral(course, seed, :left)
+    :change_of_eye => fly(course, seed, -40.0, dive => {
+      hold_in_band(dive, if dive.falcon.position.x < 210.0 { Eye.right } else { Eye.left })
+    })
+    else => fly_spiral(course, seed, :right)
+  }
+}
+
+test "following the advice earns all three feathers" {
+  (lesson, seed) = (each(Lesson.all), each(0..25))
+  expect count_feathers(as_advised(lesson, seed), fly_straight(lesson.course(), seed)) == 3
+}
+
+test "the drop can be seen from the balcony" {
+  course = each(Lesson.all).course()
+  distance = balcony.distance_to(course.drop_point)
+  expect clear_distance(course.towers, balcony, balcony.angle_to(course.drop_point), distance)
+    == distance
+}
+
+test "the spirals that the advice warns of do meet a tower" {
+  seed = each(0..25)
+  for (lesson, eye) in [
+    (Lesson.other_eye, Eye.right),
+    (:narrows, :left),
+    (:change_of_eye, :left),
+    (:change_of_eye, :right),
+  ] {
+    expect fly_spiral(lesson.course(), seed, eye).outcome == :missed(:tower)
+  }
+}
+
+test "the ghost makes her catch in the first lesson, and runs out of time in the long stoop" {
+  seed = each(0..25)
+  expect fly_straight(Lesson.sideways_look.course(), seed).is_catch()
+  expect fly_straight(Lesson.long_stoop.course(), seed).outcome == :missed(:fell)
+}
+
+test "a tower hides the scrap for over a second in the lesson that promises it" {
+  flight = fly_spiral(Lesson.out_of_sight.course(), each(0..25), each(Eye.all))
+  expect flight.track.count(snapshot => snapshot.look() == :blind) > 50
+}
