@@ -1,0 +1,69 @@
+// What became of every scrap, and her best in each lesson. This is what the page saves.
+//
+// A scrap is written down as a miss when it's dropped, and corrected if she catches it. So it has
+// exactly one entry even if the page is closed halfway through the dive.
+import json { Json }
+import ./feathers { FeatherCount }
+import ./lesson { Lesson }
+
+pub type End = caught | missed
+pub End is Json
+
+pub type Logbook {
+  // A scrap's number is its place in this list.
+  pub readonly ends: List<End> = [],
+  feathers_by_lesson: Map<Text, FeatherCount> = Map(),
+}
+
+pub Logbook is Json
+
+pub fn Logbook.new() -> Logbook { Logbook {} }
+
+// Returns the new scrap's number.
+pub fn Logbook.record_drop(edit self) -> Int {
+  claim result == old @ends.size and @ends == old @ends + [End.missed]
+  claim identical(@feathers_by_lesson, old @feathers_by_lesson)
+
+  @ends.push(:missed)
+  @ends.size - 1
+}
+
+// The number is unknown only if the saved logbook was wiped during the dive.
+pub fn Logbook.record_catch(edit self, scrap: Int) {
+  claim @ends.size == old @ends.size
+  claim every number, end in @ends {
+    end == if number == scrap { End.caught } else { (old @ends)[number] }
+  }
+
+  if 0 <= scrap < @ends.size { @ends[scrap] = :caught }
+}
+
+pub fn Logbook.feathers(self, lesson: Lesson) -> FeatherCount {
+  @feathers_by_lesson.get(lesson.name) else 0
+}
+
+pub fn Logbook.award(edit self, lesson: Lesson, feathers: FeatherCount) {
+  claim @feathers(lesson) == max(old @feathers(lesson), feathers)
+  claim every other: Lesson { other == lesson or @feathers(other) == old @feathers(other) }
+  claim @ends == old @ends
+
+  @feathers_by_lesson[lesson.name] = max(@feathers(lesson), feathers)
+}
+
+pub data Tally { catches: Int, misses: Int }
+
+// Counts every scrap but the one that's still in the air.
+pub fn Logbook.tally(self, in_air: Int?) -> Tally {
+  claim result.catches == @ends.count(end => end == :caught)
+  claim result.misses >= 0
+  claim result.catches + result.misses == @ends.size - (if @is_unsettled(in_air) { 1 } else { 0 })
+
+  Tally {
+    catches: @ends.count(end => end == :caught),
+    misses: @ends.count(end => end == :missed) - (if @is_unsettled(in_air) { 1 } else { 0 }),
+  }
+}
+
+fn Logbook.is_unsettled(self, scrap: Int?) -> Bool {
+  scrap is some(number) and @ends.get(number) == some(End.missed)
+}
