@@ -2,8 +2,11 @@
 import browser
 import ./picture/camera { Camera }
 import ./picture/pen { look_through }
-import ./picture/streets { draw_streets, make_street_tile }
-import ./picture/towers { draw_balcony, draw_towers }
+import ./picture/scene
+import ./picture/streets { make_street_tile }
+import ./rules/falcon { Falcon }
+import ./rules/flight { Snapshot }
+import ./rules/marker { Marker }
 import ./rules/course { balcony }
 import ./rules/lesson { Lesson }
 import ./rules/vector { Vector }
@@ -15,15 +18,19 @@ pub view Sky() {
 fn animate(canvas: HTMLCanvasElement) {
   pen = canvas.get_context("2d") else return
   tile = make_street_tile()
-  course = Lesson.downtown.course()
+  course = Lesson.sideways_look.course()
   loop {
-    _ = await Window.next_frame()
+    now = await Window.next_frame()
     (size, pixel_ratio) = fit_to_screen(canvas)
     camera = Camera.framing([balcony, course.drop_point], 130.0, size)
     look_through(pen, camera, pixel_ratio)
-    draw_streets(pen, camera, tile, 0.6)
-    draw_towers(pen, camera, course.towers, 0.6)
-    draw_balcony(pen)
+    scene.draw_city(pen, camera, course, tile)
+    perched = Snapshot {
+      falcon: Falcon { heading: -40.0 },
+      marker: Marker.seen_at(course.drop_point),
+    }
+
+    scene.draw_perch(pen, camera, course, perched, true, now / 1000.0)
   }
 }
 

@@ -4,8 +4,15 @@ import ../rules/vector { Vector }
 
 const closest_zoom = 2.6
 
-// `size` is the canvas's, in CSS pixels, and `zoom` is in pixels to a meter.
-pub data Camera { center: Vector = Vector {}, zoom: F64 = 1.0, size: Vector = Vector {} }
+pub data Camera {
+  center: Vector = Vector {},
+  // Pixels to a meter.
+  zoom: F64 = 1.0,
+  // The canvas's size, in CSS pixels.
+  size: Vector = Vector {},
+  // This is 1 at the balcony, and 0 at the street.
+  height: F64 = 1.0,
+}
 
 // The closest view that shows all the points, with `margin` meters round them.
 pub fn Camera.framing(points: [Vector], margin: F64, size: Vector) -> Camera {
@@ -24,6 +31,7 @@ pub fn Camera.follow(edit self, wanted: Camera, seconds: F64) {
   share = if @size == wanted.size { 1.0 - (-3.5 * seconds).exp() } else { 1.0 }
   @center = @center.blend(wanted.center, share)
   @zoom += (wanted.zoom - @zoom) * share
+  @height += (wanted.height - @height) * share
   @size = wanted.size
 }
 
@@ -37,6 +45,9 @@ pub fn Camera.pixels(self, count: F64) -> F64 { count / @zoom }
 pub fn Camera.at_level(self, point: Vector, scale: F64) -> Vector {
   @vanishing_point().blend(point, scale)
 }
+
+// The streets grow as the camera falls toward them.
+pub fn Camera.street_scale(self) -> F64 { 1.0 / (1.08 + 0.55 * @height) }
 
 pub fn Camera.vanishing_point(self) -> Vector { @center + Vector { y: 210.0 } }
 

@@ -121,8 +121,8 @@ fn draw_building(pen: Pen, corner: Vector, width: F64, depth: F64, edit rng: Rng
   }
 }
 
-// Covers the canvas with streets, on the level that's drawn at `scale`.
-pub fn draw_streets(pen: Pen, camera: Camera, tile: HTMLCanvasElement, scale: F64) {
+pub fn draw_streets(pen: Pen, camera: Camera, tile: HTMLCanvasElement) {
+  scale = camera.street_scale()
   origin = camera.at_level(Vector {}, scale)
   unit = scale * tile_size / F64(tile_pixels)
   (corner, size) = ((camera.to_world(Vector {}) - origin) / unit, camera.size / camera.zoom / unit)

@@ -10,17 +10,17 @@ import ./pen {
 }
 
 // The sun is setting in the west. The walls are listed clockwise, from the north one.
-const wall_colors = [Color(0x4a3d72), Color(0x3a3466), Color(0x6a4a7c), Color(0xb86f72)]
+const wall_colors = [Color(0x433868), Color(0x36315f), Color(0x594070), Color(0x8a5468)]
 
 const terrace_colors = ["#d9967f", "#c98a8a", "#dba58a"]
 const floors = 16
 
-pub fn draw_towers(pen: Pen, camera: Camera, towers: [Tower], street_scale: F64) {
+pub fn draw_towers(pen: Pen, camera: Camera, towers: [Tower]) {
   // A tower that's nearer the vanishing point stands in front of the others.
   ordered = towers.sorted_by(
     tower => -tower.center.distance_to(camera.vanishing_point()).to_int_clamped(0, 99_999)
   )
-  for tower in ordered { draw_shaft(pen, camera, tower, street_scale) }
+  for tower in ordered { draw_shaft(pen, camera, tower) }
   for tower in ordered { draw_crown(pen, camera, tower) }
 }
 
@@ -51,7 +51,8 @@ fn wall_outline(camera: Camera, from: Vector, to: Vector, top: F64, bottom: F64)
   ]
 }
 
-fn draw_shaft(pen: Pen, camera: Camera, tower: Tower, street_scale: F64) {
+fn draw_shaft(pen: Pen, camera: Camera, tower: Tower) {
+  street_scale = camera.street_scale()
   foot = camera.at_level(tower.center, street_scale)
   glow(pen, foot, tower.width, night, 0.7)
   for (side, from, to) in visible_walls(camera, corners_of(tower, 1.0)) {
@@ -64,15 +65,15 @@ fn draw_shaft(pen: Pen, camera: Camera, tower: Tower, street_scale: F64) {
     trace_line(pen, wall_outline(camera, from, to, 1.0, street_scale))
     pen.fill_style = shading
     pen.fill()
-    draw_windows(pen, camera, from, to, street_scale)
+    draw_windows(pen, camera, from, to)
   }
 }
 
 // Each floor is one dashed line, whose dashes are its lit windows.
-fn draw_windows(pen: Pen, camera: Camera, from: Vector, to: Vector, street_scale: F64) {
+fn draw_windows(pen: Pen, camera: Camera, from: Vector, to: Vector) {
   for floor in 1..floors {
     depth = F64(floor) / F64(floors)
-    scale = 1.0 + (street_scale - 1.0) * depth
+    scale = 1.0 + (camera.street_scale() - 1.0) * depth
     ends = [
       camera.at_level(from.blend(to, 0.07), scale),
       camera.at_level(from.blend(to, 0.93), scale),

@@ -16,6 +16,21 @@ pub fn Snapshot.look(self) -> Look {
   if @marker.is_in_sight() { :sideways } else { :blind }
 }
 
+// The falcon as she was `seconds` into a track, or at its end. That's usually between two ticks.
+pub fn snapshot_at(track: [Snapshot], seconds: F64) -> Snapshot {
+  tick = tick_at(track, seconds)
+  (before, after) = (track[tick].falcon, track[min(tick + 1, track.size - 1)].falcon)
+  share = (seconds / tick_seconds - F64(tick)).clamp(0.0, 1.0)
+  position = before.position.blend(after.position, share)
+  heading = before.heading + (after.heading - before.heading) * share
+  Snapshot { falcon: Falcon { ..before, position, heading }, marker: track[tick].marker }
+}
+
+// The last tick that had been flown by then. The nudge keeps a tick's own time from rounding down.
+pub fn tick_at(track: [Snapshot], seconds: F64) -> Int {
+  (seconds / tick_seconds + 1e-6).floor().to_int_clamped(0, track.size - 1)
+}
+
 // Both lists have an entry for the launch, and then one for each tick.
 pub data Flight { outcome: Outcome, track: List<Snapshot>, scrap_path: List<Vector> }
 

@@ -25,3 +25,15 @@ test "a dive that's given up at once has figures of zero" {
   flight = Flight { outcome: :missed(:gave_up), track, scrap_path: [] }
   expect flight.seconds() == 0.0 and flight.meters() == 0.0 and flight.percent(:sideways) == 0
 }
+
+test "a moment between two ticks is between their places, and a later one is at the end" {
+  marker = Marker.seen_at(Vector {})
+  track = List.filled_by(30, tick => Snapshot {
+    falcon: Falcon { position: Vector { x: F64(tick) } },
+    marker,
+  })
+
+  expect snapshot_at(track, 0.05).falcon.position.x.is_near(2.5, 1e-9)
+  expect snapshot_at(track, 9.0).falcon.position.x == 29.0
+  for tick in 0..30 { expect tick_at(track, F64(tick) * tick_seconds) == tick }
+}
