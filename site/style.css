@@ -34,6 +34,7 @@ body { background: var(--night) }
 }
 
 h1 {
+  margin: 0;
   font-size: 1.35rem;
   font-weight: 400;
   font-style: italic;
@@ -56,3 +57,65 @@ canvas {
   height: 100%;
   touch-action: none;
 }
+
+/* The panel */
+
+.panel {
+  grid-area: panel;
+  display: flex;
+  flex-direction: column;
+  gap: 0.9rem;
+  padding: 1.4rem 1.5rem;
+  overflow-y: auto;
+  background: var(--panel);
+  border-left: 1px solid var(--line);
+  outline: none;
+}
+
+.panel > * { margin: 0 }
+
+.eyebrow {
+  color: var(--gold);
+  font-size: 0.75rem;
+  letter-spacing: 0.12em;
+  text-transform: uppercase;
+}
+
+.panel h2 {
+  margin-top: -0.6rem;
+  font-size: 1.9rem;
+  font-weight: 400;
+  line-height: 1.15;
+}
+
+.advice { line-height: 1.55 }
+
+.actions {
+  display: flex;
+  gap: 0.6rem;
+}
+
+.actions button {
+  flex: 1;
+  min-height: 2.75rem;
+  font-size: 1rem;
+}
+
+.controls {
+  display: grid;
+  grid-template-columns: auto 1fr;
+  gap: 0.55rem 0.9rem;
+  padding-top: 1rem;
+  border-top: 1px solid var(--line);
+  color: var(--mist);
+  font-size: 0.85rem;
+}
+
+.controls dt, .controls dd {
+  margin: 0;
+  color: inherit;
+  font-size: inherit;
+}
+
+.controls kbd { color: var(--cream) }
+.controls kbd + kbd { margin-left: 0.2rem }

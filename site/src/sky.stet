@@ -1,15 +1,18 @@
-// The canvas, and the loop that paints it.
+// The canvas, and the loop that moves the game on and paints it.
 import browser
+import ./game
+import ./hands
 import ./picture/camera { Camera }
-import ./picture/pen { look_through }
+import ./picture/pen { Pen, look_through }
 import ./picture/scene
 import ./picture/streets { make_street_tile }
-import ./rules/falcon { Falcon }
-import ./rules/flight { Snapshot }
-import ./rules/marker { Marker }
 import ./rules/course { balcony }
-import ./rules/lesson { Lesson }
+import ./rules/falcon { tick_seconds }
+import ./rules/flight { snapshot_at }
 import ./rules/vector { Vector }
+
+// A hidden tab gets no frames, so a longer gap than this, in milliseconds, counts as this.
+const longest_frame = 100.0
 
 pub view Sky() {
   <canvas role="img" aria-label="The city from above" on.mount={await animate(element)}></canvas>
@@ -17,20 +20,56 @@ pub view Sky() {
 
 fn animate(canvas: HTMLCanvasElement) {
   pen = canvas.get_context("2d") else return
-  tile = make_street_tile()
-  course = Lesson.sideways_look.course()
+  street_tile = make_street_tile()
+  var camera = Camera {}
+  var last_frame = await Window.next_frame()
   loop {
     now = await Window.next_frame()
-    (size, pixel_ratio) = fit_to_screen(canvas)
-    camera = Camera.framing([balcony, course.drop_point], 130.0, size)
-    look_through(pen, camera, pixel_ratio)
-    scene.draw_city(pen, camera, course, tile)
-    perched = Snapshot {
-      falcon: Falcon { heading: -40.0 },
-      marker: Marker.seen_at(course.drop_point),
-    }
+    seconds = min(now - last_frame, longest_frame) / 1000.0
+    last_frame = now
+    game.advance(seconds, hands.steering())
 
-    scene.draw_perch(pen, camera, course, perched, true, now / 1000.0)
+    (size, pixel_ratio) = fit_to_screen(canvas)
+    camera.follow(wanted_camera(size), seconds)
+    look_through(pen, camera, pixel_ratio)
+    scene.draw_city(pen, camera, game.course, street_tile)
+    draw_stage(pen, camera, now / 1000.0)
+  }
+}
+
+// During a dive the camera follows the marker, since following the scrap would give it away.
+fn wanted_camera(size: Vector) -> Camera {
+  match game.stage {
+    :perched(_) => {
+      drop = game.course.drop_point
+      widest = Vector { x: drop.x / 2.0, y: drop.x * 0.24 }
+      Camera.framing([balcony, drop, widest, Vector { ..widest, y: -widest.y }], 110.0, size)
+    }
+    :diving(dive, spare_seconds) => {
+      now = snapshot_at(dive.track, shown_seconds(dive.ticks, spare_seconds))
+      height = 1.0 - F64(dive.ticks) * tick_seconds / F64(dive.course.fall_seconds)
+      Camera { ..Camera.framing([now.falcon.position, now.marker.last_seen], 120.0, size), height }
+    }
+    :over(flight) =>
+      Camera.framing(flight.track.map(snapshot => snapshot.falcon.position), 90.0, size)
+  }
+}
+
+// The picture runs one tick behind the dive, so that it can glide from each tick to the next.
+fn shown_seconds(ticks: Int, spare_seconds: F64) -> F64 {
+  max(F64(ticks - 1) * tick_seconds + spare_seconds, 0.0)
+}
+
+fn draw_stage(pen: Pen, camera: Camera, clock: F64) {
+  has_guide = game.lesson.has_guide
+  match game.stage {
+    :perched(_) => scene.draw_perch(pen, camera, game.course, game.snapshot, has_guide, clock)
+    :diving(dive, spare_seconds) => {
+      seconds = shown_seconds(dive.ticks, spare_seconds)
+      scene.draw_dive(pen, camera, game.course, dive.track, seconds, has_guide)
+    }
+    :over(flight) =>
+      scene.draw_dive(pen, camera, game.course, flight.track, flight.seconds(), false)
   }
 }
 

@@ -2,7 +2,7 @@
 import browser
 import ../rules/course { Course }
 import ../rules/falcon { Falcon }
-import ../rules/flight { Snapshot }
+import ../rules/flight { Snapshot, snapshot_at, tick_at }
 import ../rules/vector { Vector, toward }
 import ./bird { draw_bird, wing_spread }
 import ./camera { Camera }
@@ -59,17 +59,19 @@ pub fn draw_parent(pen: Pen, camera: Camera, course: Course, since_drop: F64, sp
   pen.global_alpha = 1
 }
 
-// The fledgling in the air, `seconds` after her launch, with the `track` that she has left so far.
-pub fn draw_diver(
+// The fledgling, `seconds` along her track.
+pub fn draw_dive(
   pen: Pen,
   camera: Camera,
   course: Course,
   track: [Snapshot],
-  now: Snapshot,
   seconds: F64,
+  has_guide: Bool,
 ) {
+  now = snapshot_at(track, seconds)
   draw_sight(pen, now, course.towers)
-  draw_trail(pen, camera, track)
+  if has_guide { draw_guide(pen, camera, now.falcon, now.marker.last_seen) }
+  draw_trail(pen, camera, track[..tick_at(track, seconds) + 1])
   draw_parent(pen, camera, course, seconds, 1.0)
   draw_marker(pen, camera, now.marker, 1.0 - seconds / F64(course.fall_seconds))
   draw_wake(pen, camera, now.falcon, seconds)

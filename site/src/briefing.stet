@@ -1,0 +1,24 @@
+// The panel beside the sky, before and during a dive.
+import ./game
+import ./rules/lesson { Lesson }
+
+pub view LessonNumber() {
+  <p class="eyebrow">"Lesson {game.lesson.number()} of {Lesson.all.size}"</p>
+}
+
+pub view Briefing() {
+  <LessonNumber/>
+  <h2>{game.lesson.title}</h2>
+  <p class="advice">{game.lesson.advice()}</p>
+  <div class="actions">
+    if game.is_perched {
+      <button class="primary" autofocus on.click={game.launch()}>"Launch"</button>
+    }
+  </div>
+  <dl class="controls">
+    <dt><kbd>"←"</kbd> <kbd>"→"</kbd></dt>
+    <dd>"Aim, and then bank"</dd>
+    <dt><kbd>"Space"</kbd></dt>
+    <dd>"Hold to turn her head toward the scrap. It costs speed."</dd>
+  </dl>
+}

@@ -1,0 +1,83 @@
+// The state of play: which lesson it is, and how far through it she has got.
+import ./rules/course { balcony }
+import ./rules/dive { Dive }
+import ./rules/falcon { Controls, Falcon, tick_seconds }
+import ./rules/flight { Flight, Snapshot }
+import ./rules/lesson { Lesson }
+import ./rules/marker { Marker }
+import ./rules/vector { Vector }
+
+// On the balcony she turns this many degrees a second, and can't face back toward the wall.
+const aiming_rate = 50.0
+const widest_aim = 80.0
+
+// `spare_seconds` have passed since the last tick, and aren't enough for another.
+pub type Stage = perched(heading: F64) | diving(dive: Dive, spare_seconds: F64) | over(Flight)
+
+// What the player's hands are asking for. Without a `target` to steer for, `bank` steers.
+pub data Steering { bank: F64, target: Vector?, is_turning_head: Bool }
+
+pub var lesson = Lesson.sideways_look
+pub var stage: Stage = :perched(0.0)
+
+// This picks the gusts. Each scrap has its own, so its path can't be learned by heart.
+var seed = new_seed()
+
+pub live course = @lesson.course()
+pub live is_perched = @stage is :perched(_)
+pub live is_diving = @stage is :diving(_, _)
+
+// The falcon and her marker as they are now.
+pub live snapshot = match @stage {
+  :perched(heading) => Snapshot {
+    falcon: Falcon { heading },
+    marker: Marker.seen_at(@course.drop_point),
+  }
+  :diving(dive, _) => Snapshot { falcon: dive.falcon, marker: dive.marker }
+  :over(flight) => flight.track[flight.ticks()]
+}
+
+fn new_seed() -> Int { Random.below(1_000_000_000) }
+
+pub fn perch(chosen: Lesson) {
+  @lesson = chosen
+  @seed = new_seed()
+  @stage = :perched(0.0)
+}
+
+pub fn launch() {
+  :perched(heading) = @stage else return
+  @stage = :diving(Dive(@course, heading, @seed), 0.0)
+}
+
+pub fn advance(seconds: F64, steering: Steering) {
+  match @stage {
+    :perched(_) => aim(seconds, steering)
+    :diving(_, _) => fly(seconds, steering)
+    :over(_) => return
+  }
+}
+
+fn aim(seconds: F64, steering: Steering) {
+  :perched(heading) = @stage else return
+  wanted = steering.target.map(target => balcony.angle_to(target))
+    else (heading + steering.bank * aiming_rate * seconds)
+  @stage = :perched(wanted.clamp(-widest_aim, widest_aim))
+}
+
+fn fly(seconds: F64, steering: Steering) {
+  if edit @stage is :diving(dive, spare_seconds) {
+    spare_seconds += seconds
+    while spare_seconds >= tick_seconds {
+      spare_seconds -= tick_seconds
+      dive.tick(controls_for(dive.falcon, steering))
+    }
+  }
+
+  if @stage is :diving(dive, _) and dive.flight() is some(flight) { @stage = :over(flight) }
+}
+
+fn controls_for(falcon: Falcon, steering: Steering) -> Controls {
+  bank = steering.target.map(target => falcon.bank_toward(falcon.position.angle_to(target)))
+  Controls { bank: bank else steering.bank, is_turning_head: steering.is_turning_head }
+}
