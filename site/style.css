@@ -12,6 +12,7 @@
   --cream: #fff4e0;
   --panel: #191d3c;
   --line: #30365f;
+  --font-size: 0.9375rem;
   --font-heading: "Iowan Old Style", "Palatino Linotype", Palatino, Georgia, "Liberation Serif", serif;
 }
 
@@ -82,6 +83,7 @@ canvas {
 }
 
 .panel h2 {
+  font-family: var(--font-heading);
   margin-top: -0.6rem;
   font-size: 1.9rem;
   font-weight: 400;
@@ -119,3 +121,58 @@ canvas {
 
 .controls kbd { color: var(--cream) }
 .controls kbd + kbd { margin-left: 0.2rem }
+
+/* The strip under the sky */
+
+.strip {
+  grid-area: strip;
+  display: grid;
+  align-items: center;
+  min-height: 6rem;
+  padding: 0.5rem 1.25rem;
+  border-top: 1px solid var(--line);
+}
+
+.instruments {
+  --lit: var(--mist);
+  display: flex;
+  align-items: center;
+  justify-content: space-between;
+  gap: 0.4rem 2rem;
+}
+
+.instruments.has-scrap { --lit: var(--gold) }
+.instruments.has-scrap.head-turned { --lit: var(--coral) }
+
+.sight { flex: 0 1 30rem }
+
+.sight p {
+  margin: 0 0 0.3rem;
+  color: var(--lit);
+  text-align: center;
+  font-variant-numeric: tabular-nums;
+}
+
+.gauge { display: block; width: 100% }
+.gauge .horizon { stroke: var(--mist); stroke-width: 0.5; opacity: 0.6 }
+.gauge .band { fill: var(--mist); opacity: 0.25 }
+.has-scrap .gauge .holding { fill: var(--lit); opacity: 0.9 }
+.gauge .spot { fill: var(--mist); opacity: 0.8 }
+.has-scrap .gauge .spot { fill: #e8452f; stroke: var(--night); stroke-width: 0.6; opacity: 1 }
+
+.instruments dl {
+  display: grid;
+  grid-template-columns: 6.5rem 4.75rem 4.5rem;
+  margin: 0;
+}
+
+.instruments dt { color: var(--mist); font-size: 0.75rem }
+
+.instruments dd {
+  margin: 0;
+  font-size: 1.25rem;
+  font-variant-numeric: tabular-nums;
+  white-space: nowrap;
+}
+
+.head-turned .drag dd { color: var(--coral) }

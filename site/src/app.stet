@@ -1,6 +1,7 @@
 import ./briefing { Briefing }
 import ./game
 import ./hands
+import ./instruments { Instruments }
 import ./sky { Sky }
 
 view Page() {
@@ -8,6 +9,7 @@ view Page() {
     <header><h1>"The Falcon’s Sideways Look"</h1></header>
     <main>
       <div class="sky"><Sky/></div>
+      <div class="strip"><Instruments/></div>
       <aside class="panel" tabindex="-1">
         if game.stage is :over(flight) {
           <h2>

@@ -48,7 +48,7 @@ fn wanted_camera(size: Vector) -> Camera {
     :diving(dive, spare_seconds) => {
       now = snapshot_at(dive.track, shown_seconds(dive.ticks, spare_seconds))
       height = 1.0 - F64(dive.ticks) * tick_seconds / F64(dive.course.fall_seconds)
-      Camera { ..Camera.framing([now.falcon.position, now.marker.last_seen], 120.0, size), height }
+      Camera { ..Camera.framing([now.falcon.position, now.marker.last_seen], 175.0, size), height }
     }
     :over(flight) =>
       Camera.framing(flight.track.map(snapshot => snapshot.falcon.position), 90.0, size)
