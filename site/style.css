@@ -176,3 +176,44 @@ canvas {
 }
 
 .head-turned .drag dd { color: var(--coral) }
+
+/* After a dive */
+
+.verdict { font-size: 1.05rem; line-height: 1.45 }
+
+.goals {
+  display: grid;
+  gap: 0.35rem;
+  padding: 0;
+  list-style: none;
+  color: var(--mist);
+}
+
+.goals li {
+  display: flex;
+  align-items: center;
+  gap: 0.6rem;
+  margin: 0;
+}
+
+.goals svg { width: 1.25rem; height: 1.25rem; opacity: 0.45 }
+.goals .earned { color: var(--cream) }
+.goals .earned svg { color: var(--gold); fill: rgb(255 210 122 / 0.4); opacity: 1 }
+
+.panel .comparison {
+  --row-background: var(--panel);
+  flex: none;
+  border: 0;
+  background: none;
+}
+
+.comparison :is(th, td) {
+  height: auto;
+  padding: 0.4rem 0;
+  border-color: var(--line);
+  background: none;
+}
+
+.comparison tr > :nth-child(1) { color: var(--mist) }
+.comparison tr > :nth-child(2) { color: var(--gold) }
+.comparison tr > :nth-child(3) { color: var(--ghost) }

@@ -1,4 +1,5 @@
 import ./briefing { Briefing }
+import ./debrief { Debrief }
 import ./game
 import ./hands
 import ./instruments { Instruments }
@@ -11,14 +12,7 @@ view Page() {
       <div class="sky"><Sky/></div>
       <div class="strip"><Instruments/></div>
       <aside class="panel" tabindex="-1">
-        if game.stage is :over(flight) {
-          <h2>
-            if flight.is_catch() { "Caught" } else { "Missed" }
-          </h2>
-          <button class="primary" autofocus on.click={game.perch(game.lesson)}>"Try again"</button>
-        } else {
-          <Briefing/>
-        }
+        if game.stage is :over(review) { <Debrief review={review}/> } else { <Briefing/> }
       </aside>
     </main>
   </div>

@@ -5,6 +5,8 @@ import ./rules/falcon { Controls, Falcon, tick_seconds }
 import ./rules/flight { Flight, Snapshot }
 import ./rules/lesson { Lesson }
 import ./rules/marker { Marker }
+import ./rules/pilot { fly_straight }
+import ./rules/review { Review }
 import ./rules/vector { Vector }
 
 // On the balcony she turns this many degrees a second, and can't face back toward the wall.
@@ -12,7 +14,7 @@ const aiming_rate = 50.0
 const widest_aim = 80.0
 
 // `spare_seconds` have passed since the last tick, and aren't enough for another.
-pub type Stage = perched(heading: F64) | diving(dive: Dive, spare_seconds: F64) | over(Flight)
+pub type Stage = perched(heading: F64) | diving(dive: Dive, spare_seconds: F64) | over(Review)
 
 // What the player's hands are asking for. Without a `target` to steer for, `bank` steers.
 pub data Steering { bank: F64, target: Vector?, is_turning_head: Bool }
@@ -34,7 +36,7 @@ pub live snapshot = match @stage {
     marker: Marker.seen_at(@course.drop_point),
   }
   :diving(dive, _) => Snapshot { falcon: dive.falcon, marker: dive.marker }
-  :over(flight) => flight.track[flight.ticks()]
+  :over(review) => review.flight.track[review.flight.ticks()]
 }
 
 fn new_seed() -> Int { Random.below(1_000_000_000) }
@@ -74,7 +76,11 @@ fn fly(seconds: F64, steering: Steering) {
     }
   }
 
-  if @stage is :diving(dive, _) and dive.flight() is some(flight) { @stage = :over(flight) }
+  if @stage is :diving(dive, _) and dive.flight() is some(flight) { finish(flight) }
+}
+
+fn finish(flight: Flight) {
+  @stage = :over(Review { flight, ghost: fly_straight(@course, @seed) })
 }
 
 fn controls_for(falcon: Falcon, steering: Steering) -> Controls {

@@ -2,6 +2,7 @@
 import ./game
 import ./rules/drag { drag_percent }
 import ./rules/falcon { tick_seconds }
+import ./rules/review { kilometers_an_hour }
 import ./rules/sight { band_angle, band_half_width, can_see }
 
 // The gauge runs this many degrees to either side of her course.
@@ -19,10 +20,6 @@ live seconds_flown = if game.stage is :diving(dive, _) {
   F64(dive.ticks) * tick_seconds
 } else {
   0.0
-}
-
-pub fn kilometers_an_hour(meters_per_second: F64) -> Text {
-  "{(meters_per_second * 3.6).to_fixed(0)} km/h"
 }
 
 fn sight_report() -> Text {

@@ -1,9 +1,11 @@
 // Helpers that play the page as a person would, going only by what it shows.
 import test_tabs { BrowserTab, css, open_tab, wait }
 
-// Ten frames a second is the slowest rate at which the game keeps up with the clock.
+// Ten frames a second is the slowest rate at which the game keeps up with the clock, and a small
+// window is quicker to paint.
 pub fn open_game() -> BrowserTab {
   tab = open_tab("/")
+  tab.resize(900, 500)
   tab.set_frame_rate(10)
   wait(300ms)
   tab
@@ -23,4 +25,29 @@ pub fn readings(tab: BrowserTab) -> List<Text> { tab.texts(css(".instruments dd"
 // How many degrees to her right the gauge shows the marker.
 pub fn bearing(tab: BrowserTab) -> F64 {
   tab.attribute(css(".spot"), "cx")?.to_float() else panic("the gauge has no marker")
+}
+
+pub fn heading(tab: BrowserTab) -> Text { tab.texts(css("h2")).join("") }
+
+// Turns left on the balcony until her right eye is on the scrap, and launches.
+pub fn launch_northward(tab: BrowserTab) {
+  hold(tab, "left", 800ms)
+  tab.click("Launch")
+}
+
+// Taps the right arrow whenever the gauge shows the marker slipping back, until the dive ends.
+pub fn fly_by_gauge(tab: BrowserTab) {
+  while tab.count(css(".verdict")) == 0 {
+    if bearing(tab) > 39.0 { hold(tab, "right", 100ms) } else { wait(100ms) }
+  }
+}
+
+// The cells in one column of the comparison, where the fledgling's is 2 and the ghost's is 3.
+pub fn column(tab: BrowserTab, number: Int) -> List<Text> {
+  tab.texts(css(".comparison tbody tr > :nth-child({number})"))
+}
+
+// The number at the start of a figure such as "10.20 s".
+pub fn number_in(figure: Str) -> F64 {
+  figure.replace("%", "").cut(' ').0.to_float() else panic("the figure has no number")
 }

@@ -5,7 +5,7 @@ import ./hands
 import ./picture/camera { Camera }
 import ./picture/pen { Pen, look_through }
 import ./picture/scene
-import ./picture/streets { make_street_tile }
+import ./picture/streets { make_streets }
 import ./rules/course { balcony }
 import ./rules/falcon { tick_seconds }
 import ./rules/flight { snapshot_at }
@@ -20,7 +20,7 @@ pub view Sky() {
 
 fn animate(canvas: HTMLCanvasElement) {
   pen = canvas.get_context("2d") else return
-  street_tile = make_street_tile()
+  streets = make_streets() else return
   var camera = Camera {}
   var last_frame = await Window.next_frame()
   loop {
@@ -32,7 +32,7 @@ fn animate(canvas: HTMLCanvasElement) {
     (size, pixel_ratio) = fit_to_screen(canvas)
     camera.follow(wanted_camera(size), seconds)
     look_through(pen, camera, pixel_ratio)
-    scene.draw_city(pen, camera, game.course, street_tile)
+    scene.draw_city(pen, camera, game.course, streets)
     draw_stage(pen, camera, now / 1000.0)
   }
 }
@@ -50,8 +50,8 @@ fn wanted_camera(size: Vector) -> Camera {
       height = 1.0 - F64(dive.ticks) * tick_seconds / F64(dive.course.fall_seconds)
       Camera { ..Camera.framing([now.falcon.position, now.marker.last_seen], 175.0, size), height }
     }
-    :over(flight) =>
-      Camera.framing(flight.track.map(snapshot => snapshot.falcon.position), 90.0, size)
+    :over(review) =>
+      Camera.framing(review.flight.track.map(snapshot => snapshot.falcon.position), 90.0, size)
   }
 }
 
@@ -68,8 +68,8 @@ fn draw_stage(pen: Pen, camera: Camera, clock: F64) {
       seconds = shown_seconds(dive.ticks, spare_seconds)
       scene.draw_dive(pen, camera, game.course, dive.track, seconds, has_guide)
     }
-    :over(flight) =>
-      scene.draw_dive(pen, camera, game.course, flight.track, flight.seconds(), false)
+    :over(review) =>
+      scene.draw_dive(pen, camera, game.course, review.flight.track, review.flight.seconds(), false)
   }
 }
 

@@ -12,9 +12,9 @@ import ./streets { draw_streets }
 import ./towers { draw_balcony, draw_towers }
 import ./trails { draw_guide, draw_trail, draw_wake }
 
-pub fn draw_city(pen: Pen, camera: Camera, course: Course, street_tile: HTMLCanvasElement) {
+pub fn draw_city(pen: Pen, camera: Camera, course: Course, streets: CanvasPattern) {
   pen.line_cap = :butt
-  draw_streets(pen, camera, street_tile)
+  draw_streets(pen, camera, streets)
   draw_dusk(pen, camera)
   draw_towers(pen, camera, course.towers)
   draw_balcony(pen)

@@ -13,11 +13,11 @@ const tile_pixels = 1536
 
 const roof_colors = ["#232850", "#282c58", "#2d2f5e", "#20264a", "#333264", "#252d55"]
 
-pub fn make_street_tile() -> HTMLCanvasElement {
+pub fn make_streets() -> CanvasPattern? {
   tile = document.create_element("canvas").as<HTMLCanvasElement>() else panic("it's a canvas")
   tile.width = tile_pixels
   tile.height = tile_pixels
-  pen = tile.get_context("2d") else return tile
+  pen = try tile.get_context("2d")
   pen.scale(F64(tile_pixels) / tile_size, F64(tile_pixels) / tile_size)
   pen.fill_style = "#141733"
   pen.fill_rect(0, 0, tile_size, tile_size)
@@ -36,7 +36,7 @@ pub fn make_street_tile() -> HTMLCanvasElement {
     }
   }
 
-  tile
+  pen.create_pattern(tile, "repeat")
 }
 
 // Lights the streets along a block's west and north sides. An avenue is brighter than the rest.
@@ -121,15 +121,14 @@ fn draw_building(pen: Pen, corner: Vector, width: F64, depth: F64, edit rng: Rng
   }
 }
 
-pub fn draw_streets(pen: Pen, camera: Camera, tile: HTMLCanvasElement) {
+pub fn draw_streets(pen: Pen, camera: Camera, streets: CanvasPattern) {
   scale = camera.street_scale()
   origin = camera.at_level(Vector {}, scale)
   unit = scale * tile_size / F64(tile_pixels)
   (corner, size) = ((camera.to_world(Vector {}) - origin) / unit, camera.size / camera.zoom / unit)
-  pattern = pen.create_pattern(tile, "repeat") else return
   pen.save()
   pen.transform(unit, 0, 0, unit, origin.x, origin.y)
-  pen.fill_style = pattern
+  pen.fill_style = streets
   pen.fill_rect(corner.x - 4.0, corner.y - 4.0, size.x + 8.0, size.y + 8.0)
   pen.restore()
 }

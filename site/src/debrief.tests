@@ -1,0 +1,55 @@
+import test_tabs { css, wait }
+import ./playing { column, fly_by_gauge, heading, hold, launch_northward, number_in, open_game }
+
+with test_tabs
+
+test "holding the scrap in a band flies farther than the ghost, and gets there first" {
+  set_time_limit(120s)
+  tab = open_game()
+  launch_northward(tab)
+  fly_by_gauge(tab)
+  expect heading(tab) == "Caught!" and tab.count(css(".goals .earned")) == 3
+
+  (hers, ghosts) = (column(tab, 2), column(tab, 3))
+  expect column(tab, 1)
+    == ["Ending", "Time", "Distance", "Top speed", "Sideways sight", "Head turned"]
+  expect hers[0] == "Caught" and hers[3] == "270 km/h" and hers[5] == "0%"
+
+  // The ghost covers a little over 520 m at about 43 m/s, and a spiral is 1.3 times as long.
+  expect ghosts[0] == "Caught" and 12.0 < number_in(ghosts[1]) < 12.4
+  expect 510.0 < number_in(ghosts[2]) < 535.0 and number_in(ghosts[5]) > 90.0
+  expect 650.0 < number_in(hers[2]) < 720.0
+
+  detour = (number_in(hers[2]) - number_in(ghosts[2])).to_fixed(0)
+  lead = (number_in(ghosts[1]) - number_in(hers[1])).to_fixed(2)
+  expect tab.is_visible(
+    "She flew {detour} m farther than the ghost, and still beat her by {lead} s."
+  )
+
+  tab.press("enter")
+  expect heading(tab) == "The other eye"
+}
+
+test "a miss earns nothing, and offers the same lesson again" {
+  tab = open_game()
+  hold(tab, "right", 2s)
+  tab.click("Launch")
+  wait(15_900ms)
+  expect heading(tab) == "The sideways look"
+  wait(200ms)
+  expect heading(tab) == "Missed" and column(tab, 2)[..2] == ["Too late", "16.00 s"]
+  expect tab.count(css(".goals .earned")) == 0 and not tab.is_visible("Next lesson")
+  tab.press("enter")
+  expect heading(tab) == "The sideways look" and tab.is_focused("Launch")
+}
+
+test "Space that's still held when the dive ends doesn't skip the comparison" {
+  tab = open_game()
+  hold(tab, "right", 2s)
+  tab.click("Launch")
+  tab.key_down("space")
+  wait(17s)
+  tab.key_repeat("space")
+  tab.key_up("space")
+  expect heading(tab) == "Missed"
+}

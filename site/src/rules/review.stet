@@ -1,0 +1,72 @@
+// A flight beside the ghost of a straight attempt at the same scrap, in words and figures.
+import ./falcon { tick_seconds }
+import ./flight { Flight, Outcome }
+
+pub data Review { flight: Flight, ghost: Flight }
+
+// The flight that lasted longer, which has the more complete path of the scrap.
+pub fn Review.longer(self) -> read Flight {
+  if @ghost.ticks() > @flight.ticks() { @ghost } else { @flight }
+}
+
+pub table describe(outcome: Outcome) -> Str {
+  :caught           => "Caught"
+  :missed(:fell)    => "Too late"
+  :missed(:tower)   => "Met a tower"
+  :missed(:gave_up) => "Gave up"
+}
+
+pub fn Review.verdict(self) -> Text {
+  match (@flight.outcome, @ghost.outcome) {
+    (:caught, :caught) => @race_result()
+    (:caught, :missed(:tower)) => "The ghost flew straight into a tower."
+    (:caught, _) => "The ghost was still on her way when the scrap hit the street."
+    (:missed(:tower), _) =>
+      "She had to pull up at a tower, and the scrap fell past. Only the sunlit tops are in her way."
+    (:missed(_), _) =>
+      "The scrap reached the street. Her closest pass was {closest_pass(@flight).to_fixed(0)} m."
+  }
+}
+
+fn Review.race_result(self) -> Text {
+  lead = @ghost.ticks() - @flight.ticks()
+  gap = "{(F64(lead.abs()) * tick_seconds).to_fixed(2)} s"
+  detour = @flight.meters().round() - @ghost.meters().round()
+  if lead == 0 { return "A dead heat with the ghost." }
+  if lead < 0 { return "The ghost got there {gap} sooner." }
+  if detour <= 0.0 { return "She beat the ghost by {gap}." }
+  "She flew {detour.to_fixed(0)} m farther than the ghost, and still beat her by {gap}."
+}
+
+fn closest_pass(flight: Flight) -> F64 {
+  var closest = F64.infinity()
+  for tick, snapshot in flight.track {
+    closest = min(closest, snapshot.falcon.position.distance_to(flight.scrap_path[tick]))
+  }
+
+  closest
+}
+
+pub table Measure | label: Str {
+  ending          | "Ending"
+  time            | "Time"
+  distance        | "Distance"
+  top_speed       | "Top speed"
+  sideways        | "Sideways sight"
+  head_turned     | "Head turned"
+}
+
+pub fn Measure.of(self, flight: Flight) -> Text {
+  match self {
+    :ending => describe(flight.outcome)
+    :time => "{flight.seconds().to_fixed(2)} s"
+    :distance => "{flight.meters().round().to_fixed(0)} m"
+    :top_speed => kilometers_an_hour(flight.top_speed())
+    :sideways => "{flight.percent(:sideways)}%"
+    :head_turned => "{flight.percent(:head_turned)}%"
+  }
+}
+
+pub fn kilometers_an_hour(meters_per_second: F64) -> Text {
+  "{(meters_per_second * 3.6).to_fixed(0)} km/h"
+}

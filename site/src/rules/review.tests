@@ -1,0 +1,48 @@
+import ./falcon { Falcon }
+import ./flight { Snapshot }
+import ./marker { Marker }
+import ./vector { Vector }
+
+// A flight due east at a steady speed, past a scrap that hangs at (100, 30).
+fn steady(outcome: Outcome, ticks: Int, meters_per_second: Int, head: Int = 0) -> Flight {
+  scrap = Vector { x: 100.0, y: 30.0 }
+  track = List.filled_by(ticks + 1, tick => {
+    position = Vector { x: F64(tick * meters_per_second) / 50.0 }
+    Snapshot {
+      falcon: Falcon { position, speed: meters_per_second * 1000, head },
+      marker: Marker.seen_at(scrap),
+    }
+  })
+
+  Flight { outcome, track, scrap_path: List.filled(ticks + 1, scrap) }
+}
+
+fn verdict(flight: Flight, ghost: Flight = steady(:caught, 500, 40)) -> Text {
+  Review { flight, ghost }.verdict()
+}
+
+test "a race is won, lost or drawn, and a detour is only mentioned if there was one" {
+  expect verdict(steady(:caught, 450, 70))
+    == "She flew 230 m farther than the ghost, and still beat her by 1.00 s."
+  expect verdict(steady(:caught, 400, 50)) == "She beat the ghost by 2.00 s."
+  expect verdict(steady(:caught, 500, 70)) == "A dead heat with the ghost."
+  expect verdict(steady(:caught, 501, 70)) == "The ghost got there 0.02 s sooner."
+}
+
+test "a ghost that missed isn't said to have won, however short her flight" {
+  catching = steady(:caught, 450, 70)
+  expect verdict(catching, ghost: steady(:missed(:tower), 50, 40))
+    == "The ghost flew straight into a tower."
+  expect verdict(catching, ghost: steady(:missed(:fell), 900, 40)).contains("still on her way")
+}
+
+test "a miss says how close she came" {
+  expect verdict(steady(:missed(:fell), 500, 50))
+    == "The scrap reached the street. Her closest pass was 30 m."
+}
+
+test "each measure reads its own figure" {
+  flight = steady(:missed(:tower), 125, 40, head: 20)
+  expect Measure.all.map(measure => measure.of(flight))
+    == ["Met a tower", "2.50 s", "100 m", "144 km/h", "0%", "100%"]
+}
