@@ -16,6 +16,9 @@
   --font-heading: "Iowan Old Style", "Palatino Linotype", Palatino, Georgia, "Liberation Serif", serif;
 }
 
+button:not(.primary) { background: #2a305a }
+button:not(.primary):hover { background: #373e72 }
+
 body { background: var(--night) }
 
 .game {
@@ -217,3 +220,91 @@ canvas {
 .comparison tr > :nth-child(1) { color: var(--mist) }
 .comparison tr > :nth-child(2) { color: var(--gold) }
 .comparison tr > :nth-child(3) { color: var(--ghost) }
+
+.legend {
+  display: flex;
+  flex-wrap: wrap;
+  gap: 0.2rem 1rem;
+  padding: 0;
+  list-style: none;
+  color: var(--mist);
+  font-size: 0.8rem;
+}
+
+.legend li { margin: 0 }
+
+.legend li::before {
+  content: "";
+  display: inline-block;
+  width: 1.1rem;
+  margin-right: 0.4rem;
+  border-top: 3px solid var(--swatch);
+  vertical-align: middle;
+}
+
+.legend .sideways { --swatch: var(--gold) }
+.legend .turned { --swatch: var(--coral) }
+.legend .guessing { --swatch: var(--mist) }
+.legend .straight { --swatch: var(--ghost) }
+.legend .drift::before { border-top: 2px dotted var(--cream) }
+
+.timeline {
+  display: grid;
+  grid-template-columns: 6.5rem 1fr 6.25rem;
+  align-items: center;
+  gap: 1.1rem;
+}
+
+.hers { color: var(--gold) }
+.ghosts { color: var(--ghost) }
+
+.speeds {
+  display: grid;
+  font-variant-numeric: tabular-nums;
+  white-space: nowrap;
+}
+
+.speeds small { color: var(--mist) }
+
+.chart {
+  position: relative;
+  height: 4.5rem;
+  border-radius: var(--radius);
+  background: var(--panel);
+}
+
+.chart > * {
+  position: absolute;
+  width: 100%;
+  height: 100%;
+  margin: 0;
+}
+
+.chart polyline {
+  fill: none;
+  stroke: currentColor;
+  stroke-width: 2;
+  vector-effect: non-scaling-stroke;
+}
+
+/* The slider is only a cursor that's dragged across the chart. */
+.chart input { appearance: none; background: none; cursor: ew-resize }
+.chart input::-webkit-slider-runnable-track { height: 100%; background: none }
+.chart input::-moz-range-track { background: none }
+
+.chart input::-webkit-slider-thumb {
+  appearance: none;
+  width: 4px;
+  height: 4.5rem;
+  margin: 0;
+  border: 0;
+  border-radius: 2px;
+  background: var(--cream);
+}
+
+.chart input::-moz-range-thumb {
+  width: 4px;
+  height: 4.5rem;
+  border: 0;
+  background: var(--cream);
+}

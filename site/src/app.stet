@@ -4,13 +4,16 @@ import ./game
 import ./hands
 import ./instruments { Instruments }
 import ./sky { Sky }
+import ./timeline { Timeline }
 
 view Page() {
   <div class="game dark" on.keydown={hands.press_key(event)} on.keyup={hands.release_key(event)}>
     <header><h1>"The Falcon’s Sideways Look"</h1></header>
     <main>
       <div class="sky"><Sky/></div>
-      <div class="strip"><Instruments/></div>
+      <div class="strip">
+        if game.stage is :over(review) { <Timeline review={review}/> } else { <Instruments/> }
+      </div>
       <aside class="panel" tabindex="-1">
         if game.stage is :over(review) { <Debrief review={review}/> } else { <Briefing/> }
       </aside>

@@ -36,6 +36,13 @@ pub view Debrief(review: Review) {
     }
   </ul>
   <Comparison review={review}/>
+  <ul class="legend" aria-label="The lines on the sky">
+    <li class="sideways">"Sideways sight"</li>
+    <li class="turned">"Head turned"</li>
+    <li class="guessing">"Guessing"</li>
+    <li class="straight">"The ghost"</li>
+    <li class="drift">"The scrap’s drift"</li>
+  </ul>
 }
 
 // The way forward has the focus, so Enter is all that it takes to go on.

@@ -1,8 +1,8 @@
 // The state of play: which lesson it is, and how far through it she has got.
 import ./rules/course { balcony }
 import ./rules/dive { Dive }
-import ./rules/falcon { Controls, Falcon, tick_seconds }
-import ./rules/flight { Flight, Snapshot }
+import ./rules/falcon { Controls, Falcon, ticks_in }
+import ./rules/flight { Flight, Snapshot, tick_at }
 import ./rules/lesson { Lesson }
 import ./rules/marker { Marker }
 import ./rules/pilot { fly_straight }
@@ -13,8 +13,7 @@ import ./rules/vector { Vector }
 const aiming_rate = 50.0
 const widest_aim = 80.0
 
-// `spare_seconds` have passed since the last tick, and aren't enough for another.
-pub type Stage = perched(heading: F64) | diving(dive: Dive, spare_seconds: F64) | over(Review)
+pub type Stage = perched(heading: F64) | diving(dive: Dive, seconds_flown: F64) | over(Review)
 
 // What the player's hands are asking for. Without a `target` to steer for, `bank` steers.
 pub data Steering { bank: F64, target: Vector?, is_turning_head: Bool }
@@ -25,9 +24,22 @@ pub var stage: Stage = :perched(0.0)
 // This picks the gusts. Each scrap has its own, so its path can't be learned by heart.
 var seed = new_seed()
 
+// Once a dive is over, this is the moment of it that's shown.
+pub var replay_seconds = 0.0
+pub var is_replaying = false
+
+// How long ago the dive ended.
+pub var seconds_since_end = 0.0
+
 pub live course = @lesson.course()
 pub live is_perched = @stage is :perched(_)
 pub live is_diving = @stage is :diving(_, _)
+
+pub live replay_tick = if @stage is :over(review) {
+  tick_at(review.longer().track, @replay_seconds)
+} else {
+  0
+}
 
 // The falcon and her marker as they are now.
 pub live snapshot = match @stage {
@@ -36,7 +48,7 @@ pub live snapshot = match @stage {
     marker: Marker.seen_at(@course.drop_point),
   }
   :diving(dive, _) => Snapshot { falcon: dive.falcon, marker: dive.marker }
-  :over(review) => review.flight.track[review.flight.ticks()]
+  :over(review) => review.flight.last()
 }
 
 fn new_seed() -> Int { Random.below(1_000_000_000) }
@@ -56,7 +68,7 @@ pub fn advance(seconds: F64, steering: Steering) {
   match @stage {
     :perched(_) => aim(seconds, steering)
     :diving(_, _) => fly(seconds, steering)
-    :over(_) => return
+    :over(review) => replay(seconds, review.longer().seconds())
   }
 }
 
@@ -68,22 +80,40 @@ fn aim(seconds: F64, steering: Steering) {
 }
 
 fn fly(seconds: F64, steering: Steering) {
-  if edit @stage is :diving(dive, spare_seconds) {
-    spare_seconds += seconds
-    while spare_seconds >= tick_seconds {
-      spare_seconds -= tick_seconds
-      dive.tick(controls_for(dive.falcon, steering))
-    }
+  if edit @stage is :diving(dive, seconds_flown) {
+    seconds_flown += seconds
+    for _ in dive.ticks..ticks_in(seconds_flown) { dive.tick(controls_for(dive.falcon, steering)) }
   }
 
   if @stage is :diving(dive, _) and dive.flight() is some(flight) { finish(flight) }
 }
 
 fn finish(flight: Flight) {
+  show_moment(flight.seconds())
+  @seconds_since_end = 0.0
   @stage = :over(Review { flight, ghost: fly_straight(@course, @seed) })
 }
 
 fn controls_for(falcon: Falcon, steering: Steering) -> Controls {
   bank = steering.target.map(target => falcon.bank_toward(falcon.position.angle_to(target)))
   Controls { bank: bank else steering.bank, is_turning_head: steering.is_turning_head }
+}
+
+fn replay(seconds: F64, length: F64) {
+  @seconds_since_end += seconds
+  if not @is_replaying { return }
+  @replay_seconds = min(@replay_seconds + seconds, length)
+  @is_replaying = @replay_seconds < length
+}
+
+pub fn show_moment(seconds: F64) {
+  @replay_seconds = seconds
+  @is_replaying = false
+}
+
+// It plays on from where it was paused, or from the start if her own flight is already over.
+pub fn toggle_replay() {
+  :over(review) = @stage else return
+  if not @is_replaying and @replay_seconds >= review.flight.seconds() { @replay_seconds = 0.0 }
+  @is_replaying = not @is_replaying
 }

@@ -13,7 +13,7 @@ test "turning on the balcony brings the scrap into a band" {
 }
 
 // The first lesson's wind blows at 4 m/s. After three seconds, 75 tanh(t / 3 + atanh(32 / 75)) is
-// 67.3 m/s, or 242 km/h.
+// 67.3 m/s, and whole ticks gain 0.1 on that, which makes 243 km/h.
 test "flying straight at the scrap is fast, but the guess spreads" {
   tab = open_game()
   tab.click("Launch")
@@ -21,7 +21,7 @@ test "flying straight at the scrap is fast, but the guess spreads" {
   expect sight(tab) == "Guessing, within 4 m"
   wait(2s)
   expect sight(tab) == "Guessing, within 12 m"
-  expect readings(tab) == ["242 km/h", "×1.00", "13.0 s"]
+  expect readings(tab) == ["243 km/h", "×1.00", "13.0 s"]
 }
 
 test "turning her head finds the scrap, and adds drag until it's let go" {

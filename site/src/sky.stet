@@ -4,6 +4,7 @@ import ./game
 import ./hands
 import ./picture/camera { Camera }
 import ./picture/pen { Pen, look_through }
+import ./picture/replay { draw_burst, draw_replay }
 import ./picture/scene
 import ./picture/streets { make_streets }
 import ./rules/course { balcony }
@@ -45,31 +46,33 @@ fn wanted_camera(size: Vector) -> Camera {
       widest = Vector { x: drop.x / 2.0, y: drop.x * 0.24 }
       Camera.framing([balcony, drop, widest, Vector { ..widest, y: -widest.y }], 110.0, size)
     }
-    :diving(dive, spare_seconds) => {
-      now = snapshot_at(dive.track, shown_seconds(dive.ticks, spare_seconds))
-      height = 1.0 - F64(dive.ticks) * tick_seconds / F64(dive.course.fall_seconds)
+    :diving(dive, seconds_flown) => {
+      now = snapshot_at(dive.track, shown_seconds(seconds_flown))
+      height = 1.0 - seconds_flown / F64(dive.course.fall_seconds)
       Camera { ..Camera.framing([now.falcon.position, now.marker.last_seen], 175.0, size), height }
     }
-    :over(review) =>
-      Camera.framing(review.flight.track.map(snapshot => snapshot.falcon.position), 90.0, size)
+    :over(review) => Camera.framing(review.flight.path() + review.ghost.path(), 90.0, size)
   }
 }
 
 // The picture runs one tick behind the dive, so that it can glide from each tick to the next.
-fn shown_seconds(ticks: Int, spare_seconds: F64) -> F64 {
-  max(F64(ticks - 1) * tick_seconds + spare_seconds, 0.0)
-}
+fn shown_seconds(seconds_flown: F64) -> F64 { max(seconds_flown - tick_seconds, 0.0) }
 
 fn draw_stage(pen: Pen, camera: Camera, clock: F64) {
   has_guide = game.lesson.has_guide
   match game.stage {
     :perched(_) => scene.draw_perch(pen, camera, game.course, game.snapshot, has_guide, clock)
-    :diving(dive, spare_seconds) => {
-      seconds = shown_seconds(dive.ticks, spare_seconds)
+    :diving(dive, seconds_flown) => {
+      seconds = shown_seconds(seconds_flown)
       scene.draw_dive(pen, camera, game.course, dive.track, seconds, has_guide)
     }
-    :over(review) =>
-      scene.draw_dive(pen, camera, game.course, review.flight.track, review.flight.seconds(), false)
+    :over(review) => {
+      draw_replay(pen, camera, game.course, review, game.replay_seconds)
+      flight = review.flight
+      if flight.is_catch() {
+        draw_burst(pen, camera, flight.last().falcon.position, game.seconds_since_end)
+      }
+    }
   }
 }
 

@@ -6,6 +6,9 @@ import ./vector { Vector, toward, turn_between }
 pub const ticks_per_second = 50
 pub const tick_seconds = 1.0 / F64(ticks_per_second)
 
+// How many whole ticks fit in a time. The nudge keeps a tick's own time from rounding down.
+pub fn ticks_in(seconds: F64) -> Int { (seconds / tick_seconds + 1e-6).floor().to_int_clamped(0) }
+
 // In a full bank she turns this many degrees a second.
 pub const turn_rate = 140.0
 

@@ -1,5 +1,5 @@
 // The record of a dive that has ended, and the figures that can be read from it.
-import ./falcon { Falcon, tick_seconds }
+import ./falcon { Falcon, tick_seconds, ticks_in }
 import ./marker { Marker }
 import ./vector { Vector }
 
@@ -26,10 +26,8 @@ pub fn snapshot_at(track: [Snapshot], seconds: F64) -> Snapshot {
   Snapshot { falcon: Falcon { ..before, position, heading }, marker: track[tick].marker }
 }
 
-// The last tick that had been flown by then. The nudge keeps a tick's own time from rounding down.
-pub fn tick_at(track: [Snapshot], seconds: F64) -> Int {
-  (seconds / tick_seconds + 1e-6).floor().to_int_clamped(0, track.size - 1)
-}
+// The last tick of a track that had been flown by then.
+pub fn tick_at(track: [Snapshot], seconds: F64) -> Int { min(ticks_in(seconds), track.size - 1) }
 
 // Both lists have an entry for the launch, and then one for each tick.
 pub data Flight { outcome: Outcome, track: List<Snapshot>, scrap_path: List<Vector> }
@@ -37,6 +35,9 @@ pub data Flight { outcome: Outcome, track: List<Snapshot>, scrap_path: List<Vect
 pub fn Flight.is_catch(self) -> Bool { @outcome == :caught }
 pub fn Flight.ticks(self) -> Int { @track.size - 1 }
 pub fn Flight.seconds(self) -> F64 { F64(@ticks()) * tick_seconds }
+
+pub fn Flight.last(self) -> Snapshot { @track[@ticks()] }
+pub fn Flight.path(self) -> List<Vector> { @track.map(snapshot => snapshot.falcon.position) }
 
 pub fn Flight.meters(self) -> F64 {
   @track[1..].sum(snapshot => snapshot.falcon.meters_per_second() * tick_seconds)

@@ -1,0 +1,66 @@
+// The strip under the sky after a dive: both birds' speeds over time, which is also the replay's
+// slider.
+import icons { Icon }
+import ./game
+import ./rules/falcon { tick_seconds }
+import ./rules/flight { Flight }
+import ./rules/review { Review, kilometers_an_hour }
+
+// The chart's top edge, in meters a second. Across it, one unit is one tick.
+const chart_height = 80.0
+
+pub view Timeline(review: Review) {
+  ticks = review.longer().ticks()
+
+  <div class="timeline">
+    <button on.click={game.toggle_replay()}>
+      if game.is_replaying {
+        <Icon name={icons.pause}/>"Pause"
+      } else {
+        <Icon name={icons.play}/>"Replay"
+      }
+    </button>
+    <div class="chart">
+      <SpeedChart review={review}/>
+      <input
+        type="range"
+        aria-label="Moment of the replay"
+        aria-valuetext="{game.replay_seconds.to_fixed(2)} seconds"
+        min="0"
+        max={ticks}
+        value={game.replay_tick}
+        on.input={game.show_moment(F64(value) * tick_seconds)}
+      />
+    </div>
+    <div class="speeds">
+      <small>"Speed at {game.replay_seconds.to_fixed(1)} s"</small>
+      <span class="hers">{speed_at(review.flight, game.replay_tick)}</span>
+      <span class="ghosts">{speed_at(review.ghost, game.replay_tick)}</span>
+    </div>
+  </div>
+}
+
+fn speed_at(flight: Flight, tick: Int) -> Text {
+  snapshot = flight.track.get(tick) else return "Finished"
+  kilometers_an_hour(snapshot.falcon.meters_per_second())
+}
+
+view SpeedChart(review: Review) {
+  <svg
+    viewBox="0 0 {review.longer().ticks()} {chart_height}"
+    preserveAspectRatio="none"
+    role="img"
+    aria-label="The speeds of the fledgling and the ghost over time"
+  >
+    <polyline class="ghosts" points={chart_points(review.ghost)}/>
+    <polyline class="hers" points={chart_points(review.flight)}/>
+  </svg>
+}
+
+fn chart_points(flight: Flight) -> Text {
+  List
+    .filled_by(flight.track.size, tick => {
+      "{tick},{(chart_height - flight.track[tick].falcon.meters_per_second()).to_fixed(1)}"
+    })
+    .join(" ")
+}
