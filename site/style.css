@@ -60,7 +60,34 @@ canvas {
   width: 100%;
   height: 100%;
   touch-action: none;
+  cursor: crosshair;
 }
+
+.touch-pad {
+  position: absolute;
+  inset: auto 0.75rem 0.75rem;
+  display: none;
+  justify-content: space-between;
+  visibility: hidden;
+  pointer-events: none;
+}
+
+.touch-pad.shown { visibility: visible }
+
+.game .touch-pad button {
+  width: 4rem;
+  height: 4rem;
+  border: 1px solid rgb(169 180 230 / 0.5);
+  border-radius: 50%;
+  background: rgb(18 21 46 / 0.65);
+  pointer-events: auto;
+  touch-action: none;
+  -webkit-user-select: none;
+  user-select: none;
+}
+
+.game .touch-pad button.held { background: var(--mist); color: var(--night) }
+.touch-pad svg { width: 1.6rem; height: 1.6rem }
 
 /* The panel */
 
@@ -307,4 +334,45 @@ canvas {
   height: 4.5rem;
   border: 0;
   background: var(--cream);
+}
+
+/* Touch screens and small ones */
+
+.controls.for-touch { display: none }
+
+@media (any-pointer: coarse) {
+  .touch-pad { display: flex }
+}
+
+@media (pointer: coarse) {
+  .controls.for-touch { display: block }
+  .controls.for-mouse { display: none }
+}
+
+@media (max-width: 62rem) {
+  main { grid-template-columns: minmax(0, 1fr) 18.5rem }
+  .panel { padding: 1rem }
+  .instruments { column-gap: 1rem }
+}
+
+@media (max-height: 30rem) {
+  .strip { min-height: 3.75rem; padding-block: 0.2rem }
+  .chart { height: 3rem; overflow: hidden }
+}
+
+@media (max-width: 52rem) and (orientation: portrait), (max-width: 36rem) {
+  .game { height: auto; min-height: 100dvh }
+  .game > header { padding-inline: 1rem }
+  h1 { font-size: 1.1rem }
+
+  main { grid-template: "sky" max(44svh, 16rem) "strip" auto "panel" 1fr / minmax(0, 1fr) }
+  .panel { border-left: 0; gap: 0.7rem }
+  .panel h2 { font-size: 1.5rem }
+  .strip { padding-inline: 1rem }
+
+  .instruments { flex-direction: column; align-items: stretch }
+  .sight { flex: none }
+  .instruments dl { grid-template-columns: repeat(3, 1fr); text-align: center }
+  .instruments dd { font-size: 1rem }
+  .timeline { grid-template-columns: 5.75rem 1fr 6rem; gap: 0.6rem }
 }

@@ -5,12 +5,13 @@ import ./hands
 import ./instruments { Instruments }
 import ./sky { Sky }
 import ./timeline { Timeline }
+import ./touch_pad { TouchPad }
 
 view Page() {
-  <div class="game dark" on.keydown={hands.press_key(event)} on.keyup={hands.release_key(event)}>
+  <div class="game dark" on.keydown={hands.press_key(event)} on.keyup={hands.release_key(event)} on.pointerup={hands.release(event)} on.pointercancel={hands.release(event)}>
     <header><h1>"The Falcon’s Sideways Look"</h1></header>
     <main>
-      <div class="sky"><Sky/></div>
+      <div class="sky"><Sky/><TouchPad is_shown={game.is_perched or game.is_diving}/></div>
       <div class="strip">
         if game.stage is :over(review) { <Timeline review={review}/> } else { <Instruments/> }
       </div>

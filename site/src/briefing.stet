@@ -15,10 +15,13 @@ pub view Briefing() {
       <button class="primary" autofocus on.click={game.launch()}>"Launch"</button>
     }
   </div>
-  <dl class="controls">
+  <dl class="controls for-mouse">
     <dt><kbd>"←"</kbd> <kbd>"→"</kbd></dt>
-    <dd>"Aim, and then bank"</dd>
+    <dd>"Aim, and then bank. Or lead her with the mouse, and click to launch."</dd>
     <dt><kbd>"Space"</kbd></dt>
-    <dd>"Hold to turn her head toward the scrap. It costs speed."</dd>
+    <dd>"Hold it, or the mouse button, to turn her head toward the scrap. That adds drag."</dd>
   </dl>
+  <p class="controls for-touch">
+    "Drag on the sky or hold an arrow to aim and bank. Hold the eye to turn her head toward the scrap, which adds drag."
+  </p>
 }

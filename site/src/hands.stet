@@ -1,7 +1,9 @@
-// What the player is holding down.
+// What the player is holding down, and where they're pointing.
 import ./game { Steering }
+import ./picture/camera { Camera }
+import ./rules/vector { Vector }
 
-type Control = left | right | head
+pub type Control = left | right | head
 
 // Keys are known by where they are on the keyboard, so that Shift or Caps Lock can't strand one.
 table control_for(code: Str) -> Control? {
@@ -13,11 +15,21 @@ table control_for(code: Str) -> Control? {
 
 var held_keys = Set<Text>()
 
-fn is_held(control: Control) -> Bool { @held_keys.any(code => control_for(code) == some(control)) }
+// What each finger or mouse button that's down is holding, by its pointer's id.
+var held_by_pointer = Map<Int, Control>()
 
-pub fn steering() -> Steering {
+// The pixel of the canvas that she steers for, until a key or a button takes over.
+var pointer: Vector? = none
+
+pub fn is_held(control: Control) -> Bool {
+  @held_keys.any(code => control_for(code) == some(control))
+    or @held_by_pointer.any((_, held) => held == control)
+}
+
+pub fn steering(camera: Camera) -> Steering {
   bank = (if is_held(:right) { 1.0 } else { 0.0 }) - (if is_held(:left) { 1.0 } else { 0.0 })
-  Steering { bank, target: none, is_turning_head: is_held(:head) }
+  target = if bank == 0.0 { @pointer.map(pixel => camera.to_world(pixel)) } else { none }
+  Steering { bank, target, is_turning_head: is_held(:head) }
 }
 
 // Space only belongs to the falcon during a dive. At other times it presses buttons, as usual.
@@ -28,6 +40,7 @@ pub fn press_key(event: KeyEvent) {
   if not is_in_use and not @held_keys.has(event.code) { return }
   event.prevent_default()
   @held_keys.add(event.code)
+  if control != :head { @pointer = none }
 }
 
 // A key that's still down when the dive ends mustn't press whichever button takes the focus.
@@ -36,10 +49,25 @@ pub fn release_key(event: KeyEvent) {
   @held_keys.swap_remove(event.code)
 }
 
-// A key that's let go in another window is never reported.
+pub fn point(event: PointerEvent) { @pointer = Vector { x: event.x, y: event.y } }
+pub fn stop_pointing() { @pointer = none }
+
+// A mouse can point without pressing, so its button is free to launch her and turn her head. A
+// finger only steers.
+pub fn press_sky(event: PointerEvent) {
+  point(event)
+  if event.touch or event.button != 0 { return }
+  if game.is_perched { game.launch() } else { grip(event, :head) }
+}
+
+pub fn grip(event: PointerEvent, control: Control) { @held_by_pointer[event.id] = control }
+pub fn release(event: PointerEvent) { @held_by_pointer.swap_remove(event.id) }
+
+// Whatever is let go in another window is never reported.
 task release_on_blur {
   loop {
     await Window.wait_for(["blur"])
     @held_keys = Set<Text>()
+    @held_by_pointer = Map<Int, Control>()
   }
 }

@@ -16,7 +16,14 @@ import ./rules/vector { Vector }
 const longest_frame = 100.0
 
 pub view Sky() {
-  <canvas role="img" aria-label="The city from above" on.mount={await animate(element)}></canvas>
+  <canvas
+    role="img"
+    aria-label="The city from above"
+    on.mount={await animate(element)}
+    on.pointerdown={hands.press_sky(event)}
+    on.pointermove={hands.point(event)}
+    on.pointerleave={hands.stop_pointing()}
+  ></canvas>
 }
 
 fn animate(canvas: HTMLCanvasElement) {
@@ -28,7 +35,7 @@ fn animate(canvas: HTMLCanvasElement) {
     now = await Window.next_frame()
     seconds = min(now - last_frame, longest_frame) / 1000.0
     last_frame = now
-    game.advance(seconds, hands.steering())
+    game.advance(seconds, hands.steering(camera))
 
     (size, pixel_ratio) = fit_to_screen(canvas)
     camera.follow(wanted_camera(size), seconds)

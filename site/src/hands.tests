@@ -1,0 +1,75 @@
+import test_tabs { BrowserTab, css, open_blank_tab, wait }
+import ./playing { bearing, hold, open_game, readings }
+
+with test_tabs
+
+const sky = css("canvas")
+
+fn drag(tab: BrowserTab) -> Text { readings(tab)[1] }
+
+fn open_on_phone() -> BrowserTab {
+  tab = open_blank_tab()
+  tab.add_touch_screen()
+  tab.resize(390, 760)
+  tab.visit("/")
+  tab.set_frame_rate(10)
+  wait(300ms)
+  tab
+}
+
+test "the mouse aims her, a click launches her, and only a later press turns her head" {
+  tab = open_game()
+  tab.point_at(sky, 250.0, 40.0)
+  wait(200ms)
+  expect 25.0 < bearing(tab) < 55.0
+  tab.pointer_down()
+  wait(500ms)
+  expect not tab.is_visible("Launch") and drag(tab) == "×1.00"
+  tab.pointer_up()
+
+  tab.point_at(sky, 560.0, 200.0)
+  tab.pointer_down()
+  wait(1s)
+  expect bearing(tab).abs() < 15.0 and drag(tab) > "×2.00"
+  tab.pointer_up()
+  wait(500ms)
+  expect drag(tab) == "×1.00"
+}
+
+test "a key takes over from a mouse that's resting on the sky" {
+  tab = open_game()
+  tab.point_at(sky, 250.0, 40.0)
+  wait(200ms)
+  aimed = bearing(tab)
+  hold(tab, "d", 400ms)
+  wait(500ms)
+  expect bearing(tab).is_near(aimed - 20.0, 0.1)
+}
+
+test "she can't be aimed back at the wall" {
+  tab = open_game()
+  hold(tab, "left", 3s)
+  expect bearing(tab) == 80.0
+}
+
+test "on a phone, a finger aims without launching, and everything needed is on the screen" {
+  tab = open_on_phone()
+  tab.finger_down(sky, 150.0, 60.0)
+  wait(200ms)
+  tab.finger_up()
+  expect 30.0 < bearing(tab) < 60.0
+  launch = tab.bounding_box("Launch")
+  expect launch.y + launch.height <= 760.0 and not tab.overflows_horizontally(css("html"))
+}
+
+test "two thumbs can bank and turn her head at once, and an interrupted touch lets go of both" {
+  tab = open_on_phone()
+  tab.tap("Launch")
+  tab.finger_down("Bank left", 20.0, 20.0)
+  tab.finger_down("Turn her head", 20.0, 20.0, finger: 2)
+  wait(300ms)
+  expect bearing(tab) > 10.0 and drag(tab) != "×1.00"
+  tab.cancel_touch()
+  wait(500ms)
+  expect tab.count(css(".held")) == 0 and drag(tab) == "×1.00"
+}
