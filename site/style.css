@@ -63,6 +63,23 @@ canvas {
   cursor: crosshair;
 }
 
+.pause-notice {
+  position: absolute;
+  top: 1rem;
+  left: 50%;
+  display: flex;
+  align-items: center;
+  gap: 0.6rem;
+  padding: 0.6rem 0.7rem 0.6rem 1.1rem;
+  border: 1px solid var(--line);
+  border-radius: 0.8rem;
+  background: var(--panel);
+  translate: -50%;
+  white-space: nowrap;
+}
+
+.pause-notice p { margin: 0 0.5rem 0 0; font: italic 1.25rem var(--font-heading) }
+
 .touch-pad {
   position: absolute;
   inset: auto 0.75rem 0.75rem;
@@ -75,8 +92,8 @@ canvas {
 .touch-pad.shown { visibility: visible }
 
 .game .touch-pad button {
-  width: 4rem;
-  height: 4rem;
+  width: 3.6rem;
+  height: 3.6rem;
   border: 1px solid rgb(169 180 230 / 0.5);
   border-radius: 50%;
   background: rgb(18 21 46 / 0.65);
@@ -368,6 +385,7 @@ canvas {
   main { grid-template: "sky" max(44svh, 16rem) "strip" auto "panel" 1fr / minmax(0, 1fr) }
   .panel { border-left: 0; gap: 0.7rem }
   .panel h2 { font-size: 1.5rem }
+  .panel > :is(.eyebrow, h2, .actions) { order: -1 }
   .strip { padding-inline: 1rem }
 
   .instruments { flex-direction: column; align-items: stretch }

@@ -1,4 +1,5 @@
-import ./briefing { Briefing }
+import ./briefing { Briefing, PauseNotice }
+import ./commands
 import ./debrief { Debrief }
 import ./game
 import ./hands
@@ -8,10 +9,23 @@ import ./timeline { Timeline }
 import ./touch_pad { TouchPad }
 
 view Page() {
-  <div class="game dark" on.keydown={hands.press_key(event)} on.keyup={hands.release_key(event)} on.pointerup={hands.release(event)} on.pointercancel={hands.release(event)}>
+  <div
+    class="game dark"
+    on.keydown={
+      hands.press_key(event)
+      commands.press_key(event)
+    }
+    on.keyup={hands.release_key(event)}
+    on.pointerup={hands.release(event)}
+    on.pointercancel={hands.release(event)}
+  >
     <header><h1>"The Falcon’s Sideways Look"</h1></header>
     <main>
-      <div class="sky"><Sky/><TouchPad is_shown={game.is_perched or game.is_diving}/></div>
+      <div class="sky">
+        <Sky/>
+        if game.is_paused { <PauseNotice/> }
+        <TouchPad is_shown={game.is_perched or game.is_diving}/>
+      </div>
       <div class="strip">
         if game.stage is :over(review) { <Timeline review={review}/> } else { <Instruments/> }
       </div>

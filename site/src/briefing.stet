@@ -1,4 +1,6 @@
 // The panel beside the sky, before and during a dive.
+import widgets/shortcuts
+import ./commands
 import ./game
 import ./rules/lesson { Lesson }
 
@@ -12,7 +14,9 @@ pub view Briefing() {
   <p class="advice">{game.lesson.advice()}</p>
   <div class="actions">
     if game.is_perched {
-      <button class="primary" autofocus on.click={game.launch()}>"Launch"</button>
+      <button id="launch" class="primary" autofocus on.click={game.launch()}>"Launch"</button>
+    } else {
+      <button disabled={game.is_paused} on.click={game.set_paused(true)}>"Pause"</button>
     }
   </div>
   <dl class="controls for-mouse">
@@ -21,7 +25,17 @@ pub view Briefing() {
     <dt><kbd>"Space"</kbd></dt>
     <dd>"Hold it, or the mouse button, to turn her head toward the scrap. That adds drag."</dd>
   </dl>
+  <shortcuts.Sheet class="controls for-mouse" commands={commands.commands}/>
   <p class="controls for-touch">
     "Drag on the sky or hold an arrow to aim and bank. Hold the eye to turn her head toward the scrap, which adds drag."
   </p>
+}
+
+// A dialog would hide the sky, which a person needs to study before they resume.
+pub view PauseNotice() {
+  <div class="pause-notice" role="group" aria-label="Paused">
+    <p>"Paused"</p>
+    <button class="primary" autofocus on.click={game.set_paused(false)}>"Resume"</button>
+    <button on.click={game.give_up()}>"Let it fall"</button>
+  </div>
 }

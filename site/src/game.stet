@@ -13,6 +13,10 @@ import ./rules/vector { Vector }
 const aiming_rate = 50.0
 const widest_aim = 80.0
 
+// Time slows as she closes on the marker, since the last curl is too quick for a person's hands.
+const slow_motion_range = 130.0
+const slowest_pace = 0.4
+
 pub type Stage = perched(heading: F64) | diving(dive: Dive, seconds_flown: F64) | over(Review)
 
 // What the player's hands are asking for. Without a `target` to steer for, `bank` steers.
@@ -20,6 +24,7 @@ pub data Steering { bank: F64, target: Vector?, is_turning_head: Bool }
 
 pub var lesson = Lesson.sideways_look
 pub var stage: Stage = :perched(0.0)
+pub var is_paused = false
 
 // This picks the gusts. Each scrap has its own, so its path can't be learned by heart.
 var seed = new_seed()
@@ -54,9 +59,11 @@ pub live snapshot = match @stage {
 fn new_seed() -> Int { Random.below(1_000_000_000) }
 
 pub fn perch(chosen: Lesson) {
+  give_up()
   @lesson = chosen
   @seed = new_seed()
   @stage = :perched(0.0)
+  Window.focus("launch")
 }
 
 pub fn launch() {
@@ -64,10 +71,24 @@ pub fn launch() {
   @stage = :diving(Dive(@course, heading, @seed), 0.0)
 }
 
+pub fn give_up() {
+  if edit @stage is :diving(dive, _) { dive.give_up() }
+  finish_if_over()
+}
+
+pub fn set_paused(is_wanted: Bool) { @is_paused = is_wanted and @is_diving }
+
+task pause_on_blur {
+  loop {
+    await Window.wait_for(["blur"])
+    set_paused(true)
+  }
+}
+
 pub fn advance(seconds: F64, steering: Steering) {
   match @stage {
     :perched(_) => aim(seconds, steering)
-    :diving(_, _) => fly(seconds, steering)
+    :diving(_, _) => if not @is_paused { fly(seconds, steering) }
     :over(review) => replay(seconds, review.longer().seconds())
   }
 }
@@ -81,14 +102,24 @@ fn aim(seconds: F64, steering: Steering) {
 
 fn fly(seconds: F64, steering: Steering) {
   if edit @stage is :diving(dive, seconds_flown) {
-    seconds_flown += seconds
+    seconds_flown += seconds * pace(dive)
     for _ in dive.ticks..ticks_in(seconds_flown) { dive.tick(controls_for(dive.falcon, steering)) }
   }
 
-  if @stage is :diving(dive, _) and dive.flight() is some(flight) { finish(flight) }
+  finish_if_over()
 }
 
-fn finish(flight: Flight) {
+fn pace(dive: Dive) -> F64 {
+  (dive.falcon.position.distance_to(dive.marker.last_seen) / slow_motion_range).clamp(
+    slowest_pace,
+    1.0,
+  )
+}
+
+fn finish_if_over() {
+  :diving(dive, _) = @stage else return
+  flight = dive.flight() else return
+  @is_paused = false
   show_moment(flight.seconds())
   @seconds_since_end = 0.0
   @stage = :over(Review { flight, ghost: fly_straight(@course, @seed) })

@@ -36,7 +36,7 @@ pub fn steering(camera: Camera) -> Steering {
 pub fn press_key(event: KeyEvent) {
   control = control_for(event.code) else return
   if event.ctrl or event.meta or event.alt { return }
-  is_in_use = game.is_diving or (game.is_perched and control != :head)
+  is_in_use = (game.is_diving and not game.is_paused) or (game.is_perched and control != :head)
   if not is_in_use and not @held_keys.has(event.code) { return }
   event.prevent_default()
   @held_keys.add(event.code)

@@ -1,0 +1,21 @@
+// The keys that are pressed once, as against those in hands.stet, which are held.
+import widgets/shortcuts
+import ./game
+
+pub type Command = pause | retry
+
+pub live commands = [
+  shortcuts.Command { id: Command.pause, label: "Pause or resume", keys: "p" },
+  shortcuts.Command { id: Command.retry, label: "Back to the balcony", keys: "r" },
+]
+
+var listener = shortcuts.Listener()
+
+pub fn press_key(event: KeyEvent) {
+  if event.repeat { return }
+  command = @listener.press(event, @commands) else return
+  match command {
+    :pause => game.set_paused(not game.is_paused)
+    :retry => game.perch(game.lesson)
+  }
+}

@@ -1,0 +1,67 @@
+import test_tabs { wait }
+import ./playing { column, heading, open_game, readings, sight }
+
+with test_tabs
+
+test "a pause stops the scrap, the falcon and the guess, and Space resumes" {
+  tab = open_game()
+  tab.click("Launch")
+  wait(1s)
+  tab.press("p")
+  before = (readings(tab), sight(tab))
+  wait(2s)
+  expect (readings(tab), sight(tab)) == before and tab.is_visible("Paused")
+  tab.press("space")
+  wait(1s)
+  expect readings(tab)[1..] == ["×1.00", "14.0 s"] and not tab.is_visible("Paused")
+}
+
+test "there's nothing to pause on the balcony" {
+  tab = open_game()
+  tab.press("p")
+  tab.click("Launch")
+  wait(1s)
+  expect readings(tab)[2] == "15.0 s"
+}
+
+test "leaving the tab pauses the dive, and lets go of the keys" {
+  tab = open_game()
+  tab.click("Launch")
+  tab.key_down("space")
+  wait(1s)
+  tab.hide()
+  wait(30s)
+  tab.show()
+  tab.click("Resume")
+  wait(1s)
+  expect readings(tab)[1..] == ["×1.00", "14.0 s"]
+}
+
+test "letting a scrap fall is a miss, even before the first tick" {
+  tab = open_game()
+  tab.click("Launch")
+  tab.click("Pause")
+  tab.click("Let it fall")
+  wait(200ms)
+  expect heading(tab) == "Missed" and column(tab, 2)[..2] == ["Gave up", "0.00 s"]
+  expect not tab.is_visible("Paused")
+}
+
+test "R goes back to the balcony, even from a pause" {
+  tab = open_game()
+  tab.click("Launch")
+  wait(1s)
+  tab.press("p")
+  tab.press("r")
+  expect readings(tab) == ["0 km/h", "×1.00", "16.0 s"] and tab.is_focused("Launch")
+  expect not tab.is_visible("Paused")
+}
+
+test "time slows as she closes on the marker" {
+  tab = open_game()
+  tab.click("Launch")
+  wait(6s)
+  expect readings(tab)[2] == "10.0 s"
+  wait(2s)
+  expect "8.3 s" < readings(tab)[2] < "8.9 s"
+}
