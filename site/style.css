@@ -33,7 +33,7 @@ body { background: var(--night) }
   display: flex;
   align-items: center;
   gap: 0.5rem 1.5rem;
-  padding: 0.6rem 1.25rem;
+  padding: 0.5rem 1.25rem;
   border-bottom: 1px solid var(--line);
 }
 
@@ -42,6 +42,45 @@ h1 {
   font-size: 1.35rem;
   font-weight: 400;
   font-style: italic;
+  white-space: nowrap;
+}
+
+nav {
+  display: flex;
+  gap: 0.3rem;
+  margin-inline: auto;
+}
+
+.game nav button {
+  flex-direction: column;
+  gap: 0.2rem;
+  width: 2.6rem;
+  height: 2.5rem;
+  padding: 0;
+  border: 1px solid transparent;
+  background: var(--panel);
+  color: var(--mist);
+  line-height: 1;
+}
+
+.game nav button:hover { background: var(--line) }
+.game nav button[aria-current="step"] { border-color: var(--gold); color: var(--cream) }
+
+.pips { display: flex; gap: 2px }
+
+.pips i {
+  width: 6px;
+  height: 7px;
+  border-radius: 6px 0;
+  background: #454c80;
+}
+
+.pips .earned { background: var(--gold) }
+
+.tally {
+  margin: 0;
+  color: var(--mist);
+  font-variant-numeric: tabular-nums;
   white-space: nowrap;
 }
 
@@ -370,6 +409,10 @@ canvas {
   main { grid-template-columns: minmax(0, 1fr) 18.5rem }
   .panel { padding: 1rem }
   .instruments { column-gap: 1rem }
+  .game > header { column-gap: 0.6rem }
+  .game nav button { width: 2.1rem }
+  h1 { font-size: 1rem }
+  .tally { font-size: 0.75rem }
 }
 
 @media (max-height: 30rem) {
@@ -379,8 +422,10 @@ canvas {
 
 @media (max-width: 52rem) and (orientation: portrait), (max-width: 36rem) {
   .game { height: auto; min-height: 100dvh }
-  .game > header { padding-inline: 1rem }
-  h1 { font-size: 1.1rem }
+  .game > header { flex-wrap: wrap; padding-inline: 0.75rem }
+  h1 { margin-right: auto }
+  nav { order: 1; width: 100% }
+  .game nav button { flex: 1; min-width: 0 }
 
   main { grid-template: "sky" max(44svh, 16rem) "strip" auto "panel" 1fr / minmax(0, 1fr) }
   .panel { border-left: 0; gap: 0.7rem }

@@ -6,6 +6,7 @@ import ./hands
 import ./instruments { Instruments }
 import ./sky { Sky }
 import ./timeline { Timeline }
+import ./top_bar { TopBar }
 import ./touch_pad { TouchPad }
 
 view Page() {
@@ -19,7 +20,7 @@ view Page() {
     on.pointerup={hands.release(event)}
     on.pointercancel={hands.release(event)}
   >
-    <header><h1>"The Falcon’s Sideways Look"</h1></header>
+    <TopBar/>
     <main>
       <div class="sky">
         <Sky/>

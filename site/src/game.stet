@@ -1,4 +1,5 @@
 // The state of play: which lesson it is, and how far through it she has got.
+import ./progress
 import ./rules/course { balcony }
 import ./rules/dive { Dive }
 import ./rules/falcon { Controls, Falcon, ticks_in }
@@ -68,6 +69,7 @@ pub fn perch(chosen: Lesson) {
 
 pub fn launch() {
   :perched(heading) = @stage else return
+  progress.record_drop()
   @stage = :diving(Dive(@course, heading, @seed), 0.0)
 }
 
@@ -122,7 +124,9 @@ fn finish_if_over() {
   @is_paused = false
   show_moment(flight.seconds())
   @seconds_since_end = 0.0
-  @stage = :over(Review { flight, ghost: fly_straight(@course, @seed) })
+  review = Review { flight, ghost: fly_straight(@course, @seed) }
+  progress.record_ending(@lesson, review)
+  @stage = :over(review)
 }
 
 fn controls_for(falcon: Falcon, steering: Steering) -> Controls {

@@ -51,3 +51,5 @@ pub fn column(tab: BrowserTab, number: Int) -> List<Text> {
 pub fn number_in(figure: Str) -> F64 {
   figure.replace("%", "").cut(' ').0.to_float() else panic("the figure has no number")
 }
+
+pub fn tally(tab: BrowserTab) -> Text { tab.texts(css(".tally")).join("") }

@@ -1,0 +1,26 @@
+// Keeps the logbook in the browser, where every tab shares it.
+import storage
+import ./rules/feathers { count_feathers }
+import ./rules/lesson { Lesson }
+import ./rules/logbook { Logbook }
+import ./rules/review { Review }
+
+live saved = storage.slot("logbook", Logbook())
+
+// The number of the scrap that this tab has in the air.
+var in_air: Int? = none
+
+pub live logbook = @saved.value
+pub live tally = @logbook.tally(@in_air)
+
+pub fn record_drop() { @in_air = @saved.change(it => it.record_drop()) }
+
+pub fn record_ending(lesson: Lesson, review: Review) {
+  scrap = @in_air.take() else return
+  if not review.flight.is_catch() { return }
+  feathers = count_feathers(review.flight, review.ghost)
+  @saved.change(it => {
+    it.record_catch(scrap)
+    it.award(lesson, feathers)
+  })
+}

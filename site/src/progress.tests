@@ -1,0 +1,72 @@
+import test_tabs { css, wait }
+import ./playing { fly_by_gauge, heading, launch_northward, open_game, tally }
+
+with test_tabs
+
+test "a catch counts once, whatever another tab does meanwhile, and is kept with its feathers" {
+  set_time_limit(180s)
+  tab = open_game()
+  launch_northward(tab)
+  tab.press("p")
+
+  other = open_game()
+  other.click("Launch")
+  other.press("r")
+  other.close()
+  expect tally(tab) == "0 caught · 1 missed"
+
+  tab.click("Resume")
+  fly_by_gauge(tab)
+  expect tally(tab) == "1 caught · 1 missed"
+  tab.click("Replay")
+  tab.press("r")
+  tab.reload()
+  expect tally(tab) == "1 caught · 1 missed" and tab.count(css(".pips .earned")) == 3
+  expect tab.is_visible("1. The sideways look, 3 feathers")
+}
+
+test "a scrap isn't counted while it's in the air, and is one miss when it lands" {
+  tab = open_game()
+  launch_northward(tab)
+  wait(1s)
+  expect tally(tab) == "0 caught · 0 missed"
+  wait(16s)
+  expect tally(tab) == "0 caught · 1 missed"
+  tab.click("Try again")
+  expect tally(tab) == "0 caught · 1 missed"
+}
+
+test "every way of walking out on a dive is one miss, and leaving the balcony is none" {
+  tab = open_game()
+  tab.press("r")
+  tab.click("5. The narrows, 0 feathers")
+  expect heading(tab) == "The narrows" and tally(tab) == "0 caught · 0 missed"
+
+  tab.click("Launch")
+  tab.press("r")
+  tab.click("Launch")
+  tab.click("2. The other eye, 0 feathers")
+  expect tally(tab) == "0 caught · 2 missed"
+  tab.click("Launch")
+  tab.reload()
+  expect tally(tab) == "0 caught · 3 missed"
+}
+
+test "a double click on the sky drops one scrap" {
+  tab = open_game()
+  tab.double_click(css("canvas"))
+  tab.reload()
+  expect tally(tab) == "0 caught · 1 missed"
+}
+
+test "the game goes on when the logbook can't be read or saved" {
+  tab = open_game()
+  tab.store(:local, "logbook", `{"ends":["eaten"]}`)
+  tab.set_storage_full(true)
+  for _ in 0..2 {
+    tab.click("Launch")
+    tab.press("r")
+  }
+
+  expect tally(tab) == "0 caught · 2 missed"
+}
