@@ -8,6 +8,7 @@ import ./sky { Sky }
 import ./timeline { Timeline }
 import ./top_bar { TopBar }
 import ./touch_pad { TouchPad }
+import ./welcome { Welcome }
 
 view Page() {
   <div
@@ -28,10 +29,17 @@ view Page() {
         <TouchPad is_shown={game.is_perched or game.is_diving}/>
       </div>
       <div class="strip">
-        if game.stage is :over(review) { <Timeline review={review}/> } else { <Instruments/> }
+        match game.stage {
+          :welcome(review) | :over(review) => <Timeline review={review}/>
+          else => <Instruments/>
+        }
       </div>
       <aside class="panel" tabindex="-1">
-        if game.stage is :over(review) { <Debrief review={review}/> } else { <Briefing/> }
+        match game.stage {
+          :welcome(_) => <Welcome/>
+          :over(review) => <Debrief review={review}/>
+          else => <Briefing/>
+        }
       </aside>
     </main>
   </div>

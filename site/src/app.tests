@@ -11,6 +11,7 @@ test "the city is painted" {
 test "a dive that goes nowhere near the scrap is a miss, and can be tried again" {
   tab = open_tab("/")
   tab.set_frame_rate(10)
+  tab.click("Step onto the balcony")
   tab.key_down("right")
   wait(2s)
   tab.key_up("right")

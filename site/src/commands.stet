@@ -12,7 +12,7 @@ pub live commands = [
 var listener = shortcuts.Listener()
 
 pub fn press_key(event: KeyEvent) {
-  if event.repeat { return }
+  if event.repeat or not game.has_begun { return }
   command = @listener.press(event, @commands) else return
   match command {
     :pause => game.set_paused(not game.is_paused)

@@ -1,12 +1,13 @@
 // The state of play: which lesson it is, and how far through it she has got.
+import ./playback
 import ./progress
 import ./rules/course { balcony }
 import ./rules/dive { Dive }
 import ./rules/falcon { Controls, Falcon, ticks_in }
-import ./rules/flight { Flight, Snapshot, tick_at }
+import ./rules/flight { Snapshot }
 import ./rules/lesson { Lesson }
 import ./rules/marker { Marker }
-import ./rules/pilot { fly_straight }
+import ./rules/pilot { fly_spiral, fly_straight }
 import ./rules/review { Review }
 import ./rules/vector { Vector }
 
@@ -18,34 +19,30 @@ const widest_aim = 80.0
 const slow_motion_range = 130.0
 const slowest_pace = 0.4
 
-pub type Stage = perched(heading: F64) | diving(dive: Dive, seconds_flown: F64) | over(Review)
+pub type Stage =
+  | welcome(Review)
+  | perched(heading: F64)
+  | diving(dive: Dive, seconds_flown: F64)
+  | over(Review)
 
 // What the player's hands are asking for. Without a `target` to steer for, `bank` steers.
 pub data Steering { bank: F64, target: Vector?, is_turning_head: Bool }
 
-pub var lesson = Lesson.sideways_look
-pub var stage: Stage = :perched(0.0)
+// The page opens on a flight of this lesson, in these gusts.
+const opening_lesson = Lesson.out_of_sight
+const opening_seed = 3
+
+pub var lesson = opening_lesson
+pub var stage: Stage = :welcome(opening_flight())
 pub var is_paused = false
 
 // This picks the gusts. Each scrap has its own, so its path can't be learned by heart.
 var seed = new_seed()
 
-// Once a dive is over, this is the moment of it that's shown.
-pub var replay_seconds = 0.0
-pub var is_replaying = false
-
-// How long ago the dive ended.
-pub var seconds_since_end = 0.0
-
 pub live course = @lesson.course()
+pub live has_begun = @stage is not :welcome(_)
 pub live is_perched = @stage is :perched(_)
 pub live is_diving = @stage is :diving(_, _)
-
-pub live replay_tick = if @stage is :over(review) {
-  tick_at(review.longer().track, @replay_seconds)
-} else {
-  0
-}
 
 // The falcon and her marker as they are now.
 pub live snapshot = match @stage {
@@ -54,7 +51,22 @@ pub live snapshot = match @stage {
     marker: Marker.seen_at(@course.drop_point),
   }
   :diving(dive, _) => Snapshot { falcon: dive.falcon, marker: dive.marker }
-  :over(review) => review.flight.last()
+  :welcome(review) | :over(review) => review.flight.last()
+}
+
+fn opening_flight() -> Review {
+  place = opening_lesson.course()
+  Review {
+    flight: fly_spiral(place, opening_seed, :right),
+    ghost: fly_straight(place, opening_seed),
+  }
+}
+
+// It starts partway through, so that there's a curve to see at once.
+task play_opening_flight {
+  :welcome(review) = @stage else return
+  playback.show_moment(review.flight.seconds() * 0.55)
+  if not Window.matches_media("(prefers-reduced-motion: reduce)") { playback.toggle(review) }
 }
 
 fn new_seed() -> Int { Random.below(1_000_000_000) }
@@ -91,7 +103,7 @@ pub fn advance(seconds: F64, steering: Steering) {
   match @stage {
     :perched(_) => aim(seconds, steering)
     :diving(_, _) => if not @is_paused { fly(seconds, steering) }
-    :over(review) => replay(seconds, review.longer().seconds())
+    :welcome(review) | :over(review) => playback.advance(seconds, review)
   }
 }
 
@@ -122,33 +134,13 @@ fn finish_if_over() {
   :diving(dive, _) = @stage else return
   flight = dive.flight() else return
   @is_paused = false
-  show_moment(flight.seconds())
-  @seconds_since_end = 0.0
   review = Review { flight, ghost: fly_straight(@course, @seed) }
   progress.record_ending(@lesson, review)
+  playback.show_ending(review)
   @stage = :over(review)
 }
 
 fn controls_for(falcon: Falcon, steering: Steering) -> Controls {
   bank = steering.target.map(target => falcon.bank_toward(falcon.position.angle_to(target)))
   Controls { bank: bank else steering.bank, is_turning_head: steering.is_turning_head }
-}
-
-fn replay(seconds: F64, length: F64) {
-  @seconds_since_end += seconds
-  if not @is_replaying { return }
-  @replay_seconds = min(@replay_seconds + seconds, length)
-  @is_replaying = @replay_seconds < length
-}
-
-pub fn show_moment(seconds: F64) {
-  @replay_seconds = seconds
-  @is_replaying = false
-}
-
-// It plays on from where it was paused, or from the start if her own flight is already over.
-pub fn toggle_replay() {
-  :over(review) = @stage else return
-  if not @is_replaying and @replay_seconds >= review.flight.seconds() { @replay_seconds = 0.0 }
-  @is_replaying = not @is_replaying
 }

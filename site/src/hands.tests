@@ -13,7 +13,10 @@ fn open_on_phone() -> BrowserTab {
   tab.resize(390, 760)
   tab.visit("/")
   tab.set_frame_rate(10)
-  wait(300ms)
+  tab.tap("Step onto the balcony")
+
+  // Launch appears in the same place, and a tap that came sooner would be taken for a double tap.
+  wait(1s)
   tab
 }
 

@@ -7,6 +7,7 @@ pub fn open_game() -> BrowserTab {
   tab = open_tab("/")
   tab.resize(900, 500)
   tab.set_frame_rate(10)
+  tab.click("Step onto the balcony")
   wait(300ms)
   tab
 }

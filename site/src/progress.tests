@@ -23,6 +23,8 @@ test "a catch counts once, whatever another tab does meanwhile, and is kept with
   tab.reload()
   expect tally(tab) == "1 caught · 1 missed" and tab.count(css(".pips .earned")) == 3
   expect tab.is_visible("1. The sideways look, 3 feathers")
+  tab.click("Go on with “The other eye”")
+  expect heading(tab) == "The other eye"
 }
 
 test "a scrap isn't counted while it's in the air, and is one miss when it lands" {

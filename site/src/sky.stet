@@ -7,6 +7,7 @@ import ./picture/pen { Pen, look_through }
 import ./picture/replay { draw_burst, draw_replay }
 import ./picture/scene
 import ./picture/streets { make_streets }
+import ./playback
 import ./rules/course { balcony }
 import ./rules/falcon { tick_seconds }
 import ./rules/flight { snapshot_at }
@@ -58,7 +59,8 @@ fn wanted_camera(size: Vector) -> Camera {
       height = 1.0 - seconds_flown / F64(dive.course.fall_seconds)
       Camera { ..Camera.framing([now.falcon.position, now.marker.last_seen], 175.0, size), height }
     }
-    :over(review) => Camera.framing(review.flight.path() + review.ghost.path(), 90.0, size)
+    :welcome(review) | :over(review) =>
+      Camera.framing(review.flight.path() + review.ghost.path(), 90.0, size)
   }
 }
 
@@ -73,11 +75,11 @@ fn draw_stage(pen: Pen, camera: Camera, clock: F64) {
       seconds = shown_seconds(seconds_flown)
       scene.draw_dive(pen, camera, game.course, dive.track, seconds, has_guide)
     }
-    :over(review) => {
-      draw_replay(pen, camera, game.course, review, game.replay_seconds)
+    :welcome(review) | :over(review) => {
+      draw_replay(pen, camera, game.course, review, playback.seconds)
       flight = review.flight
-      if flight.is_catch() {
-        draw_burst(pen, camera, flight.last().falcon.position, game.seconds_since_end)
+      if flight.is_catch() and playback.since_ending is some(age) {
+        draw_burst(pen, camera, flight.last().falcon.position, age)
       }
     }
   }

@@ -1,20 +1,20 @@
 // The strip under the sky after a dive: both birds' speeds over time, which is also the replay's
 // slider.
 import icons { Icon }
-import ./game
+import ./playback
 import ./rules/falcon { tick_seconds }
-import ./rules/flight { Flight }
+import ./rules/flight { Flight, tick_at }
 import ./rules/review { Review, kilometers_an_hour }
 
 // The chart's top edge, in meters a second. Across it, one unit is one tick.
 const chart_height = 80.0
 
 pub view Timeline(review: Review) {
-  ticks = review.longer().ticks()
+  tick = tick_at(review.longer().track, playback.seconds)
 
   <div class="timeline">
-    <button on.click={game.toggle_replay()}>
-      if game.is_replaying {
+    <button on.click={playback.toggle(review)}>
+      if playback.is_playing {
         <Icon name={icons.pause}/>"Pause"
       } else {
         <Icon name={icons.play}/>"Replay"
@@ -25,17 +25,17 @@ pub view Timeline(review: Review) {
       <input
         type="range"
         aria-label="Moment of the replay"
-        aria-valuetext="{game.replay_seconds.to_fixed(2)} seconds"
+        aria-valuetext="{playback.seconds.to_fixed(2)} seconds"
         min="0"
-        max={ticks}
-        value={game.replay_tick}
-        on.input={game.show_moment(F64(value) * tick_seconds)}
+        max={review.longer().ticks()}
+        value={tick}
+        on.input={playback.show_moment(F64(value) * tick_seconds)}
       />
     </div>
     <div class="speeds">
-      <small>"Speed at {game.replay_seconds.to_fixed(1)} s"</small>
-      <span class="hers">{speed_at(review.flight, game.replay_tick)}</span>
-      <span class="ghosts">{speed_at(review.ghost, game.replay_tick)}</span>
+      <small>"Speed at {playback.seconds.to_fixed(1)} s"</small>
+      <span class="hers">{speed_at(review.flight, tick)}</span>
+      <span class="ghosts">{speed_at(review.ghost, tick)}</span>
     </div>
   </div>
 }

@@ -9,9 +9,7 @@ pub view TopBar() {
     <nav aria-label="Lessons">
       for lesson in Lesson.all { <LessonButton lesson={lesson}/> }
     </nav>
-    <p class="tally">
-      "{progress.tally.catches} caught · {progress.tally.misses} missed"
-    </p>
+    <p class="tally">"{progress.tally.catches} caught · {progress.tally.misses} missed"</p>
   </header>
 }
 
@@ -20,7 +18,7 @@ view LessonButton(lesson: Lesson) {
 
   <button
     aria-label="{lesson.number()}. {lesson.title}, {feathers.with_noun("feather", "feathers")}"
-    aria-current={if lesson == game.lesson { "step" } else { "false" }}
+    aria-current={if game.has_begun and lesson == game.lesson { "step" } else { "false" }}
     on.click={game.perch(lesson)}
   >
     "{lesson.number()}"

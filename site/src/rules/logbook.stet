@@ -42,6 +42,11 @@ pub fn Logbook.feathers(self, lesson: Lesson) -> FeatherCount {
   @feathers_by_lesson.get(lesson.name) else 0
 }
 
+// The first lesson in which she has never made a catch, or else the last one.
+pub fn Logbook.first_unfinished(self) -> Lesson {
+  Lesson.all.first_where(lesson => @feathers(lesson) == 0) else Lesson.all[Lesson.all.size - 1]
+}
+
 pub fn Logbook.award(edit self, lesson: Lesson, feathers: FeatherCount) {
   claim @feathers(lesson) == max(old @feathers(lesson), feathers)
   claim every other: Lesson { other == lesson or @feathers(other) == old @feathers(other) }

@@ -1,0 +1,25 @@
+// The panel that the page opens with, beside a flight that shows the idea.
+import ./game
+import ./progress
+
+pub view Welcome() {
+  lesson = progress.logbook.first_unfinished()
+
+  <p class="eyebrow">"Flying lessons for a city peregrine"</p>
+  <h2>"The long way round is quicker"</h2>
+  <p class="advice">
+    "A falcon’s sharpest sight points 40° to each side of her beak. To watch her food and fly straight at it, she has to turn her head, and that triples her drag. That’s the "
+    <span class="ghosts">"blue ghost"</span>
+    "."
+  </p>
+  <p class="advice">
+    "So she keeps her head straight, holds the food in that narrow band, and curves in on a "
+    <span class="hers">"gold spiral"</span>
+    ". Her parents are about to drop some. Teach her."
+  </p>
+  <div class="actions">
+    <button class="primary" autofocus on.click={game.perch(lesson)}>
+      if lesson.number() == 1 { "Step onto the balcony" } else { "Go on with “{lesson.title}”" }
+    </button>
+  </div>
+}
