@@ -55,7 +55,7 @@ view Choices(is_catch: Bool) {
       autofocus={next is none}
       on.click={game.perch(game.lesson)}
     >
-      "Try again"
+      if game.lesson == :open_sky { "Another city" } else { "Try again" }
     </button>
     if next is some(lesson) {
       <button class="primary" autofocus on.click={game.perch(lesson)}>"Next lesson"</button>

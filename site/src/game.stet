@@ -39,7 +39,7 @@ pub var is_paused = false
 // This picks the gusts. Each scrap has its own, so its path can't be learned by heart.
 var seed = new_seed()
 
-pub live course = @lesson.course()
+pub live course = @lesson.course(@seed)
 pub live has_begun = @stage is not :welcome(_)
 pub live is_perched = @stage is :perched(_)
 pub live is_diving = @stage is :diving(_, _)
@@ -55,7 +55,7 @@ pub live snapshot = match @stage {
 }
 
 fn opening_flight() -> Review {
-  place = opening_lesson.course()
+  place = opening_lesson.course(opening_seed)
   Review {
     flight: fly_spiral(place, opening_seed, :right),
     ghost: fly_straight(place, opening_seed),

@@ -65,3 +65,13 @@ test "time slows as she closes on the marker" {
   wait(2s)
   expect "8.3 s" < readings(tab)[2] < "8.9 s"
 }
+
+test "the open sky is the last lesson, and offers another city" {
+  tab = open_game()
+  tab.click("9. Open sky, 0 feathers")
+  tab.click("Launch")
+  tab.press("p")
+  tab.click("Let it fall")
+  tab.click("Another city")
+  expect heading(tab) == "Open sky" and tab.is_visible("Launch")
+}

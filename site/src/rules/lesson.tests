@@ -4,9 +4,12 @@ import ./flight { Flight }
 import ./pilot { Eye, fly, fly_spiral, fly_straight, hold_in_band }
 import ./tower { clear_distance }
 
+// The open sky has tests of its own.
+const set_lessons = Lesson.all.filter(lesson => lesson != :open_sky)
+
 // The flight that each lesson's advice describes.
 fn as_advised(lesson: Lesson, seed: Int) -> Flight {
-  course = lesson.course()
+  course = lesson.course(seed)
   match lesson {
     :other_eye | :downtown => fly_spiral(course, seed, :left)
     :change_of_eye => fly(course, seed, -40.0, dive => {
@@ -17,12 +20,12 @@ fn as_advised(lesson: Lesson, seed: Int) -> Flight {
 }
 
 test "following the advice earns all three feathers" {
-  (lesson, seed) = (each(Lesson.all), each(0..25))
-  expect count_feathers(as_advised(lesson, seed), fly_straight(lesson.course(), seed)) == 3
+  (lesson, seed) = (each(set_lessons), each(0..25))
+  expect count_feathers(as_advised(lesson, seed), fly_straight(lesson.course(seed), seed)) == 3
 }
 
 test "the drop can be seen from the balcony" {
-  course = each(Lesson.all).course()
+  course = each(set_lessons).course(0)
   distance = balcony.distance_to(course.drop_point)
   expect clear_distance(course.towers, balcony, balcony.angle_to(course.drop_point), distance)
     == distance
@@ -36,17 +39,17 @@ test "the spirals that the advice warns of do meet a tower" {
     (:change_of_eye, :left),
     (:change_of_eye, :right),
   ] {
-    expect fly_spiral(lesson.course(), seed, eye).outcome == :missed(:tower)
+    expect fly_spiral(lesson.course(seed), seed, eye).outcome == :missed(:tower)
   }
 }
 
 test "the ghost makes her catch in the first lesson, and runs out of time in the long stoop" {
   seed = each(0..25)
-  expect fly_straight(Lesson.sideways_look.course(), seed).is_catch()
-  expect fly_straight(Lesson.long_stoop.course(), seed).outcome == :missed(:fell)
+  expect fly_straight(Lesson.sideways_look.course(seed), seed).is_catch()
+  expect fly_straight(Lesson.long_stoop.course(seed), seed).outcome == :missed(:fell)
 }
 
 test "a tower hides the scrap for over a second in the lesson that promises it" {
-  flight = fly_spiral(Lesson.out_of_sight.course(), each(0..25), each(Eye.all))
+  flight = fly_spiral(courses.out_of_sight, each(0..25), each(Eye.all))
   expect flight.track.count(snapshot => snapshot.look() == :blind) > 50
 }
