@@ -1,3 +1,4 @@
+import widgets/tooltips
 import ./briefing { Briefing, PauseNotice }
 import ./commands
 import ./debrief { Debrief }
@@ -5,6 +6,7 @@ import ./game
 import ./hands
 import ./instruments { Instruments }
 import ./sky { Sky }
+import ./sound
 import ./timeline { Timeline }
 import ./top_bar { TopBar }
 import ./touch_pad { TouchPad }
@@ -17,6 +19,7 @@ view Page() {
       hands.press_key(event)
       commands.press_key(event)
     }
+    on.click={sound.wake()}
     on.keyup={hands.release_key(event)}
     on.pointerup={hands.release(event)}
     on.pointercancel={hands.release(event)}
@@ -42,5 +45,6 @@ view Page() {
         }
       </aside>
     </main>
+    <tooltips.Tooltips/>
   </div>
 }

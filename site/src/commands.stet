@@ -1,12 +1,14 @@
 // The keys that are pressed once, as against those in hands.stet, which are held.
 import widgets/shortcuts
 import ./game
+import ./sound
 
-pub type Command = pause | retry
+pub type Command = pause | retry | toggle_sound
 
 pub live commands = [
   shortcuts.Command { id: Command.pause, label: "Pause or resume", keys: "p" },
   shortcuts.Command { id: Command.retry, label: "Back to the balcony", keys: "r" },
+  shortcuts.Command { id: Command.toggle_sound, label: "Sound on or off", keys: "m" },
 ]
 
 var listener = shortcuts.Listener()
@@ -17,5 +19,6 @@ pub fn press_key(event: KeyEvent) {
   match command {
     :pause => game.set_paused(not game.is_paused)
     :retry => game.perch(game.lesson)
+    :toggle_sound => sound.toggle()
   }
 }

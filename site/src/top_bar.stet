@@ -1,7 +1,9 @@
 // The title, the lessons with their feathers, and the count of catches and misses.
+import icons { Icon }
 import ./game
 import ./progress
 import ./rules/lesson { Lesson }
+import ./sound
 
 pub view TopBar() {
   <header>
@@ -10,6 +12,9 @@ pub view TopBar() {
       for lesson in Lesson.all { <LessonButton lesson={lesson}/> }
     </nav>
     <p class="tally">"{progress.tally.catches} caught · {progress.tally.misses} missed"</p>
+    <button class="icon" aria-label="Sound" aria-pressed={sound.is_on} data-tip="Sound" on.click={sound.toggle()}>
+      <Icon name={if sound.is_on { icons.volume_2 } else { icons.volume_x }}/>
+    </button>
   </header>
 }
 
@@ -19,6 +24,7 @@ view LessonButton(lesson: Lesson) {
   <button
     aria-label="{lesson.number()}. {lesson.title}, {feathers.with_noun("feather", "feathers")}"
     aria-current={if game.has_begun and lesson == game.lesson { "step" } else { "false" }}
+    data-tip={lesson.title}
     on.click={game.perch(lesson)}
   >
     "{lesson.number()}"
