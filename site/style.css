@@ -181,6 +181,7 @@ canvas {
 .actions {
   display: flex;
   gap: 0.6rem;
+  padding-block: 0.2rem;
 }
 
 .actions button {
@@ -191,7 +192,7 @@ canvas {
 
 .controls {
   display: grid;
-  grid-template-columns: auto 1fr;
+  grid-template-columns: 3.2rem 1fr;
   gap: 0.55rem 0.9rem;
   padding-top: 1rem;
   border-top: 1px solid var(--line);
@@ -207,6 +208,44 @@ canvas {
 
 .controls kbd { color: var(--cream) }
 .controls kbd + kbd { margin-left: 0.2rem }
+
+.panel .shortcuts { grid-template-columns: 1fr; gap: 0.3rem; padding-top: 0; border: 0 }
+.panel .shortcuts > div { display: grid; grid-template-columns: 3.2rem 1fr; gap: 0.9rem; padding: 0; border: 0 }
+.panel .shortcuts dt { order: 1 }
+
+.portrait { --lit: var(--gold); width: 100% }
+.panel > .portrait { flex: 1 0 7rem; max-height: 15rem }
+.portrait.head-turned { --lit: var(--coral) }
+.portrait .course { fill: none; stroke: var(--mist); stroke-dasharray: 2 3; opacity: 0.6 }
+.portrait .wings { fill: #a8643a; stroke: var(--cream); stroke-linejoin: round }
+.portrait .back { fill: #f6dfba }
+.portrait .crown { fill: var(--cream) }
+.portrait .beak { fill: #ffc23d }
+.portrait .eyes { fill: none; stroke: #2a1c2c; stroke-width: 3.4; stroke-linecap: round }
+.portrait .band { fill: var(--mist); opacity: 0.2 }
+.portrait.has-scrap .holding { fill: var(--lit); opacity: 0.85 }
+.portrait .scrap { fill: none; stroke: var(--mist); stroke-width: 1.5; stroke-dasharray: 2 2 }
+.portrait.has-scrap .scrap { fill: #e8452f; stroke: var(--night); stroke-dasharray: none }
+
+.portrait.ghostly { --lit: var(--ghost) }
+.ghostly .wings { fill: #2f6478; stroke: var(--ghost) }
+.ghostly .back { fill: #63b9c4 }
+.ghostly .crown { fill: #b9f6f8 }
+
+.postures {
+  display: grid;
+  grid-template-columns: 1fr 1fr;
+  gap: 0.6rem;
+}
+
+.postures figure {
+  margin: 0;
+  padding: 0.6rem 0;
+  border-radius: var(--radius);
+  background: var(--night);
+}
+
+.postures figcaption { display: grid; margin: 0.3rem 0 0; color: inherit; text-align: center }
 
 /* The strip under the sky */
 
@@ -430,6 +469,7 @@ canvas {
   main { grid-template: "sky" max(44svh, 16rem) "strip" auto "panel" 1fr / minmax(0, 1fr) }
   .panel { border-left: 0; gap: 0.7rem }
   .panel h2 { font-size: 1.5rem }
+  .panel > .portrait { display: none }
   .panel > :is(.eyebrow, h2, .actions) { order: -1 }
   .strip { padding-inline: 1rem }
 

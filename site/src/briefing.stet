@@ -2,6 +2,7 @@
 import widgets/shortcuts
 import ./commands
 import ./game
+import ./portrait { Portrait }
 import ./rules/lesson { Lesson }
 
 pub view LessonNumber() {
@@ -19,9 +20,14 @@ pub view Briefing() {
       <button disabled={game.is_paused} on.click={game.set_paused(true)}>"Pause"</button>
     }
   </div>
+  <Portrait
+    head={game.snapshot.falcon.head}
+    bearing={game.snapshot.falcon.bearing_of(game.snapshot.marker.last_seen)}
+    has_scrap={game.has_scrap}
+  />
   <dl class="controls for-mouse">
     <dt><kbd>"←"</kbd> <kbd>"→"</kbd></dt>
-    <dd>"Aim, and then bank. Or lead her with the mouse, and click to launch."</dd>
+    <dd>"Aim, and then bank. Or lead her with the mouse, and click the sky to launch."</dd>
     <dt><kbd>"Space"</kbd></dt>
     <dd>"Hold it, or the mouse button, to turn her head toward the scrap. That adds drag."</dd>
   </dl>

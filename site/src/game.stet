@@ -9,6 +9,7 @@ import ./rules/lesson { Lesson }
 import ./rules/marker { Marker }
 import ./rules/pilot { fly_spiral, fly_straight }
 import ./rules/review { Review }
+import ./rules/sight { can_see }
 import ./rules/vector { Vector }
 
 // On the balcony she turns this many degrees a second, and can't face back toward the wall.
@@ -52,6 +53,13 @@ pub live snapshot = match @stage {
   }
   :diving(dive, _) => Snapshot { falcon: dive.falcon, marker: dive.marker }
   :welcome(review) | :over(review) => review.flight.last()
+}
+
+// On the balcony she always knows where the scrap is, so there this says whether she'd keep it.
+pub live has_scrap = if @stage is :perched(heading) {
+  can_see(balcony, heading, @course.drop_point, @course.towers)
+} else {
+  @snapshot.marker.is_in_sight()
 }
 
 fn opening_flight() -> Review {

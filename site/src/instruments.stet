@@ -3,18 +3,13 @@ import ./game
 import ./rules/drag { drag_percent }
 import ./rules/falcon { tick_seconds }
 import ./rules/review { kilometers_an_hour }
-import ./rules/sight { band_angle, band_half_width, can_see }
+import ./rules/sight { band_angle, band_half_width }
 
 // The gauge runs this many degrees to either side of her course.
 const gauge_range = 120.0
 
 live falcon = game.snapshot.falcon
 live marker = game.snapshot.marker
-
-// On the balcony she always knows where the scrap is, so there the question is whether she'd keep
-// it.
-live has_scrap = @marker.is_in_sight()
-  and can_see(@falcon.position, @falcon.gaze(), @marker.last_seen, game.course.towers)
 
 live seconds_flown = if game.stage is :diving(dive, _) {
   F64(dive.ticks) * tick_seconds
@@ -24,10 +19,10 @@ live seconds_flown = if game.stage is :diving(dive, _) {
 
 fn sight_report() -> Text {
   if game.is_perched {
-    return if @has_scrap { "Lined up" } else { "Turn until a band lights up" }
+    return if game.has_scrap { "Lined up" } else { "Turn until a band lights up" }
   }
 
-  if not @has_scrap {
+  if not game.has_scrap {
     return "Guessing, within {@marker.radius().ceil().to_fixed(0)} m"
   }
 
@@ -35,7 +30,7 @@ fn sight_report() -> Text {
 }
 
 pub view Instruments() {
-  <div class="instruments" class.has-scrap={@has_scrap} class.head-turned={@falcon.head != 0}>
+  <div class="instruments" class.has-scrap={game.has_scrap} class.head-turned={@falcon.head != 0}>
     <div class="sight">
       <p>{sight_report()}</p>
       <Gauge/>

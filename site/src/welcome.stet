@@ -1,5 +1,6 @@
 // The panel that the page opens with, beside a flight that shows the idea.
 import ./game
+import ./portrait { Portrait }
 import ./progress
 
 pub view Welcome() {
@@ -21,5 +22,15 @@ pub view Welcome() {
     <button class="primary" autofocus on.click={game.perch(lesson)}>
       if lesson.number() == 1 { "Step onto the balcony" } else { "Go on with “{lesson.title}”" }
     </button>
+  </div>
+  <div class="postures">
+    <figure class="ghosts">
+      <Portrait head={-40} bearing={0.0} has_scrap={true} class="ghostly"/>
+      <figcaption>"Head turned" <small>"156 km/h"</small></figcaption>
+    </figure>
+    <figure class="hers">
+      <Portrait head={0} bearing={40.0} has_scrap={true}/>
+      <figcaption>"Head straight" <small>"270 km/h"</small></figcaption>
+    </figure>
   </div>
 }

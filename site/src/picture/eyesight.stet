@@ -108,7 +108,7 @@ fn draw_guess(pen: Pen, camera: Camera, marker: Marker) {
   // Steps of the golden angle scatter the specks evenly.
   for speck in 1..=48 {
     offset = toward(F64(speck) * 137.5 + radius) * (radius * (F64(speck) / 52.0).sqrt())
-    fill_circle(pen, place + offset, camera.pixels(1.2), cream.css(0.55))
+    fill_circle(pen, place + offset, camera.pixels(1.2), cream.css(min(radius / 50.0, 0.55)))
   }
 
   pen.save()

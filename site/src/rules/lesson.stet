@@ -21,15 +21,15 @@ pub fn Lesson.next(self) -> Lesson? { Lesson.all.get(Int(self) + 1) }
 pub fn Lesson.advice(self) -> Str {
   match self {
     :sideways_look => "Don’t aim at the scrap. Turn until a band of sight lights it up, then launch, and keep banking so that it stays there."
-    :other_eye => "She has a band for each eye, so there are always two spirals. Towers stand in the northern one."
+    :other_eye => "She has a band for each eye, so there are always two spirals. Towers block the upper one. Only their sunlit tops reach her height."
     :restless_scrap => "The wind is up, and a guess goes stale fast. If you lose the scrap, turn her head for a moment to find it."
     :out_of_sight => "A tower will slide between her and the scrap. Hold your curve while the guess spreads, and she’ll pick it up again."
-    :narrows => "The only good spiral threads a gap to the north. Each band has some width, so use its edges to line up."
-    :change_of_eye => "Neither spiral is clear all the way. Set off to the north, then swing right and pass the scrap to her other eye."
+    :narrows => "The only good spiral threads a gap on her left. Each band has some width, so use its edges to line up."
+    :change_of_eye => "Neither spiral is clear all the way. Set off to the left, then swing right and pass the scrap to her other eye."
     :long_stoop =>
       "It’s a long way, and the street comes up just too soon for a bird with her head turned."
     :downtown => "Gusts, blind spots and tight corners. Read the towers from the balcony, and choose your side."
-    :open_sky => "No more lessons. Every scrap falls in a new city, and there’s always a spiral that gets through."
+    :open_sky => "She’s on her own now. Every scrap falls in a new city, and there’s always a spiral that gets through."
   }
 }
 
