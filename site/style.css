@@ -23,7 +23,7 @@ body { background: var(--night) }
 
 .game {
   display: grid;
-  grid-template-rows: auto minmax(0, 1fr);
+  grid-template: auto minmax(0, 1fr) / minmax(0, 1fr);
   height: 100dvh;
   background: var(--night);
   color: var(--cream);
@@ -42,6 +42,8 @@ h1 {
   font-size: 1.35rem;
   font-weight: 400;
   font-style: italic;
+  overflow: hidden;
+  text-overflow: ellipsis;
   white-space: nowrap;
 }
 
@@ -269,7 +271,7 @@ canvas {
 .instruments.has-scrap { --lit: var(--gold) }
 .instruments.has-scrap.head-turned { --lit: var(--coral) }
 
-.sight { flex: 0 1 30rem }
+.sight { flex: 0 1 30rem; min-width: 0 }
 
 .sight p {
   margin: 0 0 0.3rem;
@@ -457,12 +459,15 @@ canvas {
 @media (max-height: 30rem) {
   .strip { min-height: 3.75rem; padding-block: 0.2rem }
   .chart { height: 3rem; overflow: hidden }
+  .speeds, .sight p { font-size: 0.8rem }
+  .instruments dl { grid-template-columns: 4.8rem 3.4rem 3.2rem }
+  .instruments dd { font-size: 0.95rem }
 }
 
 @media (max-width: 52rem) and (orientation: portrait), (max-width: 36rem) {
   .game { height: auto; min-height: 100dvh }
   .game > header { flex-wrap: wrap; padding-inline: 0.75rem }
-  h1 { margin-right: auto }
+  h1 { flex: 1 }
   nav { order: 1; width: 100% }
   .game nav button { flex: 1; min-width: 0 }
 

@@ -15,6 +15,7 @@ import ./welcome { Welcome }
 view Page() {
   <div
     class="game dark"
+    role="presentation"
     on.keydown={
       hands.press_key(event)
       commands.press_key(event)

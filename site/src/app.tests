@@ -1,23 +1,25 @@
-import test_tabs { css, open_tab, wait }
+import test_tabs { css, open_tab }
 
 with test_tabs
 
-test "the city is painted" {
+test "no run of clicks and keys breaks the page" {
+  set_time_limit(180s)
   tab = open_tab("/")
-  wait(100ms)
-  expect tab.color_at(css("canvas"), 20.0, 20.0).a == 255
+  tab.resize(900, 500)
+  tab.set_frame_rate(4)
+  tab.run_random_steps(60)
 }
 
-test "a dive that goes nowhere near the scrap is a miss, and can be tried again" {
+test "the page fits phones, tablets and desktops, before and after a dive" {
+  set_time_limit(120s)
+  (width, height) = each((320, 640), (667, 375), (820, 1100), (1440, 900))
   tab = open_tab("/")
-  tab.set_frame_rate(10)
-  tab.click("Step onto the balcony")
-  tab.key_down("right")
-  wait(2s)
-  tab.key_up("right")
-  tab.click("Launch")
-  wait(17s)
-  expect tab.texts(css("h2")) == ["Missed"]
-  tab.click("Try again")
-  expect tab.is_visible("Launch")
+  tab.resize(width, height)
+  for step in ["Step onto the balcony", "Launch", "Pause", "Let it fall"] {
+    expect not tab.overflows_horizontally(css("html"))
+    tab.press_in(step, "enter")
+  }
+
+  expect tab.is_visible("Missed") and not tab.overflows_horizontally(css("html"))
+  expect not tab.overflows_horizontally(css(".panel"))
 }

@@ -21,7 +21,7 @@ pub view Debrief(review: Review) {
   <h2>
     if review.flight.is_catch() { "Caught!" } else { "Missed" }
   </h2>
-  <p class="verdict">{review.verdict()}</p>
+  <p id="verdict" class="verdict">{review.verdict()}</p>
   <Choices is_catch={review.flight.is_catch()}/>
   <ul class="goals">
     for feather in Feather.all {
@@ -49,7 +49,7 @@ pub view Debrief(review: Review) {
 view Choices(is_catch: Bool) {
   next = if is_catch { game.lesson.next() } else { none }
 
-  <div class="actions">
+  <div class="actions" role="group" aria-labelledby="verdict">
     <button
       class.primary={next is none}
       autofocus={next is none}

@@ -12,7 +12,13 @@ pub view TopBar() {
       for lesson in Lesson.all { <LessonButton lesson={lesson}/> }
     </nav>
     <p class="tally">"{progress.tally.catches} caught · {progress.tally.misses} missed"</p>
-    <button class="icon" aria-label="Sound" aria-pressed={sound.is_on} data-tip="Sound" on.click={sound.toggle()}>
+    <button
+      class="icon"
+      aria-label="Sound"
+      aria-pressed={sound.is_on}
+      data-tip="Sound"
+      on.click={sound.toggle()}
+    >
       <Icon name={if sound.is_on { icons.volume_2 } else { icons.volume_x }}/>
     </button>
   </header>

@@ -1,0 +1,92 @@
+// These read the canvas back. Each works out for itself where the camera must be.
+import test_tabs { BrowserTab, TestColor, css, wait }
+import ./playing { hold, open_game }
+
+with test_tabs
+
+// The color at a place in the city, when the camera shows `span` meters across from `middle`.
+fn color(tab: BrowserTab, middle: Vector, span: Vector, place: Vector) -> TestColor {
+  box = tab.bounding_box(css("canvas"))
+  offset = (place - middle) * min(box.width / span.x, box.height / span.y)
+  tab.color_at(css("canvas"), box.width / 2.0 + offset.x, box.height / 2.0 + offset.y)
+}
+
+fn is_scrap_red(pixel: TestColor) -> Bool { pixel == TestColor { r: 232, g: 69, b: 47, a: 255 } }
+
+// From the balcony, the first lesson's 520 m are framed with 110 m to spare on every side.
+fn from_balcony(tab: BrowserTab, x: F64, y: F64) -> TestColor {
+  color(tab, Vector { x: 260.0 }, Vector { x: 740.0, y: 470.0 }, Vector { x, y })
+}
+
+test "the scrap and the towers are drawn where they are, and a band lights up when it's on the scrap" {
+  tab = open_game()
+  wait(3s)
+  expect is_scrap_red(from_balcony(tab, 520.0, 0.0))
+
+  // One tower's east wall is at x = 125.
+  expect from_balcony(tab, 121.0, -200.0).r > 190 and from_balcony(tab, 130.0, -200.0).r < 130
+
+  unlit = from_balcony(tab, 200.0, 0.0)
+  hold(tab, "left", 800ms)
+  lit = from_balcony(tab, 200.0, 0.0)
+  expect unlit.b > unlit.r and lit.r > lit.b + 20
+}
+
+// Three seconds straight into the third lesson, she's at x = 161, and the guess is 42 m each way
+// from x = 520. The camera frames the two with 175 m to spare.
+fn while_guessing(tab: BrowserTab, x: F64, y: F64) -> TestColor {
+  color(tab, Vector { x: 340.0 }, Vector { x: 710.0, y: 350.0 }, Vector { x, y })
+}
+
+fn fly_blind(tab: BrowserTab) -> List<TestColor> {
+  tab.click("3. A restless scrap, 0 feathers")
+  tab.click("Launch")
+  wait(3s)
+  tab.press("p")
+  wait(5s)
+  List.filled_by(
+    9,
+    spot => while_guessing(tab, 490.0 + F64(spot % 3) * 30.0, F64(spot / 3 - 1) * 30.0),
+  )
+}
+
+test "the picture of a guess is the same wherever the scrap has really gone" {
+  set_time_limit(120s)
+  tab = open_game()
+  first = fly_blind(tab)
+  expect fly_blind(tab) == first
+  expect while_guessing(tab, 520.0, 36.0).b > while_guessing(tab, 520.0, 48.0).b + 15
+}
+
+// She flies straight at 35 degrees to the left, until a tower stops her at y = -232. The ghost's
+// path runs east to about (521, 38), and the camera frames both with 90 m to spare. A line is thin,
+// so this looks a few meters to each side.
+fn has_line(tab: BrowserTab, x: F64, y: F64, wanted: TestColor) -> Bool {
+  [-3.0, -1.5, 0.0, 1.5, 3.0].any(nudge => {
+    pixel = color(
+      tab,
+      Vector { x: 260.5, y: -97.0 },
+      Vector { x: 701.0, y: 450.0 },
+      Vector { x, y: y + nudge },
+    )
+    (pixel.r - wanted.r).abs() + (pixel.g - wanted.g).abs() + (pixel.b - wanted.b).abs() < 40
+  })
+}
+
+test "the replay draws her trail in the color of her sight, and the ghost's in blue, as far as each has got" {
+  set_time_limit(120s)
+  (gold, mist) = (TestColor { r: 255, g: 210, b: 122 }, TestColor { r: 169, g: 180, b: 230 })
+  blue = TestColor { r: 127, g: 233, b: 238 }
+  tab = open_game()
+  hold(tab, "left", 700ms)
+  tab.click("Launch")
+  wait(11s)
+  expect tab.is_visible("Met a tower")
+  expect has_line(tab, 60.0, -42.0, gold) and has_line(tab, 250.0, -175.0, mist)
+  expect has_line(tab, 200.0, 3.0, blue)
+
+  tab.type("Moment of the replay", "150")
+  wait(200ms)
+  expect has_line(tab, 60.0, -42.0, gold) and not has_line(tab, 250.0, -175.0, mist)
+  expect has_line(tab, 60.0, 0.0, blue) and not has_line(tab, 200.0, 3.0, blue)
+}
