@@ -100,9 +100,9 @@ canvas {
   position: absolute;
   width: 100%;
   height: 100%;
-  touch-action: none;
-  cursor: crosshair;
 }
+
+canvas.steering { touch-action: none; cursor: crosshair }
 
 .pause-notice {
   position: absolute;

@@ -18,6 +18,7 @@ const longest_frame = 100.0
 
 pub view Sky() {
   <canvas
+    class.steering={game.is_perched or game.is_diving}
     role="img"
     aria-label="The city from above"
     on.mount={await animate(element)}

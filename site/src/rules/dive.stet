@@ -63,6 +63,11 @@ pub fn Dive.tick(edit self, controls: Controls) {
     }
   }
 
+  // The track, which the page draws from, gets that same marker.
+  claim if was_flying {
+    identical(@track, old @track + [Snapshot { falcon: @falcon, marker: @marker }])
+  }
+
   // However her head came to be turned, she pays for it.
   claim if was_flying {
     @falcon.speed == speed_after_tick(old @falcon.speed, @falcon.head)

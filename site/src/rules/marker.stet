@@ -1,5 +1,5 @@
 // Where the falcon believes the scrap to be. This file knows nothing of the real scrap, and no
-// other file can write a marker's fields, so all that a marker learns comes through `update`.
+// other file can write a marker's fields, so once it's made, a marker learns only by `update`.
 import ./falcon { ticks_per_second }
 import ./vector { Vector }
 
