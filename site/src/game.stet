@@ -7,7 +7,7 @@ import ./rules/falcon { Controls, Falcon, ticks_in }
 import ./rules/flight { Snapshot }
 import ./rules/lesson { Lesson }
 import ./rules/marker { Marker }
-import ./rules/pilot { fly_spiral, fly_straight }
+import ./rules/pilot { fly_spiral }
 import ./rules/review { Review }
 import ./rules/sight { can_see }
 import ./rules/vector { Vector }
@@ -64,10 +64,7 @@ pub live has_scrap = if @stage is :perched(heading) {
 
 fn opening_flight() -> Review {
   place = opening_lesson.course(opening_seed)
-  Review {
-    flight: fly_spiral(place, opening_seed, :right),
-    ghost: fly_straight(place, opening_seed),
-  }
+  Review(place, fly_spiral(place, opening_seed, :right))
 }
 
 // It starts partway through, so that there's a curve to see at once.
@@ -132,17 +129,15 @@ fn fly(seconds: F64, steering: Steering) {
 }
 
 fn pace(dive: Dive) -> F64 {
-  (dive.falcon.position.distance_to(dive.marker.last_seen) / slow_motion_range).clamp(
-    slowest_pace,
-    1.0,
-  )
+  distance = dive.falcon.position.distance_to(dive.marker.last_seen)
+  (distance / slow_motion_range).clamp(slowest_pace, 1.0)
 }
 
 fn finish_if_over() {
   :diving(dive, _) = @stage else return
   flight = dive.flight() else return
   @is_paused = false
-  review = Review { flight, ghost: fly_straight(@course, @seed) }
+  review = Review(@course, flight)
   progress.record_ending(@lesson, review)
   playback.show_ending(review)
   @stage = :over(review)

@@ -32,6 +32,21 @@ test "the scrap and the towers are drawn where they are, and a band lights up wh
   expect unlit.b > unlit.r and lit.r > lit.b + 20
 }
 
+// A spiral that closes 520 m swings out by nearly 150 m, two thirds of the way along.
+fn has_guide_dot(tab: BrowserTab, y: F64) -> Bool {
+  List
+    .filled_by(28, spot => (342.0 + F64(spot % 7) * 1.5, y + F64(spot / 7) * 1.5 - 2.0))
+    .any(((across, down)) => from_balcony(tab, across, down).g > 120)
+}
+
+test "the first lesson's guide is on the side that she's turned to" {
+  set_time_limit(120s)
+  tab = open_game()
+  hold(tab, "left", 800ms)
+  wait(3s)
+  expect has_guide_dot(tab, -149.0) and not has_guide_dot(tab, 149.0)
+}
+
 // Three seconds straight into the third lesson, she's at x = 161, and the guess is 42 m each way
 // from x = 520. The camera frames the two with 175 m to spare.
 fn while_guessing(tab: BrowserTab, x: F64, y: F64) -> TestColor {

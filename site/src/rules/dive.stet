@@ -22,6 +22,7 @@ pub type Dive {
   pub readonly track: List<Snapshot>,
   scrap: Scrap,
   scrap_path: List<Vector>,
+  seed: Int,
 }
   // No scrap hangs in the air for ever: by the time it's due at the street, the dive has ended.
   claim 0 <= @ticks <= @course.fall_seconds * ticks_per_second
@@ -40,6 +41,7 @@ pub fn Dive.new(take course: Course, heading: F64, seed: Int) -> Dive {
     track: [Snapshot { falcon, marker }],
     scrap: Scrap(course.drop_point, seed),
     scrap_path: [course.drop_point],
+    seed,
     course,
   }
 }
@@ -96,7 +98,7 @@ pub fn Dive.flight(self) -> Flight? {
   claim (result is none) == (@outcome is none)
   claim if result is some(flight) { @outcome == some(flight.outcome) }
 
-  Flight { outcome: try @outcome, track: @track, scrap_path: @scrap_path }
+  Flight { outcome: try @outcome, track: @track, scrap_path: @scrap_path, seed: @seed }
 }
 
 // A catch comes first, so a scrap that's snatched at the last instant counts.

@@ -29,8 +29,14 @@ pub fn snapshot_at(track: [Snapshot], seconds: F64) -> Snapshot {
 // The last tick of a track that had been flown by then.
 pub fn tick_at(track: [Snapshot], seconds: F64) -> Int { min(ticks_in(seconds), track.size - 1) }
 
-// Both lists have an entry for the launch, and then one for each tick.
-pub data Flight { outcome: Outcome, track: List<Snapshot>, scrap_path: List<Vector> }
+pub data Flight {
+  outcome: Outcome,
+  // Both lists have an entry for the launch, and then one for each tick.
+  track: List<Snapshot>,
+  scrap_path: List<Vector>,
+  // This picked the scrap's gusts.
+  seed: Int = 0,
+}
 
 pub fn Flight.is_catch(self) -> Bool { @outcome == :caught }
 pub fn Flight.ticks(self) -> Int { @track.size - 1 }

@@ -1,8 +1,14 @@
 // A flight beside the ghost of a straight attempt at the same scrap, in words and figures.
+import ./course { Course }
 import ./falcon { tick_seconds }
 import ./flight { Flight, Outcome }
+import ./pilot { fly_straight }
 
 pub data Review { flight: Flight, ghost: Flight }
+
+pub fn Review.new(course: Course, take flight: Flight) -> Review {
+  Review { ghost: fly_straight(course, flight.seed), flight }
+}
 
 // The flight that lasted longer, which has the more complete path of the scrap.
 pub fn Review.longer(self) -> read Flight {

@@ -1,6 +1,8 @@
+import ./courses
 import ./falcon { Falcon }
 import ./flight { Snapshot }
 import ./marker { Marker }
+import ./pilot { fly_spiral }
 import ./vector { Vector }
 
 // A flight due east at a steady speed, past a scrap that hangs at (100, 30).
@@ -45,4 +47,9 @@ test "each measure reads its own figure" {
   flight = steady(:missed(:tower), 125, 40, head: 20)
   expect Measure.all.map(measure => measure.of(flight))
     == ["Met a tower", "2.50 s", "100 m", "144 km/h", "0%", "100%"]
+}
+
+test "a review's ghost chases the scrap that she did" {
+  review = Review(courses.restless_scrap, fly_spiral(courses.restless_scrap, 7, :left))
+  expect review.ghost.scrap_path[..400] == review.flight.scrap_path[..400]
 }
