@@ -14,10 +14,22 @@ pub type Logbook {
   pub readonly ends: List<End> = [],
   feathers_by_lesson: Map<Text, FeatherCount> = Map(),
 }
+  // Nothing takes away a feather, an entry or a catch, even a method that's added later.
+  claim every method {
+    every lesson: Lesson { @feathers(lesson) >= old @feathers(lesson) }
+  }
+  claim every method {
+    @ends.size >= old @ends.size
+      and every number, end in old @ends { end == :missed or @ends[number] == :caught }
+  }
 
 pub Logbook is Json
 
-pub fn Logbook.new() -> Logbook { Logbook {} }
+pub fn Logbook.new() -> Logbook {
+  claim result.ends.is_empty() and every lesson: Lesson { result.feathers(lesson) == 0 }
+
+  Logbook {}
+}
 
 // Returns the new scrap's number.
 pub fn Logbook.record_drop(edit self) -> Int {
@@ -34,6 +46,8 @@ pub fn Logbook.record_catch(edit self, scrap: Int) {
   claim every number, end in @ends {
     end == if number == scrap { End.caught } else { (old @ends)[number] }
   }
+
+  claim identical(@feathers_by_lesson, old @feathers_by_lesson)
 
   if 0 <= scrap < @ends.size { @ends[scrap] = :caught }
 }
@@ -59,9 +73,10 @@ pub data Tally { catches: Int, misses: Int }
 
 // Counts every scrap but the one that's still in the air.
 pub fn Logbook.tally(self, in_air: Int?) -> Tally {
+  spec is_falling = any number, end in @ends { in_air == some(number) and end == :missed }
   claim result.catches == @ends.count(end => end == :caught)
   claim result.misses >= 0
-  claim result.catches + result.misses == @ends.size - (if @is_unsettled(in_air) { 1 } else { 0 })
+  claim result.catches + result.misses == @ends.size - (if is_falling { 1 } else { 0 })
 
   Tally {
     catches: @ends.count(end => end == :caught),
