@@ -5,12 +5,20 @@ import ./debrief { Debrief }
 import ./game
 import ./hands
 import ./instruments { Instruments }
+import ./progress
+import ./rules/logbook { Logbook }
 import ./sky { Sky }
 import ./sound
 import ./timeline { Timeline }
 import ./top_bar { TopBar }
 import ./touch_pad { TouchPad }
 import ./welcome { Welcome }
+
+// Only a launch adds to the logbook, and only the end of a dive corrects it or earns feathers.
+claim never uses Logbook.record_drop except [progress.record_drop]
+claim never uses Logbook.record_ending except [progress.record_ending]
+claim never uses progress.record_drop except [game.launch]
+claim never uses progress.record_ending except [game.finish_if_over]
 
 view Page() {
   <div

@@ -43,6 +43,18 @@ pub fn fly_by_gauge(tab: BrowserTab) {
   }
 }
 
+// Keeps the marker dead ahead, with her head straight, until the dive ends.
+pub fn fly_at_marker(tab: BrowserTab) {
+  while tab.count(css(".verdict")) == 0 {
+    off_course = bearing(tab)
+    if off_course.abs() < 4.0 {
+      wait(100ms)
+    } else {
+      hold(tab, if off_course > 0.0 { "right" } else { "left" }, 100ms)
+    }
+  }
+}
+
 // The cells in one column of the comparison, where the fledgling's is 2 and the ghost's is 3.
 pub fn column(tab: BrowserTab, number: Int) -> List<Text> {
   tab.texts(css(".comparison tbody tr > :nth-child({number})"))
@@ -54,3 +66,8 @@ pub fn number_in(figure: Str) -> F64 {
 }
 
 pub fn tally(tab: BrowserTab) -> Text { tab.texts(css(".tally")).join("") }
+
+// How many feathers the top bar shows for each lesson.
+pub fn feathers_shown(tab: BrowserTab) -> List<Int> {
+  List.filled_by(9, place => tab.count(css("nav button:nth-child({place + 1}) .earned")))
+}

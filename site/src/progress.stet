@@ -1,6 +1,5 @@
 // Keeps the logbook in the browser, where every tab shares it.
 import storage
-import ./rules/feathers { count_feathers }
 import ./rules/lesson { Lesson }
 import ./rules/logbook { Logbook }
 import ./rules/review { Review }
@@ -17,10 +16,7 @@ pub fn record_drop() { @in_air = @saved.change(it => it.record_drop()) }
 
 pub fn record_ending(lesson: Lesson, review: Review) {
   scrap = @in_air.take() else return
-  if not review.flight.is_catch() { return }
-  feathers = count_feathers(review.flight, review.ghost)
-  @saved.change(it => {
-    it.record_catch(scrap)
-    it.award(lesson, feathers)
-  })
+
+  // A miss was saved when the scrap was dropped.
+  if review.flight.is_catch() { @saved.change(it => it.record_ending(scrap, lesson, review)) }
 }

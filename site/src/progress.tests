@@ -1,5 +1,7 @@
 import test_tabs { css, wait }
-import ./playing { fly_by_gauge, heading, launch_northward, open_game, tally }
+import ./playing {
+  feathers_shown, fly_at_marker, fly_by_gauge, heading, launch_northward, open_game, tally,
+}
 
 with test_tabs
 
@@ -25,6 +27,24 @@ test "a catch counts once, whatever another tab does meanwhile, and is kept with
   expect tab.is_visible("1. The sideways look, 3 feathers")
   tab.click("Go on with “The other eye”")
   expect heading(tab) == "The other eye"
+}
+
+// Flying blind beats the ghost, but it isn't sideways sight.
+test "a catch earns just the feathers that it's shown to, in its own lesson and no other" {
+  set_time_limit(180s)
+  tab = open_game()
+  tab.store(
+    :local,
+    "logbook",
+    `{"ends":["missed"],"feathers_by_lesson":{"narrows":1,"downtown":3}}`,
+  )
+  tab.click("5. The narrows, 1 feather")
+  tab.click("Launch")
+  fly_at_marker(tab)
+  expect tab.texts(css(".goals .earned")) == ["Earned: Catch the scrap", "Earned: Beat the ghost"]
+  expect feathers_shown(tab) == [0, 0, 0, 0, 2, 0, 0, 3, 0]
+  tab.reload()
+  expect feathers_shown(tab) == [0, 0, 0, 0, 2, 0, 0, 3, 0] and tally(tab) == "1 caught · 1 missed"
 }
 
 test "a scrap isn't counted while it's in the air, and is one miss when it lands" {

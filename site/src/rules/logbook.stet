@@ -3,8 +3,9 @@
 // A scrap is written down as a miss when it's dropped, and corrected if she catches it. So it has
 // exactly one entry even if the page is closed halfway through the dive.
 import json { Json }
-import ./feathers { FeatherCount }
+import ./feathers { FeatherCount, count_feathers }
 import ./lesson { Lesson }
+import ./review { Review }
 
 pub type End = caught | missed
 pub End is Json
@@ -40,8 +41,25 @@ pub fn Logbook.record_drop(edit self) -> Int {
   @ends.size - 1
 }
 
+// A catch corrects the scrap's own entry, and its feathers go to the lesson that was flown.
+pub fn Logbook.record_ending(edit self, scrap: Int, lesson: Lesson, review: Review) {
+  spec is_catch = review.flight.outcome == :caught
+  claim @ends.size == old @ends.size
+  claim every number, end in @ends {
+    end == if number == scrap and is_catch { End.caught } else { (old @ends)[number] }
+  }
+
+  claim @feathers(lesson) == max(old @feathers(lesson), count_feathers(review.flight, review.ghost))
+  claim every other: Lesson { other == lesson or @feathers(other) == old @feathers(other) }
+  claim if not is_catch { identical(self, old self) }
+
+  if not review.flight.is_catch() { return }
+  @record_catch(scrap)
+  @award(lesson, count_feathers(review.flight, review.ghost))
+}
+
 // The number is unknown only if the saved logbook was wiped during the dive.
-pub fn Logbook.record_catch(edit self, scrap: Int) {
+fn Logbook.record_catch(edit self, scrap: Int) {
   claim @ends.size == old @ends.size
   claim every number, end in @ends {
     end == if number == scrap { End.caught } else { (old @ends)[number] }
@@ -61,7 +79,7 @@ pub fn Logbook.first_unfinished(self) -> Lesson {
   Lesson.all.first_where(lesson => @feathers(lesson) == 0) else Lesson.all[Lesson.all.size - 1]
 }
 
-pub fn Logbook.award(edit self, lesson: Lesson, feathers: FeatherCount) {
+fn Logbook.award(edit self, lesson: Lesson, feathers: FeatherCount) {
   claim @feathers(lesson) == max(old @feathers(lesson), feathers)
   claim every other: Lesson { other == lesson or @feathers(other) == old @feathers(other) }
   claim @ends == old @ends
