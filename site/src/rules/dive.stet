@@ -1,7 +1,6 @@
 // One dive after one scrap, a tick at a time.
 import ./course { Course, balcony }
-import ./drag { speed_after_tick }
-import ./falcon { Controls, Falcon, ticks_per_second }
+import ./falcon { Controls, Falcon, pays_her_way, ticks_per_second }
 import ./flight { Flight, Outcome, Snapshot }
 import ./marker { Marker }
 import ./scrap { Scrap }
@@ -58,7 +57,12 @@ pub fn Dive.tick(edit self, controls: Controls) {
 
   // The marker moves to the scrap if she can see it. Otherwise it stays put, and spreads.
   claim if was_flying {
-    if can_see(@falcon.position, @falcon.gaze(), @scrap.position, @course.towers) {
+    if can_see(
+      @falcon.position,
+      @falcon.heading + F64(@falcon.head),
+      @scrap.position,
+      @course.towers,
+    ) {
       identical(@marker.last_seen, @scrap.position) and @marker.spread == 0
     } else {
       identical(@marker.last_seen, old @marker.last_seen) and @marker.spread > old @marker.spread
@@ -70,10 +74,9 @@ pub fn Dive.tick(edit self, controls: Controls) {
     identical(@track, old @track + [Snapshot { falcon: @falcon, marker: @marker }])
   }
 
-  // However her head came to be turned, she pays for it.
-  claim if was_flying {
-    @falcon.speed == speed_after_tick(old @falcon.speed, @falcon.head)
-  }
+  // However her head came to be turned, she pays for it, and it's never turned unasked.
+  claim if was_flying { pays_her_way(old @falcon, @falcon) }
+  claim if not controls.is_turning_head and old @falcon.head == 0 { @falcon.head == 0 }
 
   if @outcome is not none { return }
   @falcon.fly(controls, search_bearing(@falcon, @marker, @ticks))

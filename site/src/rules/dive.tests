@@ -1,4 +1,5 @@
 import ./course { Wind }
+import ./lesson { Lesson }
 import ./tower { Tower }
 
 const gusty = Wind { angle: 90.0, swing: 120.0, drift: 12 }
@@ -77,6 +78,39 @@ test "until she sees a scrap, its gusts change nothing that she does" (
       other.tick(controls_for(move))
       if one.marker.is_in_sight() or other.marker.is_in_sight() { return }
       expect one.marker == other.marker and one.falcon == other.falcon
+    }
+  }
+}
+
+// The spec's rules of sight and drag, judged from where she really went. It shares no code with
+// them, and takes her course from her path, whatever her heading is said to be.
+test "she sees a scrap only off the beak that she pays for, and always does in clear air" (
+  lesson: Lesson,
+  aim: i8,
+  moves: List<Move>,
+  seed: u32,
+) {
+  var dive = Dive(Course { ..lesson.course(seed), towers: [] }, F64(aim) / 2.0, seed)
+  for move in moves + [Move.right, :right, :right, :look, :look, :left, :left, :left, :left] {
+    for _ in 0..10 {
+      before = copy dive.falcon
+      if dive.outcome is not none { return }
+      dive.tick(controls_for(move))
+      (step, to_scrap) =
+        (dive.falcon.position - before.position, dive.scrap.position - dive.falcon.position)
+      head = F64(dive.falcon.head)
+
+      // Gravity gives 25 m/s², and drag cancels that at 75 m/s if her head is straight.
+      (speed, drag) = (F64(before.speed) / 1000.0, 1.0 + head.abs() / 25.0 + head * head / 4000.0)
+      wanted_speed = speed + 25.0 * (1.0 - drag * speed * speed / (75.0 * 75.0)) / 50.0
+      expect (step.x.hypot(step.y) * 50.0).is_near(wanted_speed, 0.007)
+
+      beak = step.y.atan2(step.x) + head.to_radians()
+      distance = to_scrap.x.hypot(to_scrap.y)
+      ahead = (to_scrap.x * beak.cos() + to_scrap.y * beak.sin()) / distance
+      is_in_band = ahead >= (48.0).to_radians().cos()
+        and (ahead <= (32.0).to_radians().cos() or distance <= 55.0)
+      expect dive.marker.is_in_sight() == is_in_band
     }
   }
 }

@@ -30,10 +30,18 @@ pub data Falcon {
   speed: Speed = launch_speed,
 }
 
-// The way that her beak points.
-pub fn Falcon.gaze(self) -> F64 { @heading + F64(@head) }
+// The way that her beak points. Only the head turn that she pays for takes it off her course.
+pub fn Falcon.gaze(self) -> F64 {
+  claim identical(result, @heading + F64(@head))
 
-pub fn Falcon.meters_per_second(self) -> F64 { F64(@speed) / 1000.0 }
+  @heading + F64(@head)
+}
+
+pub fn Falcon.meters_per_second(self) -> F64 {
+  claim identical(result, F64(@speed) / 1000.0)
+
+  F64(@speed) / 1000.0
+}
 
 // How far to the right of her course a point lies.
 pub fn Falcon.bearing_of(self, point: Vector) -> F64 {
@@ -45,9 +53,17 @@ pub fn Falcon.bank_toward(self, course: F64) -> F64 {
   (turn_between(@heading, course) / 14.0).clamp(-1.0, 1.0)
 }
 
+// Over one tick, her head turn sets her speed, and she moves just that fast along her heading. If
+// she could skid, or cover more ground than her speed allows, she could look aside for nothing.
+pub spec fn pays_her_way(before: Falcon, after: Falcon) -> Bool {
+  meters = F64(after.speed) / 1000.0 * tick_seconds
+  after.speed == speed_after_tick(before.speed, after.head)
+    and identical(after.position, before.position + toward(after.heading) * meters)
+}
+
 // Flies for one tick. If she's turning her head, it's to lay a band of sight along `look_bearing`.
 pub fn Falcon.fly(edit self, controls: Controls, look_bearing: F64) {
-  claim @speed == speed_after_tick(old @speed, @head)
+  claim pays_her_way(old self, self)
   claim if not controls.is_turning_head and old @head == 0 { @head == 0 }
 
   wanted_head = if controls.is_turning_head { @head_turn_to_see(look_bearing) } else { 0 }

@@ -10,6 +10,16 @@ test "far away, she sees only from 32 to 48 degrees off her beak" {
   for degrees in [0, 31, 49, 90, 140, 180] { expect not sees(side * degrees, 400.0) }
 }
 
+test "the edges of her sight are sharp, whichever way she faces" {
+  (gaze, side) = (each(-725.0, -180.0, 0.0, 170.0, 359.0), each(-1.0, 1.0))
+  for (degrees, distance, is_seen) in [
+    (31.99, 400.0, false), (32.01, 400.0, true), (47.99, 400.0, true), (48.01, 400.0, false),
+    (0.0, 54.99, true), (0.0, 55.01, false), (47.99, 10.0, true), (48.01, 10.0, false),
+  ] {
+    expect can_see(Vector {}, gaze, toward(gaze + side * degrees) * distance, []) == is_seen
+  }
+}
+
 test "close up, she sees straight ahead too, but not behind" {
   expect sees(0, 54.0) and sees(-20, 54.0) and sees(47, 54.0)
   expect not sees(0, 56.0) and not sees(49, 10.0) and not sees(180, 10.0)
