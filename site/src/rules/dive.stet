@@ -1,5 +1,6 @@
 // One dive after one scrap, a tick at a time.
 import ./course { Course, balcony }
+import ./fair_play { follows_sight, is_fair }
 import ./falcon { Controls, Falcon, pays_her_way, ticks_per_second }
 import ./flight { Flight, Outcome, Snapshot }
 import ./marker { Marker }
@@ -27,9 +28,21 @@ pub type Dive {
   claim 0 <= @ticks <= @course.fall_seconds * ticks_per_second
   claim if @outcome is none { @ticks < @course.fall_seconds * ticks_per_second }
 
+  // Whatever changes a dive, each tick so far has kept the rules of sight and drag. The last one is
+  // the falcon, the marker and the scrap as they are now.
+  claim is_fair(@track, @scrap_path, @course) and @track.size == @ticks + 1
+  claim identical(@track[@ticks], Snapshot { falcon: @falcon, marker: @marker })
+  claim identical(@scrap_path[@ticks], @scrap.position)
+
+  // An ending is final, and the place and the gusts never change.
+  claim every method { old @outcome is none or identical(self, old self) }
+  claim every method { identical(@course, old @course) and @seed == old @seed }
+
 // She has watched her parent from the balcony, so she sets off knowing where the scrap was dropped.
 pub fn Dive.new(take course: Course, heading: F64, seed: Int) -> Dive {
   claim result.outcome is none and result.ticks == 0
+  claim identical(result.course, course) and identical(result.falcon.heading, heading)
+  claim result.seed == seed and identical(result.scrap, Scrap(course.drop_point, seed))
   claim identical(result.marker, Marker.seen_at(course.drop_point))
 
   falcon = Falcon { position: balcony, heading }
@@ -50,23 +63,13 @@ pub fn Dive.tick(edit self, controls: Controls) {
 
   // An ending is final, and until then time always moves on.
   claim if was_flying { @ticks == old @ticks + 1 } else { identical(self, old self) }
-  claim identical(@course, old @course)
   claim if was_flying {
     (@outcome == some(Outcome.caught)) == (@falcon.position.distance_to(@scrap.position) <= reach)
   }
 
   // The marker moves to the scrap if she can see it. Otherwise it stays put, and spreads.
   claim if was_flying {
-    if can_see(
-      @falcon.position,
-      @falcon.heading + F64(@falcon.head),
-      @scrap.position,
-      @course.towers,
-    ) {
-      identical(@marker.last_seen, @scrap.position) and @marker.spread == 0
-    } else {
-      identical(@marker.last_seen, old @marker.last_seen) and @marker.spread > old @marker.spread
-    }
+    follows_sight(old @marker, @marker, @falcon, @scrap.position, @course)
   }
 
   // The track, which the page draws from, gets that same marker.
@@ -100,6 +103,11 @@ pub fn Dive.give_up(edit self) {
 pub fn Dive.flight(self) -> Flight? {
   claim (result is none) == (@outcome is none)
   claim if result is some(flight) { @outcome == some(flight.outcome) }
+  claim if result is some(flight) {
+    identical(flight.track, @track)
+      and identical(flight.scrap_path, @scrap_path)
+      and flight.seed == @seed
+  }
 
   Flight { outcome: try @outcome, track: @track, scrap_path: @scrap_path, seed: @seed }
 }

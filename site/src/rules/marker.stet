@@ -26,6 +26,9 @@ pub fn Marker.update(edit self, sighting: Vector?, drift: Drift) {
     identical(@last_seen, old @last_seen) and @spread > old @spread
   }
 
+  // It keeps up with the wind exactly.
+  claim if sighting is none { (@spread - old @spread) * ticks_per_second == drift * 1000 }
+
   if sighting is some(position) {
     @last_seen = position
     @spread = 0

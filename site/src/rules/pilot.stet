@@ -1,6 +1,7 @@
 // Birds that fly themselves. They have the player's controls and the player's marker, and no more.
 import ./course { Course, balcony }
 import ./dive { Dive }
+import ./fair_play { is_fair }
 import ./falcon { Controls, turn_rate }
 import ./flight { Flight }
 import ./sight { band_angle, near_range }
@@ -16,6 +17,8 @@ pub table Eye | offset: F64 {
 
 // The ghost flies straight at the scrap, so she has to turn her head to see it until it's close.
 pub fn fly_straight(course: Course, seed: Int) -> Flight {
+  claim is_fair(result.track, result.scrap_path, course) and result.seed == seed
+
   fly(course, seed, balcony.angle_to(course.drop_point), dive => {
     (falcon, target) = (dive.falcon, dive.marker.last_seen)
     Controls {
@@ -27,6 +30,8 @@ pub fn fly_straight(course: Course, seed: Int) -> Flight {
 
 // A grown falcon keeps her head straight and the scrap in one band, which draws a spiral.
 pub fn fly_spiral(course: Course, seed: Int, eye: Eye) -> Flight {
+  claim is_fair(result.track, result.scrap_path, course) and result.seed == seed
+
   heading = balcony.angle_to(course.drop_point) + eye.offset
   fly(course, seed, heading, dive => hold_in_band(dive, eye))
 }

@@ -1,5 +1,6 @@
 // A flight beside the ghost of a straight attempt at the same scrap, in words and figures.
 import ./course { Course }
+import ./fair_play { is_fair }
 import ./falcon { tick_seconds }
 import ./flight { Flight, Outcome }
 import ./pilot { fly_straight }
@@ -7,6 +8,9 @@ import ./pilot { fly_straight }
 pub data Review { flight: Flight, ghost: Flight }
 
 pub fn Review.new(course: Course, take flight: Flight) -> Review {
+  claim identical(result.flight, flight) and result.ghost.seed == flight.seed
+  claim is_fair(result.ghost.track, result.ghost.scrap_path, course)
+
   Review { ghost: fly_straight(course, flight.seed), flight }
 }
 
