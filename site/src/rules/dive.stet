@@ -34,6 +34,11 @@ pub type Dive {
   claim identical(@track[@ticks], Snapshot { falcon: @falcon, marker: @marker })
   claim identical(@scrap_path[@ticks], @scrap.position)
 
+  // It's a catch only if she's within reach of the real scrap.
+  claim if @outcome == some(Outcome.caught) {
+    @falcon.position.distance_to(@scrap.position) <= reach
+  }
+
   // An ending is final, and the place and the gusts never change.
   claim every method { old @outcome is none or identical(self, old self) }
   claim every method { identical(@course, old @course) and @seed == old @seed }
@@ -67,6 +72,17 @@ pub fn Dive.tick(edit self, controls: Controls) {
     (@outcome == some(Outcome.caught)) == (@falcon.position.distance_to(@scrap.position) <= reach)
   }
 
+  // She's never told that she has missed without a cause, and never flies on through a tower.
+  claim if was_flying {
+    match @outcome {
+      none => not @is_at_tower()
+      some(:caught) => true
+      some(:missed(:tower)) => @is_at_tower()
+      some(:missed(:fell)) => @ticks == @course.fall_seconds * ticks_per_second
+      some(:missed(:gave_up)) => false
+    }
+  }
+
   // The marker moves to the scrap if she can see it. Otherwise it stays put, and spreads.
   claim if was_flying {
     follows_sight(old @marker, @marker, @falcon, @scrap.position, @course)
@@ -92,6 +108,10 @@ pub fn Dive.tick(edit self, controls: Controls) {
   @outcome = judge(@falcon.position, @scrap.position, @course, @ticks)
 }
 
+spec fn Dive.is_at_tower(self) -> Bool {
+  any tower in @course.towers { tower.covers(@falcon.position, margin: wing_clearance) }
+}
+
 // Leaving a scrap to fall is a miss, but a dive that has ended keeps its ending.
 pub fn Dive.give_up(edit self) {
   claim identical(self, Dive { ..old self, outcome: old @outcome else Outcome.missed(:gave_up) })
@@ -110,6 +130,28 @@ pub fn Dive.flight(self) -> Flight? {
   }
 
   Flight { outcome: try @outcome, track: @track, scrap_path: @scrap_path, seed: @seed }
+}
+
+// Of two dives that look alike, neither can be told from the other after one more tick, wherever
+// their scraps are, unless one is seen or caught. So not even her head is drawn to the real scrap.
+pub fn keeps_secret(take one: Dive, take other: Dive, controls: Controls) -> ProofOnly<Bool> {
+  claim result
+
+  spec looked_alike = look_alike(one, other)
+  one.tick(controls)
+  other.tick(controls)
+  proof_only(not looked_alike or is_found(one) or is_found(other) or look_alike(one, other))
+}
+
+spec fn look_alike(one: Dive, other: Dive) -> Bool {
+  identical(
+    (one.course, one.falcon, one.marker, one.ticks, one.outcome, one.track),
+    (other.course, other.falcon, other.marker, other.ticks, other.outcome, other.track),
+  )
+}
+
+spec fn is_found(dive: Dive) -> Bool {
+  dive.marker.spread == 0 or dive.outcome == some(Outcome.caught)
 }
 
 // A catch comes first, so a scrap that's snatched at the last instant counts.
