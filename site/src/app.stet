@@ -6,13 +6,31 @@ import ./game
 import ./hands
 import ./instruments { Instruments }
 import ./progress
+import ./rules/dive { Dive }
 import ./rules/logbook { Logbook }
+import ./rules/open_sky
+import ./rules/pilot
+import ./rules/review { Review }
+import ./rules/scrap { Scrap }
 import ./sky { Sky }
 import ./sound
 import ./timeline { Timeline }
 import ./top_bar { TopBar }
 import ./touch_pad { TouchPad }
 import ./welcome { Welcome }
+
+// A copy of the dive would tell where the scrap is, if it were flown on or given up. So only the
+// steps of the game itself may do those things. They all change vars, so no view can call them.
+claim never uses Dive.new except [game.launch, pilot.fly]
+claim never uses Dive.tick except [game.fly, pilot.fly]
+claim never uses Dive.give_up except [game.give_up]
+claim never uses Dive.flight except [game.finish_if_over, pilot.fly]
+
+// So would a second scrap in the same gusts, or a pilot who's sent after one.
+claim never uses Scrap.new except [Dive.new]
+claim never uses Scrap.drift except [Dive.tick]
+claim never uses pilot.fly except [Review.new, game.opening_flight, open_sky.make_course]
+claim never uses Review.new except [game.finish_if_over, game.opening_flight]
 
 // Only a launch adds to the logbook, and only the end of a dive corrects it or earns feathers.
 claim never uses Logbook.record_drop except [progress.record_drop]
