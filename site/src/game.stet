@@ -62,6 +62,10 @@ pub live has_scrap = if @stage is :perched(heading) {
   @snapshot.marker.is_in_sight()
 }
 
+// The open sky builds its city round one scrap, so that has to be the scrap that she's sent after.
+tested claim if @stage is :diving(dive, _) { dive.course == @course }
+tested claim if @stage is :over(review) { review.flight.seed == @seed }
+
 fn opening_flight() -> Review {
   place = opening_lesson.course(opening_seed)
   Review(place, fly_spiral(place, opening_seed, :right))

@@ -1,5 +1,5 @@
-import test_tabs { wait }
-import ./playing { column, heading, open_game, readings, sight }
+import test_tabs { BrowserTab, wait }
+import ./playing { column, find_scrap, heading, open_game, readings, sight }
 
 with test_tabs
 
@@ -74,4 +74,30 @@ test "the open sky is the last lesson, and offers another city" {
   tab.click("Let it fall")
   tab.click("Another city")
   expect heading(tab) == "Open sky" and tab.is_visible("Launch")
+}
+
+type WayBack = top_bar | retry_key | try_again | reload
+
+// The third lesson has the wildest gusts, so its scraps are the easiest to tell apart.
+fn return_to_third_lesson(tab: BrowserTab, way: WayBack) {
+  if way == :reload { tab.reload() }
+  match way {
+    :top_bar | :reload => tab.click("3. A restless scrap, 0 feathers")
+    :retry_key => tab.press("r")
+    :try_again => for step in ["Pause", "Let it fall", "Try again"] { tab.click(step) }
+  }
+}
+
+test "every scrap has gusts of its own, however she came back to the balcony" {
+  set_time_limit(120s)
+  tab = open_game()
+  var bearings = List<F64>()
+  for way in [WayBack.top_bar, :retry_key, :try_again, :top_bar, :reload] {
+    return_to_third_lesson(tab, way)
+    tab.click("Launch")
+    wait(500ms)
+    bearing = find_scrap(tab)
+    expect bearings.all(earlier => (earlier - bearing).abs() > 0.001)
+    bearings.push(bearing)
+  }
 }

@@ -36,6 +36,13 @@ pub fn launch_northward(tab: BrowserTab) {
   tab.click("Launch")
 }
 
+// Turns her head until she has found the scrap, and returns its real bearing.
+pub fn find_scrap(tab: BrowserTab) -> F64 {
+  hold(tab, "space", 1s)
+  expect sight(tab) == "In sight, with her head turned"
+  bearing(tab)
+}
+
 // Taps the right arrow whenever the gauge shows the marker slipping back, until the dive ends.
 pub fn fly_by_gauge(tab: BrowserTab) {
   while tab.count(css(".verdict")) == 0 {

@@ -1,6 +1,6 @@
 // These read the canvas back. Each works out for itself where the camera must be.
 import test_tabs { BrowserTab, TestColor, css, wait }
-import ./playing { hold, open_game }
+import ./playing { find_scrap, hold, open_game }
 
 with test_tabs
 
@@ -59,18 +59,46 @@ fn fly_blind(tab: BrowserTab) -> List<TestColor> {
   wait(3s)
   tab.press("p")
   wait(5s)
-  List.filled_by(
-    9,
-    spot => while_guessing(tab, 490.0 + F64(spot % 3) * 30.0, F64(spot / 3 - 1) * 30.0),
-  )
+
+  // A spot every 5 m over the whole guess, which is close enough that a scrap would cover one.
+  List.filled_by(19 * 19, spot => {
+    while_guessing(tab, 475.0 + F64(spot % 19) * 5.0, F64(spot / 19 - 9) * 5.0)
+  })
 }
 
 test "the picture of a guess is the same wherever the scrap has really gone" {
   set_time_limit(120s)
   tab = open_game()
   first = fly_blind(tab)
+  tab.click("Resume")
+  first_scrap = find_scrap(tab)
+
   expect fly_blind(tab) == first
   expect while_guessing(tab, 520.0, 36.0).b > while_guessing(tab, 520.0, 48.0).b + 15
+  tab.click("Resume")
+  expect (find_scrap(tab) - first_scrap).abs() > 0.5
+}
+
+// Which of a grid of spots on the canvas are on a sunlit tower, once the camera has come to rest.
+// The grid stops short of the drop, where her parent's wings are beating.
+fn towers_shown(tab: BrowserTab) -> List<Bool> {
+  wait(4s)
+  List.filled_by(15 * 8, spot => {
+    (x, y) = (F64(spot % 15) * 22.0 + 140.0, F64(spot / 15) * 40.0 + 30.0)
+    tab.color_at(css("canvas"), x, y).r > 170
+  })
+}
+
+test "the open sky has a new city for each scrap, and a set lesson keeps its own" {
+  set_time_limit(120s)
+  (lesson, is_new) = each(("9. Open sky, 0 feathers", true), ("8. Downtown, 0 feathers", false))
+  tab = open_game()
+  tab.click(lesson)
+  first = towers_shown(tab)
+  tab.press("r")
+  second = towers_shown(tab)
+  changed = List.filled_by(first.size, spot => first[spot] != second[spot]).count(it => it)
+  expect first.has(true) and if is_new { changed >= 5 } else { changed == 0 }
 }
 
 // She flies straight at 35 degrees to the left, until a tower stops her at y = -232. The ghost's
