@@ -14,10 +14,13 @@ import ./rules/review { Review }
 import ./rules/scrap { Scrap }
 import ./sky { Sky }
 import ./sound
+import ./speaker { Speaker, WebAudio }
 import ./timeline { Timeline }
 import ./top_bar { TopBar }
 import ./touch_pad { TouchPad }
 import ./welcome { Welcome }
+
+with Speaker = WebAudio {}
 
 // A copy of the dive would tell where the scrap is, if it were flown on or given up. So only the
 // steps of the game itself may do those things. They all change vars, so no view can call them.

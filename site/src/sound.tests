@@ -1,5 +1,6 @@
 import test_tabs { wait }
-import ./playing { open_game }
+import ./playing { find_scrap, launch_northward, open_game, sight }
+import ./speaker { Listener }
 
 with test_tabs
 
@@ -13,4 +14,25 @@ test "the sound can be switched by its button or its key, and the choice is kept
   tab.click("Step onto the balcony")
   tab.press("m")
   expect tab.attribute("Sound", "aria-pressed") == some("true")
+}
+
+test "it hums only for sideways sight, roars for a turned head, and is silent in a pause"
+    with Speaker = Listener {} {
+  tab = open_game()
+  launch_northward(tab)
+  wait(500ms)
+  expect sight(tab) == "In sight" and Speaker.hums.last() == some(0.025)
+
+  // At 67 m/s, she has flown on until the scrap is behind her band.
+  wait(2500ms)
+  expect sight(tab).starts_with("Guessing") and Speaker.hums.last() == some(0.0)
+  expect Speaker.winds.last() == some((67.0 * 13.0, 67.0 / 500.0))
+
+  _ = find_scrap(tab)
+  expect Speaker.winds.last() == some((260.0, 0.5)) and Speaker.hums.last() == some(0.0)
+
+  tab.press("p")
+  expect Speaker.winds.last() == some((260.0, 0.0)) and Speaker.notes.is_empty()
+  tab.click("Let it fall")
+  expect Speaker.notes == [293.66, 220.0]
 }
