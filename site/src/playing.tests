@@ -43,6 +43,11 @@ pub fn find_scrap(tab: BrowserTab) -> F64 {
   bearing(tab)
 }
 
+// Whether some of these scraps are far enough apart that a page which gave them away would differ.
+pub fn are_well_apart(bearings: [F64]) -> Bool {
+  bearings.any(one => bearings.any(other => one - other > 1.5))
+}
+
 // Taps the right arrow whenever the gauge shows the marker slipping back, until the dive ends.
 pub fn fly_by_gauge(tab: BrowserTab) {
   while tab.count(css(".verdict")) == 0 {

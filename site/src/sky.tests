@@ -1,6 +1,6 @@
 // These read the canvas back. Each works out for itself where the camera must be.
 import test_tabs { BrowserTab, TestColor, css, wait }
-import ./playing { find_scrap, hold, open_game }
+import ./playing { are_well_apart, find_scrap, hold, open_game }
 
 with test_tabs
 
@@ -70,13 +70,17 @@ test "the picture of a guess is the same wherever the scrap has really gone" {
   set_time_limit(120s)
   tab = open_game()
   first = fly_blind(tab)
-  tab.click("Resume")
-  first_scrap = find_scrap(tab)
-
-  expect fly_blind(tab) == first
   expect while_guessing(tab, 520.0, 36.0).b > while_guessing(tab, 520.0, 48.0).b + 15
   tab.click("Resume")
-  expect (find_scrap(tab) - first_scrap).abs() > 0.5
+
+  var scraps: List<F64> = [find_scrap(tab)]
+  for _ in 0..2 {
+    expect fly_blind(tab) == first
+    tab.click("Resume")
+    scraps.push(find_scrap(tab))
+  }
+
+  expect are_well_apart(scraps)
 }
 
 // Which of a grid of spots on the canvas are on a sunlit tower, once the camera has come to rest.
