@@ -66,6 +66,18 @@ test "the real scrap is always inside the guess" (moves: List<Move>, seed: u16) 
   }
 }
 
+test "the real scrap is inside the guess in every lesson, to the end of the dive" (
+  aim: i8,
+  moves: List<Move>,
+  seed: u32,
+) {
+  var dive = Dive(each(Lesson.all).course(seed), F64(aim) / 2.0, seed)
+  while dive.outcome is none {
+    dive.tick(controls_for(moves.get(dive.ticks / 10) else Move.level))
+    expect dive.marker.last_seen.distance_to(dive.scrap.position) <= dive.marker.radius() + 1e-6
+  }
+}
+
 test "until she sees a scrap, its gusts change nothing that she does" (
   moves: List<Move>,
   seed: u16,
