@@ -1,10 +1,10 @@
 # The Falcon’s Sideways Look
 
 A game in a web page. You teach a young city peregrine to catch the food that her parents drop. Her
-sharpest sight points 40° to each side of her beak, and turning her head adds drag, so the quickest
-way to keep her eye on a scrap is a spiral. After each dive you can replay it beside the ghost of a
-straight attempt at the same scrap. There are eight set lessons, and a ninth that builds a new city
-each time.
+sharpest sight points 40° to each side of her beak, and turning her head adds drag, so a spiral
+keeps her eye on a scrap for free. After each dive you can replay it beside the ghost of a straight
+attempt at the same scrap, who turns her head to watch it. There are eight set lessons, and a ninth
+that builds a new city each time.
 
 It’s written in Stet, whose pages are experimental, and it has only been tried in Chromium. The idea
 comes from real falcons, but the numbers are chosen for play.
@@ -50,7 +50,11 @@ count of catches and misses are kept in the browser.
 - Proved: every further degree to either side adds drag, and at any speed, a tick with her head
   turned leaves her slower than one with it straight. Every tick of a dive sets her speed that way,
   and the ghost’s dives are no different. A straight head stays straight until she’s told to turn it.
-- Only tested: how large the drag is, which is three times at 40°, and that the spiral wins.
+- Only tested: how large the drag is, which is three times at 40°, and that a spiral beats the ghost.
+- A spiral isn’t the quickest way. Steering straight at the marker with her head straight, blind
+  until she’s close, was quicker in every lesson and every gust that was tried. In lesson 1 it takes
+  about 8.0 s, against 9.6 s for the better spiral and 12.2 s for the ghost. It earns two feathers,
+  so only the third rewards the spiral.
 
 **Each scrap ends as exactly one catch or one miss.**
 

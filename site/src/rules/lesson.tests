@@ -1,4 +1,5 @@
 import ./course { balcony }
+import ./falcon { Controls }
 import ./feathers { count_feathers }
 import ./flight { Flight }
 import ./pilot { Eye, fly, fly_spiral, fly_straight, hold_in_band }
@@ -22,6 +23,32 @@ fn as_advised(lesson: Lesson, seed: Int) -> Flight {
 test "following the advice earns all three feathers" {
   (lesson, seed) = (each(set_lessons), each(0..25))
   expect count_feathers(as_advised(lesson, seed), fly_straight(lesson.course(seed), seed)) == 3
+}
+
+// She steers straight at the marker with her head straight, and is blind until she's close.
+fn straight_at_marker(lesson: Lesson, seed: Int) -> Flight {
+  fly(lesson.course(seed), seed, 0.0, dive => {
+    Controls { bank: dive.falcon.bank_toward(dive.falcon.position.angle_to(dive.marker.last_seen)) }
+  })
+}
+
+// README.md says so. If the play is changed so that the spiral does win, change that too.
+test "flying blind at the marker is quicker than a spiral, but never earns the third feather" {
+  (lesson, seed) = (each(Lesson.all), each(0..25))
+  (course, blind) = (lesson.course(seed), straight_at_marker(lesson, seed))
+  expect count_feathers(blind, fly_straight(course, seed)) == 2
+  for eye in Eye.all {
+    spiral = fly_spiral(course, seed, eye)
+    expect not spiral.is_catch() or blind.ticks() < spiral.ticks()
+  }
+}
+
+test "the first lesson takes about 8.0 s flown blind, 9.6 s by the better spiral, and 12.2 s for the ghost" {
+  seed = each(0..25)
+  course = Lesson.sideways_look.course(seed)
+  expect straight_at_marker(:sideways_look, seed).seconds().is_near(8.0, 0.2)
+  expect fly_spiral(course, seed, :left).seconds().is_near(9.6, 0.3)
+  expect fly_straight(course, seed).seconds().is_near(12.2, 0.2)
 }
 
 test "the drop can be seen from the balcony" {

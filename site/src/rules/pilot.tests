@@ -8,7 +8,7 @@ const open_air = Course {
   fall_seconds: 20,
 }
 
-test "the spiral is the longer way to the scrap, and the quicker" (seed: u16) {
+test "the spiral is longer than the ghost's way to the scrap, and quicker" (seed: u16) {
   (spiral, straight) =
     (fly_spiral(open_air, seed, each(Eye.left, Eye.right)), fly_straight(open_air, seed))
   expect spiral.is_catch() and straight.is_catch()
