@@ -12,6 +12,9 @@ pub data Snapshot { falcon: Falcon, marker: Marker }
 pub type Look = sideways | head_turned | blind
 
 pub fn Snapshot.look(self) -> Look {
+  // No turn of the head is small enough to pass for sideways sight, and nor is any guess.
+  claim (result == :sideways) == (@falcon.head == 0 and @marker.spread == 0)
+
   if @falcon.head != 0 { return :head_turned }
   if @marker.is_in_sight() { :sideways } else { :blind }
 }

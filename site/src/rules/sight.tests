@@ -1,3 +1,5 @@
+import random
+import ./lesson { Lesson }
 import ./vector { toward }
 
 fn sees(degrees: Int, distance: F64, towers: [Tower] = []) -> Bool {
@@ -30,4 +32,32 @@ test "a tower hides what's behind it, and not what's in front of it" {
   expect sees(40, 100.0, [tower])
   expect not sees(40, 400.0, [tower])
   expect sees(-40, 400.0, [tower])
+}
+
+// Whether a walk in steps of half a meter comes less than `margin` outside any tower.
+fn walk_meets_tower(from: Vector, angle: F64, meters: Int, towers: [Tower], margin: F64) -> Bool {
+  for step in 0..=2 * meters {
+    place = from + toward(angle) * (F64(step) / 2.0)
+    for tower in towers {
+      (across, down) = ((place.x - tower.center.x).abs(), (place.y - tower.center.y).abs())
+      if max(across - tower.width / 2.0, down - tower.depth / 2.0) < margin { return true }
+    }
+  }
+
+  false
+}
+
+// A line that only grazes a tower could go either way.
+test "in every lesson, any tower in the way hides a scrap, near or far, and nothing else does" {
+  towers = each(Lesson.all).course(1).towers
+  var rng = random.new(1)
+  for _ in 0..400 {
+    eye = Vector { x: 900.0 * rng.float(), y: 600.0 * rng.float() - 300.0 }
+    (angle, meters) = (360.0 * rng.float(), 1 + rng.below(if rng.chance(0.5) { 55 } else { 900 }))
+    if can_see(eye, angle - 40.0, eye + toward(angle) * F64(meters), towers) {
+      expect not walk_meets_tower(eye, angle, meters, towers, -0.5)
+    } else {
+      expect walk_meets_tower(eye, angle, meters, towers, 0.5)
+    }
+  }
 }

@@ -18,3 +18,10 @@ test "a ray stops where a slow walk along it first meets the tower" {
   while walked < 200.0 and not block.covers(start + toward(angle) * walked) { walked += 0.01 }
   expect clear_distance([block], start, angle, 200.0).is_near(walked, 0.02)
 }
+
+test "a margin reaches out from all four walls" {
+  side = each(-1.0, 1.0)
+  expect block.covers(Vector { x: 100.0 + side * 22.9, y: side * 12.9 }, margin: 3.0)
+  expect not block.covers(Vector { x: 100.0 + side * 23.1 }, margin: 3.0)
+  expect not block.covers(Vector { x: 100.0, y: side * 13.1 }, margin: 3.0)
+}
