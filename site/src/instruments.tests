@@ -1,4 +1,4 @@
-import test_tabs { css, wait }
+import test_tabs { BrowserTab, css, wait }
 import ./playing { bearing, hold, open_game, readings, sight }
 
 with test_tabs
@@ -39,4 +39,32 @@ test "turning her head finds the scrap, and adds drag until it's let go" {
   tab.key_up("space")
   wait(1s)
   expect sight(tab) == "Guessing, within 4 m" and readings(tab)[1] == "×1.00"
+}
+
+fn number_at(tab: BrowserTab, part: Str, name: Str) -> F64 {
+  tab.attribute(css(part), name)?.to_float() else panic("that part has no such number")
+}
+
+// After three seconds she's 359 m from a guess of 12 m, which is 1.9 degrees each way.
+test "the gauge's spot widens with the guess, and shrinks back when she sees the scrap" {
+  tab = open_game()
+  expect number_at(tab, ".spot", "rx") == 3.0
+  tab.click("Launch")
+  wait(3s)
+  expect number_at(tab, ".spot", "rx").is_near(3.0 + 1.9, 0.05)
+  hold(tab, "space", 1s)
+  expect number_at(tab, ".spot", "rx") == 3.0
+}
+
+// It's drawn 82 units from her head, and 40 degrees to the right of straight up.
+test "the portrait shows the marker on its own side, and as seen only while it is" {
+  tab = open_game()
+  hold(tab, "left", 800ms)
+  expect number_at(tab, ".portrait .scrap", "cx").is_near(52.7, 0.2)
+  expect number_at(tab, ".portrait .scrap", "cy").is_near(-62.8, 0.2)
+  tab.click("Launch")
+  wait(500ms)
+  expect tab.count(css(".portrait.has-scrap")) == 1
+  wait(2500ms)
+  expect tab.count(css(".portrait.has-scrap")) == 0
 }

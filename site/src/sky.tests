@@ -32,6 +32,18 @@ test "the scrap and the towers are drawn where they are, and a band lights up wh
   expect unlit.b > unlit.r and lit.r > lit.b + 20
 }
 
+// The camera frames her and the marker, so the middle of the canvas is on the line between them.
+test "her bands turn with her head, and the one that finds the scrap lights up" {
+  is_turned = each(false, true)
+  tab = open_game()
+  tab.click("Launch")
+  if is_turned { tab.key_down("space") }
+  wait(2s)
+  box = tab.bounding_box(css("canvas"))
+  middle = tab.color_at(css("canvas"), box.width / 2.0, box.height / 2.0)
+  expect if is_turned { middle.r > middle.b + 20 } else { middle.b > middle.r }
+}
+
 // A spiral that closes 520 m swings out by nearly 150 m, two thirds of the way along.
 fn has_guide_dot(tab: BrowserTab, y: F64) -> Bool {
   List
