@@ -1,4 +1,5 @@
-import test_tabs { css, wait }
+import random
+import test_tabs { BrowserTab, css, wait }
 import ./playing {
   feathers_shown, fly_at_marker, fly_by_gauge, heading, launch_northward, open_game, tally,
 }
@@ -72,6 +73,46 @@ test "every way of walking out on a dive is one miss, and leaving the balcony is
   tab.click("Launch")
   tab.reload()
   expect tally(tab) == "0 caught · 3 missed"
+}
+
+type Exit = retry | change_lesson | let_fall | reload
+
+// Walks out on a dive, and ends up on a balcony.
+fn walk_out(tab: BrowserTab, exit: Exit) {
+  match exit {
+    :retry => tab.press("r")
+    :change_lesson => tab.click("2. The other eye, 0 feathers")
+    :let_fall => {
+      if not tab.is_visible("Paused") { tab.click("Pause") }
+      for step in ["Let it fall", "Try again"] { tab.click(step) }
+    }
+    :reload => {
+      tab.reload()
+      tab.click("Step onto the balcony")
+    }
+  }
+}
+
+// A tab counts every scrap that either has dropped, except its own while that's in the air.
+test "two tabs with scraps in the air at once count each of them once" {
+  set_time_limit(180s)
+  tabs = [open_game(), open_game()]
+  var rng = random.new(1), is_in_air = [false, false], drops = 0
+  for _ in 0..30 {
+    side = rng.below(2)
+    if is_in_air[side] {
+      walk_out(tabs[side], Exit.all[rng.below(Exit.all.size)])
+    } else {
+      tabs[side].click("Launch")
+      drops += 1
+    }
+
+    is_in_air[side] = not is_in_air[side]
+    for each_side, tab in tabs {
+      expect tally(tab)
+        == "0 caught · {if is_in_air[each_side] { drops - 1 } else { drops }} missed"
+    }
+  }
 }
 
 test "a double click on the sky drops one scrap" {
