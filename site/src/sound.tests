@@ -36,3 +36,13 @@ test "it hums only for sideways sight, roars for a turned head, and is silent in
   tab.click("Let it fall")
   expect Speaker.notes == [293.66, 220.0]
 }
+
+test "with the sound off, a dive and its ending are silent" with Speaker = Listener {} {
+  tab = open_game()
+  tab.click("Sound")
+  launch_northward(tab)
+  wait(500ms)
+  for step in ["Pause", "Let it fall"] { tab.click(step) }
+  expect not Speaker.winds.is_empty() and Speaker.winds.all(((_, volume)) => volume == 0.0)
+  expect Speaker.hums.all(volume => volume == 0.0) and Speaker.notes.is_empty()
+}
