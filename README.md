@@ -34,23 +34,40 @@ count of catches and misses are kept in the browser.
 
 ## The rules that it keeps
 
+The proofs are about the values in site/src/rules, and none says what the page draws. Where the page
+may make a call is checked by the compiler, and what it shows is only tested.
+
 **The marker updates only from what she has seen, and its uncertainty grows while she looks away.**
 
-- Proved: on each tick of a dive, the marker moves to the scrap if she can see it. Otherwise it stays
-  exactly where it was, and its spread grows. A dive gives out the scrap’s real path only once it
-  has ended.
+- Proved: on each tick of any dive, the marker moves to the scrap if she can see it. Otherwise it
+  stays exactly where it was, and spreads at the wind’s speed. Until the scrap is seen or caught,
+  where it has gone makes no difference to her flight, her head or the marker.
+- Proved: `Dive.flight` gives the scrap’s real path only for a dive that has ended. That alone
+  doesn’t hide it, since a copy of the dive could be flown on or given up.
+- Checked by the compiler: only the four functions of game.stet that launch, fly, give up and finish
+  may do those things to the player’s dive. Pilots fly only for the opening flight, for the ghost,
+  and to build the open sky. So no view or sound can work out the real scrap for itself. This doesn’t
+  cover what game.stet passes on, which has the dive and the seed of its gusts, or a field of `Dive`
+  that someone makes public.
+- Only tested: that the figures, the gauge, the portrait, the sound and the picture of the guess are
+  the same for three different scraps, while she flies blind in lesson 3. Also that every scrap has
+  new gusts, and the open sky a new city.
 - Only tested: what she can see, which is two bands from 32° to 48° off her beak, and what’s between
-  them within 55 m, unless a tower is in the way. Also that the real scrap is always inside the
-  guess, and that the canvas doesn’t give it away.
+  them within 55 m, unless a tower is in the way. Also that the real scrap is inside the guess in
+  every lesson, and never outruns any wind.
 - The marker starts at the drop, since she has watched her parent from the balcony. It’s tested that
-  no tower blocks that view. The ghost only appears afterward, or she’d point to the scrap.
+  no tower blocks that view. The ghost only appears afterward, or she’d point to the scrap. The open
+  sky leaves room round the scrap’s path, so its towers do hint at where the scrap won’t go.
 
 **Turning her head always adds drag.**
 
 - Proved: every further degree to either side adds drag, and at any speed, a tick with her head
   turned leaves her slower than one with it straight. Every tick of a dive sets her speed that way,
-  and the ghost’s dives are no different. A straight head stays straight until she’s told to turn it.
-- Only tested: how large the drag is, which is three times at 40°, and that a spiral beats the ghost.
+  and moves her just that fast along her heading. She sees from that heading plus the head turn that
+  she pays for, and from no other angle. The ghost’s dives are no different. A straight head stays
+  straight until she’s told to turn it.
+- Only tested: how large the drag is, which is three times at 40°, the trigonometry that turns a
+  heading into a step, and that a spiral beats the ghost.
 - A spiral isn’t the quickest way. Steering straight at the marker with her head straight, blind
   until she’s close, was quicker in every lesson and every gust that was tried. In lesson 1 it takes
   about 8.0 s, against 9.6 s for the better spiral and 12.2 s for the ghost. It earns two feathers,
@@ -59,24 +76,39 @@ count of catches and misses are kept in the browser.
 **Each scrap ends as exactly one catch or one miss.**
 
 - Proved: a dive has ended by the time its scrap is due at the street, and its ending never changes.
-  A tick ends it as a catch exactly when she’s within reach. The logbook adds one entry for each
-  drop, a catch changes only that entry, and catches and misses add up to the entries, less the one
+  A tick ends it as a catch exactly when she’s within reach, and as a miss only at a tower or the
+  street. The logbook adds one entry for each drop, and a catch changes only that entry. None of its
+  methods removes an entry or undoes a catch. Catches and misses add up to the entries, less the one
   in the air.
-- Only tested: that the page records each launch and each catch, including when you start over,
-  change lesson, reload or play in two tabs. Walking out on a dive is a miss.
+- Checked by the compiler: only a launch records a drop, and only the end of a dive records a catch.
+- Only tested: measuring her distance to the scrap and to a tower. Also that the page does record
+  each launch and each catch, including when you start over, change lesson, reload or play in two
+  tabs. Walking out on a dive is a miss.
 - A scrap is saved as a miss when it’s dropped, and corrected if it’s caught. So a second tab shows it
   as a miss while it’s still in the air.
+- The count is only as safe as the browser’s storage. A scrap’s entry is lost if that’s cleared during
+  its dive, and may be lost if two tabs save within a few milliseconds.
 
-It’s also proved that a miss earns no feathers, and that a worse flight takes none away. It’s only
-tested, on samples of gusts and cities, that every lesson can be flown for three feathers. The
-figures, the chart and the main things on the canvas are read back by page tests. The sound’s switch
-is tested, but nobody has listened to the sound.
+**Feathers are earned by a catch, and never lost.**
+
+- Proved: a miss earns none, and a catch at least one. Recording an ending leaves the lesson that it’s
+  given with the better of its old and new counts, and every other lesson as it was. None of the
+  logbook’s methods takes a feather away.
+- Only tested: who earns the second and third feathers, that the page names the lesson that was
+  flown, and that feathers survive being saved. Also, on samples of gusts and cities, that every
+  lesson can be flown for three.
+
+The figures, the chart and the main things on the canvas are read back by page tests. During those,
+two `tested claim`s check that a dive has the city and the gusts that were chosen on the balcony. A
+test hears what the speaker is asked to play, but nobody has listened to the sound. None of these
+rules is left to a check at run time, except that a saved logbook is checked as it’s read.
 
 ## Where things are
 
-- site/src/rules has the flight, the lessons and the logbook, with all the claims. Start at dive.stet.
+- site/src/rules has the flight, the lessons and the logbook, with all the proofs. Start at dive.stet.
 - site/src/picture draws on the canvas.
 - The rest of site/src is the page. game.stet has its state, hands.stet its input and sky.stet its loop.
+- app.stet and package.stet say which code may touch a dive or the logbook.
 
 The page uses Stet’s look, icons, data table, shortcuts and tooltips. It leaves out three parts that
 might have fitted. A dialog for the pause would cover the sky that you paused to study. Tabs for the

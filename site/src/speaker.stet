@@ -8,6 +8,7 @@ pub port Speaker {
   wake() -> Bool
   set_wind(pitch: F64, volume: F64)
   set_hum(volume: F64)
+
   // Rings one note, `delay` seconds from now.
   ring(pitch: F64, delay: F64)
 }
@@ -22,6 +23,7 @@ data Mixer {
 var mixer: Mixer? = none
 
 pub data WebAudio {}
+
 pub WebAudio is Speaker {
   fn wake(self) -> Bool { start_mixer() }
   fn set_wind(self, pitch: F64, volume: F64) { set_wind(pitch, volume) }

@@ -12,7 +12,8 @@ import ./vector { Vector }
 pub const reach = 14.0
 const wing_clearance = 3.0
 
-// The scrap is private, so the code that steers or draws a dive has only the marker to go by.
+// The scrap is private, so the code that steers or draws a dive has only the marker to go by. A
+// copy that's flown on would still tell, so app.stet says who may call these methods.
 pub type Dive {
   pub readonly course: Course,
   pub readonly falcon: Falcon,
