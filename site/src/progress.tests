@@ -133,3 +133,13 @@ test "the game goes on when the logbook can't be read or saved" {
 
   expect tally(tab) == "0 caught · 2 missed"
 }
+
+test "a catch is counted even if the saved logbook was cleared during its dive" {
+  set_time_limit(180s)
+  tab = open_game()
+  tab.click("Launch")
+  tab.store(:local, "logbook", none)
+  fly_at_marker(tab)
+  expect heading(tab) == "Caught!" and feathers_shown(tab)[0] == 2
+  expect tally(tab) == "1 caught · 0 missed"
+}
