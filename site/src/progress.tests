@@ -143,3 +143,42 @@ test "a catch is counted even if the saved logbook was cleared during its dive" 
   expect heading(tab) == "Caught!" and feathers_shown(tab)[0] == 2
   expect tally(tab) == "1 caught · 0 missed"
 }
+
+type Mishap = cleared | damaged | overwritten | unsaved
+
+const one_catch = `{"ends":["caught"]}`
+
+// Launches, and loses the entry that was made for the scrap. Returns how many catches are left.
+fn launch_and_lose_entry(tab: BrowserTab, mishap: Mishap) -> Int {
+  tab.store(:local, "logbook", one_catch)
+  tab.set_storage_full(mishap == :unsaved)
+  for step in ["Launch", "Pause"] { tab.click(step) }
+  tab.set_storage_full(false)
+  match mishap {
+    :cleared => tab.store(:local, "logbook", none)
+    :damaged => tab.store(:local, "logbook", "not a logbook")
+    // This is what a tab would leave if it saved at the same moment.
+    :overwritten => tab.store(:local, "logbook", one_catch, is_heard: false)
+    :unsaved => {}
+  }
+
+  if mishap is :cleared | :damaged { 0 } else { 1 }
+}
+
+test "a scrap ends as one entry of its own, however its first was lost" {
+  set_time_limit(120s)
+  (mishap, other_misses) = (each(Mishap.all), each(0, 1))
+  tab = open_game()
+  catches = launch_and_lose_entry(tab, mishap)
+  if other_misses == 1 {
+    other = open_game()
+    other.click("Launch")
+    other.press("r")
+    other.close()
+  }
+
+  expect tally(tab) == "{catches} caught · {other_misses} missed"
+  tab.click("Let it fall")
+  tab.reload()
+  expect tally(tab) == "{catches} caught · {other_misses + 1} missed"
+}

@@ -44,6 +44,10 @@ pub fn Logbook.record_drop(edit self) -> Int {
 // A catch corrects the scrap's own entry, and its feathers go to the lesson that was flown.
 pub fn Logbook.record_ending(edit self, scrap: Int, lesson: Lesson, review: Review) {
   spec is_catch = review.flight.outcome == :caught
+
+  // No scrap ends as neither, whatever has become of the logbook since it was dropped.
+  claim @ends.get(scrap) is some(end) and (end == :caught or not is_catch)
+
   claim @ends.size == old @ends.size
   claim every number, end in @ends {
     end == if number == scrap and is_catch { End.caught } else { (old @ends)[number] }
