@@ -35,8 +35,8 @@ claim never uses Scrap.drift except [Dive.tick]
 claim never uses pilot.fly except [Review.new, game.opening_flight, open_sky.make_course]
 claim never uses Review.new except [game.finish_if_over, game.opening_flight]
 
-// Only a launch adds to the logbook, and only the end of a dive corrects it or earns feathers.
-claim never uses Logbook.record_drop except [progress.record_drop]
+// Only a dive adds to the logbook, and only its end corrects that or earns feathers.
+claim never uses Logbook.record_drop except [progress.record_drop, Logbook.record_ending]
 claim never uses Logbook.record_ending except [progress.record_ending]
 claim never uses progress.record_drop except [game.launch]
 claim never uses progress.record_ending except [game.finish_if_over]

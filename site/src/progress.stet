@@ -1,22 +1,24 @@
 // Keeps the logbook in the browser, where every tab shares it.
 import storage
 import ./rules/lesson { Lesson }
-import ./rules/logbook { Logbook }
+import ./rules/logbook { Logbook, ScrapId }
 import ./rules/review { Review }
 
 live saved = storage.slot("logbook", Logbook())
 
-// The number of the scrap that this tab has in the air.
-var in_air: Int? = none
+// The scrap that this tab has in the air.
+var in_air: ScrapId? = none
 
 pub live logbook = @saved.value
 pub live tally = @logbook.tally(@in_air)
 
-pub fn record_drop() { @in_air = @saved.change(it => it.record_drop()) }
+pub fn record_drop() {
+  scrap = ScrapId(Random.below(1_000_000_000_000_000))
+  @in_air = scrap
+  @saved.change(it => it.record_drop(scrap))
+}
 
 pub fn record_ending(lesson: Lesson, review: Review) {
-  scrap = @in_air.take() else return
-
-  // A miss was saved when the scrap was dropped.
-  if review.flight.is_catch() { @saved.change(it => it.record_ending(scrap, lesson, review)) }
+  scrap = @in_air.take() else panic("every dive begins with a drop")
+  @saved.change(it => it.record_ending(scrap, lesson, review))
 }

@@ -12,10 +12,7 @@ test "a catch counts once, whatever another tab does meanwhile, and is kept with
   launch_northward(tab)
   tab.press("p")
 
-  other = open_game()
-  other.click("Launch")
-  other.press("r")
-  other.close()
+  miss_in_another_tab()
   expect tally(tab) == "0 caught · 1 missed"
 
   tab.click("Resume")
@@ -148,8 +145,8 @@ type Mishap = cleared | damaged | overwritten | unsaved
 
 const one_catch = `{"ends":["caught"]}`
 
-// Launches, and loses the entry that was made for the scrap. Returns how many catches are left.
-fn launch_and_lose_entry(tab: BrowserTab, mishap: Mishap) -> Int {
+// Launches with one catch in the logbook, and loses the entry that was saved for the new scrap.
+fn launch_and_lose_entry(tab: BrowserTab, mishap: Mishap) {
   tab.store(:local, "logbook", one_catch)
   tab.set_storage_full(mishap == :unsaved)
   for step in ["Launch", "Pause"] { tab.click(step) }
@@ -161,24 +158,51 @@ fn launch_and_lose_entry(tab: BrowserTab, mishap: Mishap) -> Int {
     :overwritten => tab.store(:local, "logbook", one_catch, is_heard: false)
     :unsaved => {}
   }
+}
 
-  if mishap is :cleared | :damaged { 0 } else { 1 }
+fn miss_in_another_tab() {
+  other = open_game()
+  other.click("Launch")
+  other.press("r")
+  other.close()
 }
 
 test "a scrap ends as one entry of its own, however its first was lost" {
-  set_time_limit(120s)
-  (mishap, other_misses) = (each(Mishap.all), each(0, 1))
+  set_time_limit(180s)
+  (mishap, catches_left, other_misses) = each(
+    (Mishap.cleared, 0, 0),
+    (Mishap.cleared, 0, 1),
+    (Mishap.damaged, 0, 1),
+    (Mishap.overwritten, 1, 0),
+    (Mishap.overwritten, 1, 1),
+    (Mishap.unsaved, 1, 0),
+  )
   tab = open_game()
-  catches = launch_and_lose_entry(tab, mishap)
-  if other_misses == 1 {
-    other = open_game()
-    other.click("Launch")
-    other.press("r")
-    other.close()
-  }
-
-  expect tally(tab) == "{catches} caught · {other_misses} missed"
+  launch_and_lose_entry(tab, mishap)
+  if other_misses == 1 { miss_in_another_tab() }
+  expect tally(tab) == "{catches_left} caught · {other_misses} missed"
   tab.click("Let it fall")
   tab.reload()
-  expect tally(tab) == "{catches} caught · {other_misses + 1} missed"
+  expect tally(tab) == "{catches_left} caught · {other_misses + 1} missed"
+}
+
+test "a tab keeps its logbook when the saved one is damaged, and saves it at the next launch" {
+  tab = open_game()
+  launch_and_lose_entry(tab, :damaged)
+  tab.click("Let it fall")
+  expect tally(tab) == "1 caught · 1 missed"
+  for step in ["Try again", "Launch"] { tab.press_in(step, "enter") }
+  tab.reload()
+  expect tally(tab) == "1 caught · 2 missed"
+}
+
+test "a tab that couldn't save says so, and doesn't save over what another has saved since" {
+  set_time_limit(120s)
+  tab = open_game()
+  launch_and_lose_entry(tab, :unsaved)
+  miss_in_another_tab()
+  others = tab.stored(:local, "logbook")
+  tab.click("Let it fall")
+  expect tally(tab) == "1 caught · 1 missed" and tab.stored(:local, "logbook") == others
+  expect tab.is_visible("Your changes couldn't be saved on this device.")
 }

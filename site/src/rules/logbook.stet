@@ -10,11 +10,18 @@ import ./review { Review }
 pub type End = caught | missed
 pub End is Json
 
+// A scrap isn't known by its place in the list, since another takes that if its entry is lost.
+pub type ScrapId = distinct Int
+pub ScrapId is Json
+
 pub type Logbook {
-  // A scrap's number is its place in this list.
   pub readonly ends: List<End> = [],
+  // Whose the last entries are, in the same order. Any before those were saved without ids.
+  ids: List<ScrapId> = [],
   feathers_by_lesson: Map<Text, FeatherCount> = Map(),
 }
+  claim @ids.size <= @ends.size
+
   // Nothing takes away a feather, an entry or a catch, even a method that's added later.
   claim every method {
     every lesson: Lesson { @feathers(lesson) >= old @feathers(lesson) }
@@ -22,6 +29,11 @@ pub type Logbook {
   claim every method {
     @ends.size >= old @ends.size
       and every number, end in old @ends { end == :missed or @ends[number] == :caught }
+  }
+
+  // Nor does anything move a scrap to another entry.
+  claim every method {
+    every scrap in old @ids { @entry_of(scrap) == (old self).entry_of(scrap) }
   }
 
 pub Logbook is Json
@@ -32,46 +44,54 @@ pub fn Logbook.new() -> Logbook {
   Logbook {}
 }
 
-// Returns the new scrap's number.
-pub fn Logbook.record_drop(edit self) -> Int {
-  claim result == old @ends.size and @ends == old @ends + [End.missed]
+// The scrap's place in `ends`.
+fn Logbook.entry_of(self, scrap: ScrapId) -> Int? { @ends.size - @ids.size + try @ids.find(scrap) }
+
+// No two scraps share an entry, so one's catch is never put down to another.
+pub proof fn entries_are_apart(logbook: Logbook, one: ScrapId, other: ScrapId) {
+  claim if logbook.entry_of(one) is some(entry) {
+    0 <= entry < logbook.ends.size and (one == other or logbook.entry_of(other) != some(entry))
+  }
+}
+
+// Gives the scrap an entry, unless it has one.
+pub fn Logbook.record_drop(edit self, scrap: ScrapId) {
+  claim if (old self).entry_of(scrap) is none {
+    @ends == old @ends + [End.missed] and @entry_of(scrap) == some(old @ends.size)
+  } else {
+    identical(self, old self)
+  }
+
   claim identical(@feathers_by_lesson, old @feathers_by_lesson)
 
+  if @ids.has(scrap) { return }
   @ends.push(:missed)
-  @ends.size - 1
+  @ids.push(scrap)
 }
 
 // A catch corrects the scrap's own entry, and its feathers go to the lesson that was flown.
-pub fn Logbook.record_ending(edit self, scrap: Int, lesson: Lesson, review: Review) {
+pub fn Logbook.record_ending(edit self, scrap: ScrapId, lesson: Lesson, review: Review) {
   spec is_catch = review.flight.outcome == :caught
+  spec was_lost = (old self).entry_of(scrap) is none
 
   // No scrap ends as neither, whatever has become of the logbook since it was dropped.
-  claim @ends.get(scrap) is some(end) and (end == :caught or not is_catch)
+  claim @entry_of(scrap) is some(entry) and (@ends[entry] == :caught or not is_catch)
 
-  claim @ends.size == old @ends.size
+  claim @ends.size == old @ends.size + (if was_lost { 1 } else { 0 })
   claim every number, end in @ends {
-    end == if number == scrap and is_catch { End.caught } else { (old @ends)[number] }
+    is_corrected = is_catch and @entry_of(scrap) == some(number)
+    (end == :caught) == (is_corrected or (old @ends).get(number) == some(End.caught))
   }
 
   claim @feathers(lesson) == max(old @feathers(lesson), count_feathers(review.flight, review.ghost))
   claim every other: Lesson { other == lesson or @feathers(other) == old @feathers(other) }
-  claim if not is_catch { identical(self, old self) }
+  claim if not is_catch and not was_lost { identical(self, old self) }
 
+  // Its entry is missing if storage was cleared during the dive, or the drop wasn't saved.
+  @record_drop(scrap)
   if not review.flight.is_catch() { return }
-  @record_catch(scrap)
+  @ends[@entry_of(scrap) else panic("it has just been entered")] = :caught
   @award(lesson, count_feathers(review.flight, review.ghost))
-}
-
-// The number is unknown only if the saved logbook was wiped during the dive.
-fn Logbook.record_catch(edit self, scrap: Int) {
-  claim @ends.size == old @ends.size
-  claim every number, end in @ends {
-    end == if number == scrap { End.caught } else { (old @ends)[number] }
-  }
-
-  claim identical(@feathers_by_lesson, old @feathers_by_lesson)
-
-  if 0 <= scrap < @ends.size { @ends[scrap] = :caught }
 }
 
 pub fn Logbook.feathers(self, lesson: Lesson) -> FeatherCount {
@@ -86,7 +106,7 @@ pub fn Logbook.first_unfinished(self) -> Lesson {
 fn Logbook.award(edit self, lesson: Lesson, feathers: FeatherCount) {
   claim @feathers(lesson) == max(old @feathers(lesson), feathers)
   claim every other: Lesson { other == lesson or @feathers(other) == old @feathers(other) }
-  claim @ends == old @ends
+  claim @ends == old @ends and @ids == old @ids
 
   @feathers_by_lesson[lesson.name] = max(@feathers(lesson), feathers)
 }
@@ -94,8 +114,9 @@ fn Logbook.award(edit self, lesson: Lesson, feathers: FeatherCount) {
 pub data Tally { catches: Int, misses: Int }
 
 // Counts every scrap but the one that's still in the air.
-pub fn Logbook.tally(self, in_air: Int?) -> Tally {
-  spec is_falling = any number, end in @ends { in_air == some(number) and end == :missed }
+pub fn Logbook.tally(self, in_air: ScrapId?) -> Tally {
+  spec is_falling = in_air is some(scrap)
+    and any number, end in @ends { @entry_of(scrap) == some(number) and end == :missed }
   claim result.catches == @ends.count(end => end == :caught)
   claim result.misses >= 0
   claim result.catches + result.misses == @ends.size - (if is_falling { 1 } else { 0 })
@@ -106,6 +127,6 @@ pub fn Logbook.tally(self, in_air: Int?) -> Tally {
   }
 }
 
-fn Logbook.is_unsettled(self, scrap: Int?) -> Bool {
-  scrap is some(number) and @ends.get(number) == some(End.missed)
+fn Logbook.is_unsettled(self, in_air: ScrapId?) -> Bool {
+  in_air is some(scrap) and @entry_of(scrap) is some(entry) and @ends[entry] == :missed
 }

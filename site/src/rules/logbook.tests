@@ -1,20 +1,42 @@
 import json
+import ./courses
+import ./flight { Outcome }
+import ./pilot { fly_spiral }
+
+const catching = Review(courses.sideways_look, fly_spiral(courses.sideways_look, 1, :left))
+
+fn record(edit logbook: Logbook, scrap: ScrapId, outcome: Outcome) {
+  var review = copy catching
+  review.flight.outcome = outcome
+  logbook.record_ending(scrap, :sideways_look, review)
+}
 
 test "a scrap counts as neither while it's in the air, and then as one or the other" {
   var logbook = Logbook()
-  first = logbook.record_drop()
+  (first, second) = (ScrapId(7), ScrapId(3))
+  logbook.record_drop(first)
   expect logbook.tally(first) == Tally { catches: 0, misses: 0 }
-  second = logbook.record_drop()
+  logbook.record_drop(second)
   expect logbook.tally(second) == Tally { catches: 0, misses: 1 }
-  logbook.record_catch(second)
+  record(edit logbook, second, :caught)
   expect logbook.tally(none) == Tally { catches: 1, misses: 1 }
 }
 
-test "a scrap can't be caught twice, or caught without being dropped" {
+test "a scrap can't be caught twice, even if its drop was lost" {
   var logbook = Logbook()
-  scrap = logbook.record_drop()
-  for number in [scrap, scrap, 1, -1] { logbook.record_catch(number) }
+  if each(true, false) { logbook.record_drop(ScrapId(7)) }
+  for _ in 0..2 { record(edit logbook, ScrapId(7), :caught) }
   expect logbook.tally(none) == Tally { catches: 1, misses: 0 }
+}
+
+test "a scrap whose entry was lost doesn't take over another's" {
+  var logbook = json.decode<Logbook>(`{"ends":["missed"]}`)
+  logbook.record_drop(ScrapId(1))
+  expect logbook.tally(ScrapId(0)) == Tally { catches: 0, misses: 2 }
+  record(edit logbook, ScrapId(0), :caught)
+  record(edit logbook, ScrapId(1), :missed(:fell))
+  expect logbook.ends == [:missed, :missed, :caught]
+  expect json.decode<Logbook>(json.encode(logbook)) == logbook
 }
 
 test "a worse flight doesn't take feathers away, and they survive being saved" {
