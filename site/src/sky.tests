@@ -149,3 +149,25 @@ test "the replay draws her trail in the color of her sight, and the ghost's in b
   expect has_line(tab, 60.0, -42.0, gold) and not has_line(tab, 250.0, -175.0, mist)
   expect has_line(tab, 60.0, 0.0, blue) and not has_line(tab, 200.0, 3.0, blue)
 }
+
+// She gives up at once, so the camera frames just the ghost's path, which ends at about (521, 38).
+fn has_scrap_near(tab: BrowserTab, place: Vector) -> Bool {
+  List
+    .filled_by(5 * 5, spot => place + Vector { x: F64(spot % 5 - 2), y: F64(spot / 5 - 2) } * 6.0)
+    .any(spot => {
+      is_scrap_red(color(tab, Vector { x: 260.5, y: 19.0 }, Vector { x: 701.0, y: 218.0 }, spot))
+    })
+}
+
+test "a scrap that she missed drifts on in the replay, to where the ghost catches it" {
+  set_time_limit(120s)
+  (drop, ghosts_catch) = (Vector { x: 520.0 }, Vector { x: 521.0, y: 38.0 })
+  tab = open_game()
+  for step in ["Launch", "Pause", "Let it fall"] { tab.click(step) }
+  wait(3s)
+  expect has_scrap_near(tab, drop) and not has_scrap_near(tab, ghosts_catch)
+
+  tab.press_in("Moment of the replay", "end")
+  wait(200ms)
+  expect has_scrap_near(tab, ghosts_catch) and not has_scrap_near(tab, drop)
+}
