@@ -15,7 +15,7 @@ const ticks_between_sight_lines = 9
 const burst_seconds = 1.4
 
 pub fn draw_replay(pen: Pen, camera: Camera, course: Course, review: Review, seconds: F64) {
-  flight = review.flight
+  (flight, scrap) = (review.flight, review.scrap_at(seconds))
   draw_sight_lines(pen, camera, flight, tick_at(flight.track, seconds))
   stroke_line(pen, review.longer().scrap_path, cream.css(0.9), camera.pixels(2.0), dashes: [
     0.01, camera.pixels(4.5),
@@ -24,14 +24,9 @@ pub fn draw_replay(pen: Pen, camera: Camera, course: Course, review: Review, sec
   if seconds < flight.seconds() {
     stroke_line(pen, flight.path(), cream.css(0.25), camera.pixels(1.2))
     draw_dive(pen, camera, course, flight.track, seconds, false)
-    fill_circle(
-      pen,
-      flight.scrap_path[tick_at(flight.track, seconds)],
-      camera.pixels(3.5),
-      "#e8452f",
-    )
+    fill_circle(pen, scrap, camera.pixels(3.5), "#e8452f")
   } else {
-    draw_ending(pen, camera, flight)
+    draw_ending(pen, camera, flight, scrap)
   }
 }
 
@@ -59,11 +54,10 @@ fn draw_ghost(pen: Pen, camera: Camera, ghost: Flight, seconds: F64) {
   draw_bird(pen, camera, falcon, :ghost, wing_spread(falcon))
 }
 
-fn draw_ending(pen: Pen, camera: Camera, flight: Flight) {
-  (falcon, scrap) = (flight.last().falcon, flight.scrap_path[flight.ticks()])
+fn draw_ending(pen: Pen, camera: Camera, flight: Flight, scrap: Vector) {
   draw_trail(pen, camera, flight.track)
   draw_scrap(pen, camera, scrap, 0.0)
-  draw_bird(pen, camera, falcon, :fledgling, 1.0)
+  draw_bird(pen, camera, flight.last().falcon, :fledgling, 1.0)
 }
 
 // A ring and a puff of down, `age` seconds after a catch.

@@ -2,8 +2,9 @@
 import ./course { Course }
 import ./fair_play { is_fair }
 import ./falcon { tick_seconds }
-import ./flight { Flight, Outcome }
+import ./flight { Flight, Outcome, tick_at }
 import ./pilot { fly_straight }
+import ./vector { Vector }
 
 pub data Review { flight: Flight, ghost: Flight }
 
@@ -17,6 +18,11 @@ pub fn Review.new(course: Course, take flight: Flight) -> Review {
 // The flight that lasted longer, which has the more complete path of the scrap.
 pub fn Review.longer(self) -> read Flight {
   if @ghost.ticks() > @flight.ticks() { @ghost } else { @flight }
+}
+
+// Where the real scrap is, at a moment of the replay.
+pub fn Review.scrap_at(self, seconds: F64) -> Vector {
+  @flight.scrap_path[tick_at(@flight.track, seconds)]
 }
 
 pub table describe(outcome: Outcome) -> Str {

@@ -1,9 +1,11 @@
 import ./courses
-import ./falcon { Falcon }
+import ./dive { Dive }
+import ./falcon { Controls, Falcon }
 import ./flight { Snapshot }
+import ./lesson { Lesson }
 import ./marker { Marker }
-import ./pilot { fly_spiral }
-import ./vector { Vector }
+import ./pilot { fly_spiral, hold_in_band }
+import ./scrap { Scrap }
 
 // A flight due east at a steady speed, past a scrap that hangs at (100, 30).
 fn steady(outcome: Outcome, ticks: Int, meters_per_second: Int, head: Int = 0) -> Flight {
@@ -52,4 +54,28 @@ test "each measure reads its own figure" {
 test "a review's ghost chases the scrap that she did" {
   review = Review(courses.restless_scrap, fly_spiral(courses.restless_scrap, 7, :left))
   expect review.ghost.scrap_path[..400] == review.flight.scrap_path[..400]
+}
+
+// She follows a spiral for some ticks, and then either gives up or flies straight on.
+fn flight_for(course: Course, seed: Int, ticks: Int, gives_up: Bool) -> Flight {
+  var dive = Dive(course, -40.0, seed)
+  loop {
+    if gives_up and dive.ticks == ticks { dive.give_up() }
+    if dive.flight() is some(flight) { return flight }
+    dive.tick(if dive.ticks < ticks { hold_in_band(dive, :right) } else { Controls {} })
+  }
+}
+
+test "a replay's scrap rides the wind to the end, unless she catches it" (
+  lesson: Lesson,
+  seed: u32,
+  gives_up: Bool,
+) {
+  course = lesson.course(seed)
+  review = Review(course, flight_for(course, seed, each(0, 200, 1500), gives_up))
+  var scrap = Scrap(course.drop_point, seed)
+  for tick in 0..=max(review.flight.ticks(), review.ghost.ticks()) {
+    expect review.scrap_at(F64(tick) / 50.0) == scrap.position
+    if not (review.flight.is_catch() and tick >= review.flight.ticks()) { scrap.drift(course) }
+  }
 }
