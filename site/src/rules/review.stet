@@ -20,9 +20,10 @@ pub fn Review.longer(self) -> read Flight {
   if @ghost.ticks() > @flight.ticks() { @ghost } else { @flight }
 }
 
-// Where the real scrap is, at a moment of the replay.
+// Where the real scrap is, at a moment of the replay. If she misses it, it drifts on for the ghost.
 pub fn Review.scrap_at(self, seconds: F64) -> Vector {
-  @flight.scrap_path[tick_at(@flight.track, seconds)]
+  chase = if @flight.is_catch() { @flight } else { @longer() }
+  chase.scrap_path[tick_at(chase.track, seconds)]
 }
 
 pub table describe(outcome: Outcome) -> Str {
