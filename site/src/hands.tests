@@ -76,3 +76,13 @@ test "two thumbs can bank and turn her head at once, and an interrupted touch le
   wait(500ms)
   expect tab.count(css(".held")) == 0 and drag(tab) == "×1.00"
 }
+
+test "an arrow that's pressed during a pause banks her when the dive resumes" {
+  tab = open_game()
+  tab.click("Launch")
+  tab.press("p")
+  tab.key_down("left")
+  tab.press("p")
+  wait(500ms)
+  expect bearing(tab) > 30.0
+}
