@@ -86,3 +86,49 @@ test "an arrow that's pressed during a pause banks her when the dive resumes" {
   wait(500ms)
   expect bearing(tab) > 30.0
 }
+
+// The way from the end of one dive into the middle of the next.
+type Step = retry | launch | pause | resume | fly
+
+fn take_step(tab: BrowserTab, step: Step) {
+  match step {
+    :retry => tab.press("r")
+    :launch => tab.click("Launch")
+    :pause | :resume => tab.press("p")
+    :fly => wait(500ms)
+  }
+}
+
+test "a key that's down works her, whenever it was pressed" {
+  set_time_limit(180s)
+  (key, wanted_bearing) = each(("left", 48.0), ("d", -48.0), ("space", 0.0))
+  tab = open_game()
+  tab.click("Launch")
+  for pressed_before in Step.all {
+    for button in ["Pause", "Let it fall"] { tab.press_in(button, "enter") }
+    for step in Step.all {
+      if step == pressed_before { tab.key_down(key) }
+      take_step(tab, step)
+    }
+
+    expect bearing(tab).is_near(wanted_bearing, 2.0)
+    expect (drag(tab) > "×2.00") == (key == "space")
+    tab.key_up(key)
+  }
+}
+
+test "an arrow that's held on the replay's slider keeps moving it" {
+  tab = open_game()
+  for step in ["Launch", "Pause", "Let it fall"] { tab.click(step) }
+  tab.focus("Moment of the replay")
+  tab.key_down("right")
+  for _ in 0..2 { tab.key_repeat("right") }
+  expect tab.value("Moment of the replay") == "3"
+}
+
+test "Space launches her, and doesn't turn her head as well" {
+  tab = open_game()
+  hold(tab, "space", 200ms)
+  wait(500ms)
+  expect readings(tab)[1..] == ["×1.00", "15.5 s"]
+}
