@@ -15,6 +15,9 @@ table control_for(code: Str) -> Control? {
 
 var held_keys = Set<Text>()
 
+// Those that she has had the use of. They don't work the page again until they've been let go.
+var taken_keys = Set<Text>()
+
 // What each finger or mouse button that's down is holding, by its pointer's id.
 var held_by_pointer = Map<Int, Control>()
 
@@ -36,17 +39,19 @@ pub fn steering(camera: Camera) -> Steering {
 pub fn press_key(event: KeyEvent) {
   control = control_for(event.code) else return
   if event.ctrl or event.meta or event.alt { return }
-  is_in_use = (game.is_diving and not game.is_paused) or (game.is_perched and control != :head)
-  if not is_in_use and not @held_keys.has(event.code) { return }
-  event.prevent_default()
   @held_keys.add(event.code)
   if control != :head { @pointer = none }
+
+  is_in_use = (game.is_diving and not game.is_paused) or (game.is_perched and control != :head)
+  if is_in_use { @taken_keys.add(event.code) }
+  if @taken_keys.has(event.code) { event.prevent_default() }
 }
 
 // A key that's still down when the dive ends mustn't press whichever button takes the focus.
 pub fn release_key(event: KeyEvent) {
-  if @held_keys.has(event.code) { event.prevent_default() }
+  if @taken_keys.has(event.code) { event.prevent_default() }
   @held_keys.swap_remove(event.code)
+  @taken_keys.swap_remove(event.code)
 }
 
 pub fn point(event: PointerEvent) { @pointer = Vector { x: event.x, y: event.y } }
@@ -68,6 +73,7 @@ task release_on_blur {
   loop {
     await Window.wait_for(["blur"])
     @held_keys = Set<Text>()
+    @taken_keys = Set<Text>()
     @held_by_pointer = Map<Int, Control>()
   }
 }
