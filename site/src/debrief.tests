@@ -53,3 +53,12 @@ test "Space that's still held when the dive ends doesn't skip the comparison" {
   tab.key_up("space")
   expect heading(tab) == "Missed"
 }
+
+test "Space that's pressed a moment too late doesn't skip the comparison" {
+  tab = open_game()
+  hold(tab, "right", 2s)
+  tab.click("Launch")
+  wait(16_200ms)
+  tab.press("space")
+  expect heading(tab) == "Missed"
+}
