@@ -1,5 +1,7 @@
-import test_tabs { css, wait }
-import ./playing { column, fly_by_gauge, heading, hold, launch_northward, number_in, open_game }
+import test_tabs { becomes_true, css, wait }
+import ./playing {
+  column, fly_at_marker, fly_by_gauge, heading, hold, launch_northward, number_in, open_game,
+}
 
 with test_tabs
 
@@ -61,4 +63,24 @@ test "Space that's pressed a moment too late doesn't skip the comparison" {
   wait(16_200ms)
   tab.press("space")
   expect heading(tab) == "Missed"
+}
+
+test "however a dive ends, tapping Space through its ending keeps the comparison, until later" {
+  set_time_limit(180s)
+  (aim, ending, next) =
+    each((700ms, "Met a tower", "The sideways look"), (0ms, "Caught", "The other eye"))
+  tab = open_game()
+  hold(tab, "left", aim)
+  tab.click("Launch")
+  if ending == "Caught" { fly_at_marker(tab) }
+  expect becomes_true(10s, () => tab.count(css(".verdict")) == 1)
+  for _ in 0..4 {
+    tab.press("space")
+    expect column(tab, 2).first() == some(ending)
+    wait(100ms)
+  }
+
+  wait(500ms)
+  tab.press("space")
+  expect heading(tab) == next and tab.is_focused("Launch")
 }
