@@ -44,6 +44,7 @@ pub live course = @lesson.course(@seed)
 pub live has_begun = @stage is not :welcome(_)
 pub live is_perched = @stage is :perched(_)
 pub live is_diving = @stage is :diving(_, _)
+pub live is_flying = @is_diving and not @is_paused
 
 // The falcon and her marker as they are now.
 pub live snapshot = match @stage {

@@ -24,6 +24,10 @@ var held_by_pointer = Map<Int, Control>()
 // The pixel of the canvas that she steers for, until a key or a button takes over.
 var pointer: Vector? = none
 
+// Whether she has been flying within the time that it takes a person to notice that she's stopped.
+var was_just_flying = false
+const reaction_time = 500ms
+
 pub fn is_held(control: Control) -> Bool {
   @held_keys.any(code => control_for(code) == some(control))
     or @held_by_pointer.any((_, held) => held == control)
@@ -35,16 +39,32 @@ pub fn steering(camera: Camera) -> Steering {
   Steering { bank, target, is_turning_head: is_held(:head) }
 }
 
-// Space only belongs to the falcon during a dive. At other times it presses buttons, as usual.
 pub fn press_key(event: KeyEvent) {
   control = control_for(event.code) else return
   if event.ctrl or event.meta or event.alt { return }
   @held_keys.add(event.code)
   if control != :head { @pointer = none }
 
-  is_in_use = (game.is_diving and not game.is_paused) or (game.is_perched and control != :head)
-  if is_in_use { @taken_keys.add(event.code) }
+  if is_in_use(control) { @taken_keys.add(event.code) }
   if @taken_keys.has(event.code) { event.prevent_default() }
+}
+
+// Space presses buttons as usual, except in a dive. That can end at any instant, so a press that
+// comes just afterward was meant for her too.
+fn is_in_use(control: Control) -> Bool {
+  match game.stage {
+    :welcome(_) => false
+    :perched(_) => control != :head
+    :diving(_, _) => not game.is_paused
+    :over(_) => control == :head and @was_just_flying
+  }
+}
+
+task follow_flying {
+  restart on game.is_flying
+
+  if not game.is_flying { await sleep(reaction_time) }
+  @was_just_flying = game.is_flying
 }
 
 // A key that's still down when the dive ends mustn't press whichever button takes the focus.

@@ -8,7 +8,7 @@ pub live is_on = @saved_choice.value
 
 var is_awake = false
 
-live is_rushing = @is_on and game.is_diving and not game.is_paused
+live is_rushing = @is_on and game.is_flying
 live speed = game.snapshot.falcon.meters_per_second().round()
 live look = game.snapshot.look()
 live is_catch = if game.stage is :over(review) { some(review.flight.is_catch()) } else { none }
