@@ -132,3 +132,25 @@ test "Space launches her, and doesn't turn her head as well" {
   wait(500ms)
   expect readings(tab)[1..] == ["×1.00", "15.5 s"]
 }
+
+test "an arrow on the touch pad takes over from a finger that's resting on the sky" {
+  tab = open_on_phone()
+  tab.finger_down(sky, 150.0, 60.0)
+  wait(200ms)
+  aimed = bearing(tab)
+  tab.finger_down("Bank right", 20.0, 20.0, finger: 2)
+  wait(400ms)
+  tab.finger_up(finger: 2)
+  wait(500ms)
+  expect bearing(tab).is_near(aimed - 20.0, 0.1)
+}
+
+test "a finger that's on the sky goes on steering when another is lifted" {
+  tab = open_on_phone()
+  tab.tap("Launch")
+  tab.finger_down(sky, 150.0, 20.0)
+  tab.finger_down(sky, 250.0, 200.0, finger: 2)
+  tab.finger_up(finger: 2)
+  wait(700ms)
+  expect bearing(tab) > 30.0
+}
