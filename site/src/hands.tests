@@ -154,3 +154,39 @@ test "a finger that's on the sky goes on steering when another is lifted" {
   wait(700ms)
   expect bearing(tab) > 30.0
 }
+
+type Resting = mouse | finger
+type Interruption = key | arrow_button | eye_button | finger_on_sky
+
+fn interrupt(tab: BrowserTab, interruption: Interruption) {
+  match interruption {
+    :key => tab.key_down("right")
+    :arrow_button => tab.finger_down("Bank right", 20.0, 20.0, finger: 2)
+    :eye_button => tab.finger_down("Turn her head", 20.0, 20.0, finger: 2)
+    :finger_on_sky => tab.finger_down(sky, 150.0, 250.0, finger: 2)
+  }
+
+  wait(400ms)
+}
+
+// Only a finger that's still down can take her back, and only from another finger on the sky.
+test "whatever interrupts a resting pointer, she ends up aimed as she was last told" {
+  set_time_limit(180s)
+  (resting, interruption) = (each(Resting.all), each(Interruption.all))
+  tab = open_on_phone()
+  match resting {
+    :mouse => tab.point_at(sky, 150.0, 60.0)
+    :finger => tab.finger_down(sky, 150.0, 60.0)
+  }
+
+  wait(200ms)
+  aimed = bearing(tab)
+  interrupt(tab, interruption)
+  interrupted = bearing(tab)
+  expect ((interrupted - aimed).abs() > 10.0) == (interruption != :eye_button)
+
+  if interruption == :key { tab.key_up("right") } else { tab.finger_up(finger: 2) }
+  wait(500ms)
+  goes_back = resting == :finger and interruption == :finger_on_sky
+  expect bearing(tab).is_near(if goes_back { aimed } else { interrupted }, 1.0)
+}
