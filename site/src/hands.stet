@@ -24,6 +24,10 @@ var held_by_pointer = Map<Int, Control>()
 // The pixel of the canvas that she steers for, until a key or a button takes over.
 var pointer: Vector? = none
 
+// Where each finger on the sky is, by its pointer's id, so that one can steer on when another
+// lifts.
+var fingers = Map<Int, Vector>()
+
 // Whether she has been flying within the time that it takes a person to notice that she's stopped.
 var was_just_flying = false
 const reaction_time = 500ms
@@ -43,7 +47,7 @@ pub fn press_key(event: KeyEvent) {
   control = control_for(event.code) else return
   if event.ctrl or event.meta or event.alt { return }
   @held_keys.add(event.code)
-  if control != :head { @pointer = none }
+  take_over(control)
 
   if is_in_use(control) { @taken_keys.add(event.code) }
   if @taken_keys.has(event.code) { event.prevent_default() }
@@ -74,8 +78,23 @@ pub fn release_key(event: KeyEvent) {
   @taken_keys.swap_remove(event.code)
 }
 
-pub fn point(event: PointerEvent) { @pointer = Vector { x: event.x, y: event.y } }
-pub fn stop_pointing() { @pointer = none }
+pub fn point(event: PointerEvent) {
+  pixel = Vector { x: event.x, y: event.y }
+  @pointer = pixel
+  if event.touch { @fingers[event.id] = pixel }
+}
+
+pub fn stop_pointing(event: PointerEvent) {
+  @fingers.swap_remove(event.id)
+  @pointer = @fingers.values().last()
+}
+
+// Once she has been banked, whatever is resting on the sky has to move before it steers again.
+fn take_over(control: Control) {
+  if control == :head { return }
+  @pointer = none
+  @fingers = Map<Int, Vector>()
+}
 
 // A mouse can point without pressing, so its button is free to launch her and turn her head. A
 // finger only steers.
@@ -85,7 +104,11 @@ pub fn press_sky(event: PointerEvent) {
   if game.is_perched { game.launch() } else { grip(event, :head) }
 }
 
-pub fn grip(event: PointerEvent, control: Control) { @held_by_pointer[event.id] = control }
+pub fn grip(event: PointerEvent, control: Control) {
+  @held_by_pointer[event.id] = control
+  take_over(control)
+}
+
 pub fn release(event: PointerEvent) { @held_by_pointer.swap_remove(event.id) }
 
 // Whatever is let go in another window is never reported.
@@ -95,5 +118,6 @@ task release_on_blur {
     @held_keys = Set<Text>()
     @taken_keys = Set<Text>()
     @held_by_pointer = Map<Int, Control>()
+    @fingers = Map<Int, Vector>()
   }
 }

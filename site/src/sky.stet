@@ -24,7 +24,7 @@ pub view Sky() {
     on.mount={await animate(element)}
     on.pointerdown={hands.press_sky(event)}
     on.pointermove={hands.point(event)}
-    on.pointerleave={hands.stop_pointing()}
+    on.pointerleave={hands.stop_pointing(event)}
   ></canvas>
 }
 
