@@ -47,7 +47,8 @@ pub type Dive {
 // She has watched her parent from the balcony, so she sets off knowing where the scrap was dropped.
 pub fn Dive.new(take course: Course, heading: F64, seed: Int) -> Dive {
   claim result.outcome is none and result.ticks == 0
-  claim identical(result.course, course) and identical(result.falcon.heading, heading)
+  claim identical(result.course, course)
+  claim identical(result.falcon, Falcon { position: balcony, heading })
   claim result.seed == seed and identical(result.scrap, Scrap(course.drop_point, seed))
   claim identical(result.marker, Marker.seen_at(course.drop_point))
 
@@ -134,14 +135,17 @@ pub fn Dive.flight(self) -> Flight? {
 }
 
 // Of two dives that look alike, neither can be told from the other after one more tick, wherever
-// their scraps are, unless one is seen or caught. So not even her head is drawn to the real scrap.
+// their scraps are, unless one is seen or caught. Even then she has flown that tick alike, so her
+// head can't have been drawn to the real scrap in order to find it.
 pub fn keeps_secret(take one: Dive, take other: Dive, controls: Controls) -> ProofOnly<Bool> {
   claim result
 
   spec looked_alike = look_alike(one, other)
   one.tick(controls)
   other.tick(controls)
-  proof_only(not looked_alike or is_found(one) or is_found(other) or look_alike(one, other))
+  spec flew_alike = identical(one.falcon, other.falcon)
+  spec is_discreet = is_found(one) or is_found(other) or look_alike(one, other)
+  proof_only(not looked_alike or (flew_alike and is_discreet))
 }
 
 spec fn look_alike(one: Dive, other: Dive) -> Bool {

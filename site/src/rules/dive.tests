@@ -88,8 +88,9 @@ test "until she sees a scrap, its gusts change nothing that she does" (
     for _ in 0..10 {
       one.tick(controls_for(move))
       other.tick(controls_for(move))
+      expect one.falcon == other.falcon
       if one.marker.is_in_sight() or other.marker.is_in_sight() { return }
-      expect one.marker == other.marker and one.falcon == other.falcon
+      expect one.marker == other.marker
     }
   }
 }
