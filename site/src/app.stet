@@ -41,6 +41,9 @@ claim never uses Logbook.record_ending except [progress.record_ending]
 claim never uses progress.record_drop except [game.launch]
 claim never uses progress.record_ending except [game.finish_if_over]
 
+// Nothing else saves at all, so nothing can put another logbook in its place.
+claim never uses Storage.set except [progress.record_drop, progress.record_ending, sound.toggle]
+
 view Page() {
   <div
     class="game dark"

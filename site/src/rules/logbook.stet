@@ -36,6 +36,12 @@ pub type Logbook {
     every scrap in old @ids { @entry_of(scrap) == (old self).entry_of(scrap) }
   }
 
+  // No other method adds an entry, a catch or a feather. app.stet says who records a dive.
+  claim every method except [record_drop, record_ending] { @ends == old @ends and @ids == old @ids }
+  claim every method except [record_ending, award] {
+    identical(@feathers_by_lesson, old @feathers_by_lesson)
+  }
+
 pub Logbook is Json
 
 pub fn Logbook.new() -> Logbook {
@@ -61,8 +67,6 @@ pub fn Logbook.record_drop(edit self, scrap: ScrapId) {
   } else {
     identical(self, old self)
   }
-
-  claim identical(@feathers_by_lesson, old @feathers_by_lesson)
 
   if @ids.has(scrap) { return }
   @ends.push(:missed)
@@ -106,7 +110,6 @@ pub fn Logbook.first_unfinished(self) -> Lesson {
 fn Logbook.award(edit self, lesson: Lesson, feathers: FeatherCount) {
   claim @feathers(lesson) == max(old @feathers(lesson), feathers)
   claim every other: Lesson { other == lesson or @feathers(other) == old @feathers(other) }
-  claim @ends == old @ends and @ids == old @ids
 
   @feathers_by_lesson[lesson.name] = max(@feathers(lesson), feathers)
 }
