@@ -95,6 +95,24 @@ test "the picture of a guess is the same wherever the scrap has really gone" {
   expect are_well_apart(scraps)
 }
 
+// The first lesson's guess is at x = 520 too, and a spiral that closes on it swings out by 103 m.
+test "the guide leads to the guess, and not to where the scrap has really gone" {
+  set_time_limit(120s)
+  tab = open_game()
+  tab.click("Launch")
+  wait(3s)
+  tab.press("p")
+  wait(5s)
+  is_dotted = List.filled_by(12 * 3, spot => {
+    while_guessing(tab, 395.0 + F64(spot % 12), F64(spot / 12) - 104.0).g > 120
+  })
+
+  expect is_dotted.has(true) and is_dotted.has(false)
+
+  tab.click("Resume")
+  expect find_scrap(tab) > 1.5
+}
+
 // Which of a grid of spots on the canvas are on a sunlit tower, once the camera has come to rest.
 // The grid stops short of the drop, where her parent's wings are beating.
 fn towers_shown(tab: BrowserTab) -> List<Bool> {
