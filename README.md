@@ -14,6 +14,20 @@ comes from real falcons, but the numbers are chosen for play.
     stet prove          # proves the claims
     stet release        # writes the site to site/dist
 
+## Questions for the owner
+
+- **Should a spiral be the quickest way?** Flying blind at the marker beats it, and earns two
+  feathers. So the welcome panel’s “The long way round is quicker” is true only against the ghost.
+  Stronger winds or a shorter near sight might change that, or the heading could name the ghost.
+- **Should she have to line up before she knows where the scrap is?** The marker starts at the drop
+  whichever way she faces, and reads “In sight” until the first tick. It could start as a guess.
+- **Should the open sky’s city be built without knowing the gusts?** Its towers leave room round the
+  scrap’s path, so they hint at where it won’t go. That’s what makes every city flyable.
+- **Should a second tab leave out a scrap that’s in the air?** It shows one as a miss, since it can’t
+  tell it from one whose tab was closed. The alternative is to lose the misses of closed tabs.
+- **Is the logbook worth sturdier storage?** It’s one value in the browser’s local storage, with the
+  limits given below. A record for each scrap would avoid them, but an older build couldn’t read it.
+
 ## How to play
 
 Turn on the balcony until a band of sight lights up the scrap, launch, and bank to keep it there.
@@ -23,10 +37,16 @@ are given by her clock.
 | | Keys | Mouse | Touch |
 |-|-|-|-|
 | Aim and bank | ← → or A D | Point where she should go | Drag on the sky, or hold an arrow |
-| Launch | Enter or Space | Click the sky | Tap Launch |
+| Launch | Enter or Space, on Launch | Click the sky | Tap Launch |
 | Turn her head | Hold Space | Hold the button | Hold the eye |
 
-P pauses, R goes back to the balcony, and M switches the sound.
+Once a lesson has begun, P pauses, R goes back to the balcony, and M switches the sound. A key that’s
+held during a pause takes effect when it ends. An arrow takes over from a pointer that’s resting on
+the sky, until that moves again. Space does nothing for half a second after a dive ends in flight, so
+that a late look can’t skip the comparison.
+
+In the replay, a scrap that she missed drifts on for the ghost. One that she caught stays with her,
+and the ghost follows the dotted line of where it would have gone.
 
 A catch earns a feather, beating the ghost earns another, and the third is for *sideways sight*,
 which is having the scrap in sight with her head straight, for 60% of the dive. Feathers and the
@@ -41,7 +61,8 @@ may make a call is checked by the compiler, and what it shows is only tested.
 
 - Proved: on each tick of any dive, the marker moves to the scrap if she can see it. Otherwise it
   stays exactly where it was, and spreads at the wind’s speed. Until the scrap is seen or caught,
-  where it has gone makes no difference to her flight, her head or the marker.
+  where it has gone makes no difference to the marker. Nor does it to her flight or her head, even on
+  the tick when she finds it.
 - Proved: `Dive.flight` gives the scrap’s real path only for a dive that has ended. That alone
   doesn’t hide it, since a copy of the dive could be flown on or given up.
 - Checked by the compiler: only the four functions of game.stet that launch, fly, give up and finish
@@ -50,14 +71,13 @@ may make a call is checked by the compiler, and what it shows is only tested.
   cover what game.stet passes on, which has the dive and the seed of its gusts, or a field of `Dive`
   that someone makes public.
 - Only tested: that the figures, the gauge, the portrait, the sound and the picture of the guess are
-  the same for three different scraps, while she flies blind in lesson 3. Also that every scrap has
-  new gusts, and the open sky a new city.
+  the same for three different scraps, while she flies blind in lesson 3. Also that lesson 1’s guide
+  leads to the guess, that every scrap has new gusts, and that the open sky has a new city.
 - Only tested: what she can see, which is two bands from 32° to 48° off her beak, and what’s between
   them within 55 m, unless a tower is in the way. Also that the real scrap is inside the guess in
   every lesson, and never outruns any wind.
 - The marker starts at the drop, since she has watched her parent from the balcony. It’s tested that
-  no tower blocks that view. The ghost only appears afterward, or she’d point to the scrap. The open
-  sky leaves room round the scrap’s path, so its towers do hint at where the scrap won’t go.
+  no tower blocks that view. The ghost only appears afterward, or she’d point to the scrap.
 
 **Turning her head always adds drag.**
 
@@ -77,23 +97,29 @@ may make a call is checked by the compiler, and what it shows is only tested.
 
 - Proved: a dive has ended by the time its scrap is due at the street, and its ending never changes.
   A tick ends it as a catch exactly when she’s within reach, and as a miss only at a tower or the
-  street. The logbook adds one entry for each drop, and a catch changes only that entry. None of its
-  methods removes an entry or undoes a catch. Catches and misses add up to the entries, less the one
-  in the air.
-- Checked by the compiler: only a launch records a drop, and only the end of a dive records a catch.
-- Only tested: measuring her distance to the scrap and to a tower. Also that the page does record
-  each launch and each catch, including when you start over, change lesson, reload or play in two
-  tabs. Walking out on a dive is a miss.
-- A scrap is saved as a miss when it’s dropped, and corrected if it’s caught. So a second tab shows it
-  as a miss while it’s still in the air.
-- The count is only as safe as the browser’s storage. A scrap’s entry is lost if that’s cleared during
-  its dive, and may be lost if two tabs save within a few milliseconds.
+  street.
+- Proved: the logbook adds one entry for each scrap’s id, and no two share one. Recording an ending
+  leaves that scrap with an entry, even if its first was lost, and a catch changes only that entry. No
+  other method adds an entry or a catch, and none removes one. Catches and misses add up to the
+  entries, less the one in the air.
+- Checked by the compiler: only a launch records a drop, and only the end of a dive records an ending.
+  Nothing else writes to storage, apart from the sound’s switch.
+- Only tested: measuring her distance to the scrap and to a tower. Also that the page gives each scrap
+  an id of its own, which is drawn at random, and records each launch and ending. That includes when
+  you start over, change lesson, reload, play in two tabs or clear storage during a dive. Walking out
+  on a dive is a miss.
+- A scrap is saved as a miss when it’s dropped, and corrected if it’s caught.
+- The count and the feathers are only as safe as the browser’s storage. A browser that’s killed can
+  lose the last minute. If two tabs save within a few milliseconds one ending can be lost, though a
+  tab pauses when it’s left. A tab that can’t save says so, and if another saves meanwhile, it keeps
+  its later dives to itself. A logbook that can’t be read as the page opens is set aside without a
+  word, and a new one begins.
 
 **Feathers are earned by a catch, and never lost.**
 
 - Proved: a miss earns none, and a catch at least one. Recording an ending leaves the lesson that it’s
-  given with the better of its old and new counts, and every other lesson as it was. None of the
-  logbook’s methods takes a feather away.
+  given with the better of its old and new counts, and every other lesson as it was. The logbook has
+  no other method that gives a feather, and none that takes one away.
 - Only tested: who earns the second and third feathers, that the page names the lesson that was
   flown, and that feathers survive being saved. Also, on samples of gusts and cities, that every
   lesson can be flown for three.
