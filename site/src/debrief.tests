@@ -1,6 +1,7 @@
 import test_tabs { becomes_true, css, wait }
 import ./playing {
-  column, fly_at_marker, fly_by_gauge, heading, hold, launch_northward, number_in, open_game,
+  column, feathers_shown, fly_at_marker, fly_by_gauge, heading, hold, launch_northward, number_in,
+  open_game, tally,
 }
 
 with test_tabs
@@ -43,6 +44,16 @@ test "a miss earns nothing, and offers the same lesson again" {
   expect tab.count(css(".goals .earned")) == 0 and not tab.is_visible("Next lesson")
   tab.press("enter")
   expect heading(tab) == "The sideways look" and tab.is_focused("Launch")
+}
+
+test "launching in the long stoop and touching nothing is a miss" {
+  set_time_limit(120s)
+  tab = open_game()
+  tab.click("7. The long stoop, 0 feathers")
+  tab.click("Launch")
+  wait(22s)
+  expect heading(tab) == "Missed" and column(tab, 2)[..2] == ["Too late", "18.00 s"]
+  expect tally(tab) == "0 caught · 1 missed" and feathers_shown(tab).sum() == 0
 }
 
 test "Space that's still held when the dive ends doesn't skip the comparison" {

@@ -32,6 +32,10 @@ fn straight_at_marker(lesson: Lesson, seed: Int) -> Flight {
   })
 }
 
+test "steering at the marker with her head straight is a miss in every lesson" {
+  expect not straight_at_marker(each(Lesson.all), each(0..25)).is_catch()
+}
+
 // README.md says so. If the play is changed so that the spiral does win, change that too.
 test "flying blind at the marker is quicker than a spiral, but never earns the third feather" {
   (lesson, seed) = (each(Lesson.all), each(0..25))
