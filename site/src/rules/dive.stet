@@ -1,6 +1,6 @@
 // One dive after one scrap, a tick at a time.
 import ./course { Course, balcony }
-import ./fair_play { follows_sight, is_fair }
+import ./fair_play { follows_sight, has_sized_up, is_fair }
 import ./falcon { Controls, Falcon, pays_her_way, ticks_per_second }
 import ./flight { Flight, Outcome, Snapshot }
 import ./marker { Marker }
@@ -39,6 +39,9 @@ pub type Dive {
   claim if @outcome == some(Outcome.caught) {
     @falcon.position.distance_to(@scrap.position) <= reach
   }
+
+  // Whoever flies her, and however, she never catches a scrap that she hasn't sized up.
+  claim if @outcome == some(Outcome.caught) { has_sized_up(@track) }
 
   // An ending is final, and the place and the gusts never change.
   claim every method { old @outcome is none or identical(self, old self) }

@@ -46,3 +46,12 @@ pub spec fn is_fair(track: [Snapshot], scrap_path: [Vector], course: Course) -> 
         and pays_her_way(before.falcon, after.falcon)
     }
 }
+
+// How many ticks she has seen the scrap on. In a fair track, those are the ones that leave the
+// marker with no spread. The launch isn't a tick.
+pub spec fn ticks_in_sight(track: [Snapshot]) -> Int {
+  track[1..].count(snapshot => snapshot.marker.spread == 0)
+}
+
+// It takes five seconds of sight, in all, to size a scrap up.
+pub spec fn has_sized_up(track: [Snapshot]) -> Bool { ticks_in_sight(track) >= 250 }

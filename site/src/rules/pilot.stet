@@ -1,7 +1,7 @@
 // Birds that fly themselves. They have the player's controls and the player's marker, and no more.
 import ./course { Course, balcony }
 import ./dive { Dive }
-import ./fair_play { is_fair }
+import ./fair_play { has_sized_up, is_fair }
 import ./falcon { Controls, turn_rate }
 import ./flight { Flight }
 import ./sight { band_angle, near_range }
@@ -18,6 +18,7 @@ pub table Eye | offset: F64 {
 // The ghost flies straight at the scrap, so she has to turn her head to see it until it's close.
 pub fn fly_straight(course: Course, seed: Int) -> Flight {
   claim is_fair(result.track, result.scrap_path, course) and result.seed == seed
+  claim if result.outcome == :caught { has_sized_up(result.track) }
 
   fly(course, seed, balcony.angle_to(course.drop_point), dive => {
     (falcon, target) = (dive.falcon, dive.marker.last_seen)

@@ -1,6 +1,6 @@
 // A flight beside the ghost of a straight attempt at the same scrap, in words and figures.
 import ./course { Course }
-import ./fair_play { is_fair }
+import ./fair_play { has_sized_up, is_fair }
 import ./falcon { tick_seconds }
 import ./flight { Flight, Outcome, tick_at }
 import ./pilot { fly_straight }
@@ -11,6 +11,7 @@ pub data Review { flight: Flight, ghost: Flight }
 pub fn Review.new(course: Course, take flight: Flight) -> Review {
   claim identical(result.flight, flight) and result.ghost.seed == flight.seed
   claim is_fair(result.ghost.track, result.ghost.scrap_path, course)
+  claim if result.ghost.outcome == :caught { has_sized_up(result.ghost.track) }
 
   Review { ghost: fly_straight(course, flight.seed), flight }
 }
