@@ -16,9 +16,6 @@ comes from real falcons, but the numbers are chosen for play.
 
 ## Questions for the owner
 
-- **Should a spiral be the quickest way?** Flying blind at the marker beats it, and earns two
-  feathers. So the welcome panel’s “The long way round is quicker” is true only against the ghost.
-  Stronger winds or a shorter near sight might change that, or the heading could name the ghost.
 - **Should she have to line up before she knows where the scrap is?** The marker starts at the drop
   whichever way she faces, and reads “In sight” until the first tick. It could start as a guess.
 - **Should the open sky’s city be built without knowing the gusts?** Its towers leave room round the
@@ -33,6 +30,9 @@ comes from real falcons, but the numbers are chosen for play.
 Turn on the balcony until a band of sight lights up the scrap, launch, and bank to keep it there.
 Only the towers’ sunlit tops are in her way. Time slows as she closes on the marker, and all times
 are given by her clock.
+
+She can snatch a scrap only once she has *sized it up*, by having it in sight for 5 seconds in all.
+Until then she flies past it, and may come round again. Once she’s ready she may cut straight in.
 
 | | Keys | Mouse | Touch |
 |-|-|-|-|
@@ -88,16 +88,22 @@ may make a call is checked by the compiler, and what it shows is only tested.
   straight until she’s told to turn it.
 - Only tested: how large the drag is, which is three times at 40°, the trigonometry that turns a
   heading into a step, and that a spiral beats the ghost.
-- A spiral isn’t the quickest way. Steering straight at the marker with her head straight, blind
-  until she’s close, was quicker in every lesson and every gust that was tried. In lesson 1 it takes
-  about 8.0 s, against 9.6 s for the better spiral and 12.2 s for the ghost. It earns two feathers,
-  so only the third rewards the spiral.
+
+**No scrap is caught, by her or the ghost, with less than 5 seconds in sight.**
+
+- Proved: every catch has had at least 250 ticks of sight, counting its own. Each dive’s watching
+  starts from nothing. A tick adds one if she can see the scrap, whichever way her head is turned,
+  and otherwise leaves it as it was. What she can see is only tested, as above.
+- Only tested, on samples of gusts: that steering at the marker with her head straight is a miss in
+  every lesson. In lesson 1, a spiral until she’s ready and then a straight line takes about 8.8 s,
+  and the whole spiral 9.6 s. Flying straight with her head turned until she’s ready takes about
+  10 s, and the ghost 12.2 s.
 
 **Each scrap ends as exactly one catch or one miss.**
 
 - Proved: a dive has ended by the time its scrap is due at the street, and its ending never changes.
-  A tick ends it as a catch exactly when she’s within reach, and as a miss only at a tower or the
-  street.
+  A tick ends it as a catch exactly when she’s within reach and has sized it up, and as a miss only
+  at a tower or the street.
 - Proved: the logbook adds one entry for each scrap’s id, and no two share one. Recording an ending
   leaves that scrap with an entry, even if its first was lost, and a catch changes only that entry. No
   other method adds an entry or a catch, and none removes one. Catches and misses add up to the

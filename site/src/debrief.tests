@@ -1,7 +1,7 @@
 import test_tabs { becomes_true, css, wait }
 import ./playing {
-  column, feathers_shown, fly_at_marker, fly_by_gauge, heading, hold, launch_northward, number_in,
-  open_game, tally,
+  column, feathers_shown, watch_and_fly_at_marker, fly_by_gauge, heading, hold, launch_northward,
+  number_in, open_game, tally,
 }
 
 with test_tabs
@@ -83,7 +83,7 @@ test "however a dive ends, tapping Space through its ending keeps the comparison
   tab = open_game()
   hold(tab, "left", aim)
   tab.click("Launch")
-  if ending == "Caught" { fly_at_marker(tab) }
+  if ending == "Caught" { watch_and_fly_at_marker(tab) }
   expect becomes_true(10s, () => tab.count(css(".verdict")) == 1)
   for _ in 0..4 {
     tab.press("space")

@@ -55,8 +55,10 @@ pub fn fly_by_gauge(tab: BrowserTab) {
   }
 }
 
-// Keeps the marker dead ahead, with her head straight, until the dive ends.
-pub fn fly_at_marker(tab: BrowserTab) {
+// Turns her head for long enough to size the scrap up. Then keeps the marker dead ahead, with her
+// head straight, until the dive ends.
+pub fn watch_and_fly_at_marker(tab: BrowserTab) {
+  hold(tab, "space", 5500ms)
   while tab.count(css(".verdict")) == 0 {
     off_course = bearing(tab)
     if off_course.abs() < 4.0 {

@@ -1,7 +1,8 @@
 import random
 import test_tabs { BrowserTab, css, wait }
 import ./playing {
-  feathers_shown, fly_at_marker, fly_by_gauge, heading, launch_northward, open_game, tally,
+  feathers_shown, watch_and_fly_at_marker, fly_by_gauge, heading, launch_northward, open_game,
+  tally,
 }
 
 with test_tabs
@@ -27,7 +28,7 @@ test "a catch counts once, whatever another tab does meanwhile, and is kept with
   expect heading(tab) == "The other eye"
 }
 
-// Flying blind beats the ghost, but it isn't sideways sight.
+// Turning her head for half the dive beats the ghost, but it isn't sideways sight.
 test "a catch earns just the feathers that it's shown to, in its own lesson and no other" {
   set_time_limit(180s)
   tab = open_game()
@@ -38,7 +39,7 @@ test "a catch earns just the feathers that it's shown to, in its own lesson and 
   )
   tab.click("5. The narrows, 1 feather")
   tab.click("Launch")
-  fly_at_marker(tab)
+  watch_and_fly_at_marker(tab)
   expect tab.texts(css(".goals .earned")) == ["Earned: Catch the scrap", "Earned: Beat the ghost"]
   expect feathers_shown(tab) == [0, 0, 0, 0, 2, 0, 0, 3, 0]
   tab.reload()
@@ -136,7 +137,7 @@ test "a catch is counted even if the saved logbook was cleared during its dive" 
   tab = open_game()
   tab.click("Launch")
   tab.store(:local, "logbook", none)
-  fly_at_marker(tab)
+  watch_and_fly_at_marker(tab)
   expect heading(tab) == "Caught!" and feathers_shown(tab)[0] == 2
   expect tally(tab) == "1 caught · 0 missed"
 }

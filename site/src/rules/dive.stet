@@ -1,6 +1,6 @@
 // One dive after one scrap, a tick at a time.
 import ./course { Course, balcony }
-import ./fair_play { follows_sight, has_sized_up, is_fair }
+import ./fair_play { follows_sight, has_sized_up, is_fair, ticks_in_sight }
 import ./falcon { Controls, Falcon, pays_her_way, ticks_per_second }
 import ./flight { Flight, Outcome, Snapshot }
 import ./marker { Marker }
@@ -8,7 +8,7 @@ import ./scrap { Scrap }
 import ./sight { can_see }
 import ./vector { Vector }
 
-// She can snatch a scrap that's this close.
+// Once she has sized a scrap up, she can snatch it from this close.
 pub const reach = 14.0
 const wing_clearance = 3.0
 
@@ -42,6 +42,7 @@ pub type Dive {
 
   // Whoever flies her, and however, she never catches a scrap that she hasn't sized up.
   claim if @outcome == some(Outcome.caught) { has_sized_up(@track) }
+  claim @marker.ticks_watched == ticks_in_sight(@track)
 
   // An ending is final, and the place and the gusts never change.
   claim every method { old @outcome is none or identical(self, old self) }
@@ -73,8 +74,11 @@ pub fn Dive.tick(edit self, controls: Controls) {
 
   // An ending is final, and until then time always moves on.
   claim if was_flying { @ticks == old @ticks + 1 } else { identical(self, old self) }
+
+  // It's a catch exactly when she's within reach and has sized it up, counting this tick's sight.
   claim if was_flying {
-    (@outcome == some(Outcome.caught)) == (@falcon.position.distance_to(@scrap.position) <= reach)
+    (@outcome == some(Outcome.caught))
+      == (@falcon.position.distance_to(@scrap.position) <= reach and has_sized_up(@track))
   }
 
   // She's never told that she has missed without a cause, and never flies on through a tower.
@@ -110,7 +114,7 @@ pub fn Dive.tick(edit self, controls: Controls) {
   @ticks += 1
   @track.push(Snapshot { falcon: @falcon, marker: @marker })
   @scrap_path.push(@scrap.position)
-  @outcome = judge(@falcon.position, @scrap.position, @course, @ticks)
+  @outcome = judge(@falcon.position, @scrap.position, @marker.is_sized_up(), @course, @ticks)
 }
 
 spec fn Dive.is_at_tower(self) -> Bool {
@@ -163,8 +167,8 @@ spec fn is_found(dive: Dive) -> Bool {
 }
 
 // A catch comes first, so a scrap that's snatched at the last instant counts.
-fn judge(falcon: Vector, scrap: Vector, course: Course, ticks: Int) -> Outcome? {
-  if falcon.distance_to(scrap) <= reach { return :caught }
+fn judge(falcon: Vector, scrap: Vector, is_ready: Bool, course: Course, ticks: Int) -> Outcome? {
+  if is_ready and falcon.distance_to(scrap) <= reach { return :caught }
   if course.towers.any(tower => tower.covers(falcon, margin: wing_clearance)) {
     return :missed(:tower)
   }

@@ -1,5 +1,6 @@
 import ./course { Wind }
 import ./lesson { Lesson }
+import ./pilot { hold_in_band }
 import ./tower { Tower }
 
 const gusty = Wind { angle: 90.0, swing: 120.0, drift: 12 }
@@ -14,11 +15,42 @@ fn after(take dive: Dive, ticks: Int, controls: Controls = Controls {}) -> Dive 
   dive
 }
 
-test "flying into a scrap catches it, and nothing afterward undoes that" {
-  var dive = after(Dive(course_in(calm, 200.0), 0.0, 1), 600)
-  expect dive.outcome == some(:caught) and dive.ticks < 200
+fn is_within_reach(dive: Dive) -> Bool {
+  dive.falcon.position.distance_to(dive.scrap.position) <= 14.0
+}
+
+test "flying into a scrap that she has watched catches it, and nothing afterward undoes that" {
+  watching =
+    after(Dive(course_in(calm, 300.0), 0.0, 1), 300, controls: Controls { is_turning_head: true })
+  var dive = after(watching, 300)
+  expect dive.outcome == some(:caught) and dive.ticks < 350
   dive.give_up()
   expect dive.outcome == some(:caught)
+}
+
+test "she flies past a scrap that she hasn't sized up, and may come round again" {
+  var dive = Dive(Course { ..course_in(calm, 100.0), fall_seconds: 30 }, 0.0, 1)
+  while not is_within_reach(dive) { dive.tick(Controls {}) }
+  passed = after(dive, 100)
+  expect passed.outcome is none
+    and passed.scrap.position.x.is_near(dive.scrap.position.x + 2.0, 1e-6)
+
+  dive = passed
+  while dive.outcome is none {
+    bank = dive.falcon.bank_toward(dive.falcon.position.angle_to(dive.marker.last_seen))
+    dive.tick(Controls { bank, is_turning_head: true })
+  }
+
+  expect dive.outcome == some(:caught)
+}
+
+// This spiral has the scrap in sight from its first tick, and reaches it just inside five seconds.
+test "within reach, she flies on at her 249th tick of sight and catches at her 250th, even at the street" {
+  var dive = Dive(Course { ..course_in(calm, 240.0), fall_seconds: each(5, 10) }, 40.0, 1)
+  for _ in 0..249 { dive.tick(hold_in_band(dive, :left)) }
+  expect dive.marker.ticks_watched == 249 and is_within_reach(dive) and dive.outcome is none
+  dive.tick(hold_in_band(dive, :left))
+  expect dive.marker.ticks_watched == 250 and dive.outcome == some(:caught)
 }
 
 test "a scrap that she never reaches is missed as it meets the street" {
@@ -33,8 +65,11 @@ test "flying into a tower is a miss" {
 }
 
 test "a scrap that's snatched on the last tick is a catch, and not a miss as well" {
-  expect judge(Vector {}, Vector { x: 14.0 }, course_in(calm, 0.0), 500) == some(:caught)
-  expect judge(Vector {}, Vector { x: 14.1 }, course_in(calm, 0.0), 500) == some(:missed(:fell))
+  expect judge(Vector {}, Vector { x: 14.0 }, true, course_in(calm, 0.0), 500) == some(:caught)
+  expect judge(Vector {}, Vector { x: 14.1 }, true, course_in(calm, 0.0), 500)
+    == some(:missed(:fell))
+  expect judge(Vector {}, Vector { x: 14.0 }, false, course_in(calm, 0.0), 500)
+    == some(:missed(:fell))
 }
 
 test "flying straight at a distant scrap loses it, and turning her head finds it again" {
@@ -104,6 +139,7 @@ test "she sees a scrap only off the beak that she pays for, and always does in c
   seed: u32,
 ) {
   var dive = Dive(Course { ..lesson.course(seed), towers: [] }, F64(aim) / 2.0, seed)
+  var ticks_seen = 0
   for move in moves + [Move.right, :right, :right, :look, :look, :left, :left, :left, :left] {
     for _ in 0..10 {
       before = copy dive.falcon
@@ -124,6 +160,8 @@ test "she sees a scrap only off the beak that she pays for, and always does in c
       is_in_band = ahead >= (48.0).to_radians().cos()
         and (ahead <= (32.0).to_radians().cos() or distance <= 55.0)
       expect dive.marker.is_in_sight() == is_in_band
+      if is_in_band { ticks_seen += 1 }
+      expect dive.marker.ticks_watched == ticks_seen
     }
   }
 }

@@ -7,8 +7,8 @@ import ./marker { Marker }
 import ./sight { can_see }
 import ./vector { Vector }
 
-// The marker moves to the scrap if she can see it. Otherwise it stays put, and spreads as fast as
-// the wind blows.
+// If she can see the scrap, the marker moves to it and she has watched it for one more tick.
+// Otherwise the marker stays put, and spreads as fast as the wind blows.
 pub spec fn follows_sight(
   was: Marker,
   now: Marker,
@@ -17,9 +17,10 @@ pub spec fn follows_sight(
   course: Course,
 ) -> Bool {
   if can_see(falcon.position, falcon.heading + F64(falcon.head), scrap, course.towers) {
-    identical(now.last_seen, scrap) and now.spread == 0
+    identical(now.last_seen, scrap) and now.spread == 0 and now.ticks_watched == was.ticks_watched + 1
   } else {
     identical(now.last_seen, was.last_seen)
+      and now.ticks_watched == was.ticks_watched
       and now.spread > was.spread
       and (now.spread - was.spread) * ticks_per_second == course.wind.drift * 1000
   }
@@ -33,6 +34,7 @@ spec fn is_fair_start(start: Snapshot, scrap: Vector, course: Course) -> Bool {
     and falcon.head == 0
     and identical(marker.last_seen, course.drop_point)
     and marker.spread == 0
+    and marker.ticks_watched == 0
     and identical(scrap, course.drop_point)
 }
 

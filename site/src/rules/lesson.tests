@@ -1,4 +1,5 @@
 import ./course { balcony }
+import ./dive { Dive }
 import ./falcon { Controls }
 import ./feathers { count_feathers }
 import ./flight { Flight }
@@ -25,32 +26,34 @@ test "following the advice earns all three feathers" {
   expect count_feathers(as_advised(lesson, seed), fly_straight(lesson.course(seed), seed)) == 3
 }
 
-// She steers straight at the marker with her head straight, and is blind until she's close.
-fn straight_at_marker(lesson: Lesson, seed: Int) -> Flight {
-  fly(lesson.course(seed), seed, 0.0, dive => {
-    Controls { bank: dive.falcon.bank_toward(dive.falcon.position.angle_to(dive.marker.last_seen)) }
-  })
+fn at_marker(dive: Dive, is_turning_head: Bool = false) -> Controls {
+  bank = dive.falcon.bank_toward(dive.falcon.position.angle_to(dive.marker.last_seen))
+  Controls { bank, is_turning_head }
 }
 
 test "steering at the marker with her head straight is a miss in every lesson" {
-  expect not straight_at_marker(each(Lesson.all), each(0..25)).is_catch()
-}
-
-// README.md says so. If the play is changed so that the spiral does win, change that too.
-test "flying blind at the marker is quicker than a spiral, but never earns the third feather" {
   (lesson, seed) = (each(Lesson.all), each(0..25))
-  (course, blind) = (lesson.course(seed), straight_at_marker(lesson, seed))
-  expect count_feathers(blind, fly_straight(course, seed)) == 2
-  for eye in Eye.all {
-    spiral = fly_spiral(course, seed, eye)
-    expect not spiral.is_catch() or blind.ticks() < spiral.ticks()
-  }
+  expect not fly(lesson.course(seed), seed, 0.0, dive => at_marker(dive)).is_catch()
 }
 
-test "the first lesson takes about 8.0 s flown blind, 9.6 s by the better spiral, and 12.2 s for the ghost" {
-  seed = each(0..25)
-  course = Lesson.sideways_look.course(seed)
-  expect straight_at_marker(:sideways_look, seed).seconds().is_near(8.0, 0.2)
+test "in the first lesson, a spiral until she's ready and then straight in earns three feathers" {
+  (course, seed) = (courses.sideways_look, each(0..25))
+  flight = fly(course, seed, 40.0, dive => {
+    if dive.marker.is_sized_up() { at_marker(dive) } else { hold_in_band(dive, :left) }
+  })
+
+  expect 8.6 <= flight.seconds() <= 9.0 and count_feathers(flight, fly_straight(course, seed)) == 3
+}
+
+test "in the first lesson, turning her head until she's ready is slower, and earns two" {
+  (course, seed) = (courses.sideways_look, each(0..25))
+  flight =
+    fly(course, seed, 0.0, dive => at_marker(dive, is_turning_head: not dive.marker.is_sized_up()))
+  expect 9.8 <= flight.seconds() <= 10.1 and count_feathers(flight, fly_straight(course, seed)) == 2
+}
+
+test "the first lesson takes about 9.6 s by the whole of the better spiral, and 12.2 s for the ghost" {
+  (course, seed) = (courses.sideways_look, each(0..25))
   expect fly_spiral(course, seed, :left).seconds().is_near(9.6, 0.3)
   expect fly_straight(course, seed).seconds().is_near(12.2, 0.2)
 }

@@ -32,3 +32,9 @@ test "the ghost chases the very same scrap" (seed: u16) {
   (spiral, straight) = (fly_spiral(open_air, seed, :left), fly_straight(open_air, seed))
   expect straight.scrap_path[..spiral.scrap_path.size] == spiral.scrap_path
 }
+
+test "the ghost flies past a scrap that she reaches too soon, and catches it once she's ready" {
+  ghost = fly_straight(Course { ..open_air, drop_point: Vector { x: 150.0 }, fall_seconds: 30 }, 1)
+  expect ghost.track[180].falcon.position.distance_to(ghost.scrap_path[180]) < 14.0
+  expect ghost.is_catch() and ghost.last().marker.ticks_watched >= 250
+}
