@@ -33,6 +33,8 @@ are given by her clock.
 
 She can snatch a scrap only once she has *sized it up*, by having it in sight for 5 seconds in all.
 Until then she flies past it, and may come round again. Once she’s ready she may cut straight in.
+The time watched is shown under the sky, rounded down to a tenth of a second, and by a ring at the
+marker that has an arc for each second. When she’s ready the ring closes, and both say “Ready”.
 
 | | Keys | Mouse | Touch |
 |-|-|-|-|

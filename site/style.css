@@ -289,7 +289,7 @@ canvas.steering { touch-action: none; cursor: crosshair }
 
 .instruments dl {
   display: grid;
-  grid-template-columns: 6.5rem 4.75rem 4.5rem;
+  grid-template-columns: 6.5rem 4.75rem 4.75rem 4rem;
   margin: 0;
 }
 
@@ -303,6 +303,10 @@ canvas.steering { touch-action: none; cursor: crosshair }
 }
 
 .head-turned .drag dd { color: var(--coral) }
+
+.watched dt { white-space: nowrap }
+.watched svg { width: 1em; height: 1em; margin-right: 0.2em; stroke-width: 3.5 }
+.watched.ready :is(dt, dd) { color: var(--gold) }
 
 /* After a dive */
 
@@ -450,6 +454,8 @@ canvas.steering { touch-action: none; cursor: crosshair }
   main { grid-template-columns: minmax(0, 1fr) 18.5rem }
   .panel { padding: 1rem }
   .instruments { column-gap: 1rem }
+  .instruments dl { grid-template-columns: 5.1rem 3.4rem 3.7rem 3.5rem }
+  .instruments dd { font-size: 1rem }
   .game > header { column-gap: 0.6rem }
   .game nav button { width: 2.1rem }
   h1 { font-size: 1rem }
@@ -457,10 +463,11 @@ canvas.steering { touch-action: none; cursor: crosshair }
 }
 
 @media (max-height: 30rem) {
-  .strip { min-height: 3.75rem; padding-block: 0.2rem }
+  .strip { min-height: 3.75rem; padding: 0.2rem 0.5rem }
+  .instruments { column-gap: 0.5rem }
   .chart { height: 3rem; overflow: hidden }
   .speeds, .sight p { font-size: 0.8rem }
-  .instruments dl { grid-template-columns: 4.8rem 3.4rem 3.2rem }
+  .instruments dl { grid-template-columns: 4.6rem 3rem 3.4rem 3.2rem }
   .instruments dd { font-size: 0.95rem }
 }
 
@@ -480,7 +487,7 @@ canvas.steering { touch-action: none; cursor: crosshair }
 
   .instruments { flex-direction: column; align-items: stretch }
   .sight { flex: none }
-  .instruments dl { grid-template-columns: repeat(3, 1fr); text-align: center }
+  .instruments dl { grid-template-columns: repeat(4, 1fr); text-align: center }
   .instruments dd { font-size: 1rem }
   .timeline { grid-template-columns: 5.75rem 1fr 6rem; gap: 0.6rem }
 }

@@ -1,4 +1,5 @@
 import test_tabs { css, open_tab }
+import ./playing { hold, open_game }
 
 with test_tabs
 
@@ -8,6 +9,21 @@ test "no run of clicks and keys breaks the page" {
   tab.resize(900, 500)
   tab.set_frame_rate(4)
   tab.run_random_steps(60)
+}
+
+test "her watching can be read on a phone without scrolling, and leaves room for the gauge" {
+  set_time_limit(120s)
+  tab = open_game()
+  tab.click("Launch")
+  hold(tab, "space", 5500ms)
+  tab.press("p")
+  for (width, height) in [(320, 640), (667, 375)] {
+    tab.resize(width, height)
+    figure = tab.bounding_box(css(".watched.ready"))
+    expect figure.x + figure.width <= F64(width) and figure.y + figure.height <= F64(height)
+    expect not tab.overflows_horizontally(css(".instruments dl > div"))
+    expect tab.bounding_box(css(".gauge")).width >= 110.0
+  }
 }
 
 test "the page fits phones, tablets and desktops, before and after a dive" {

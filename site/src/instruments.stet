@@ -1,4 +1,5 @@
 // The strip under the sky, which gives her senses as figures.
+import icons { Icon }
 import ./game
 import ./rules/drag { drag_percent }
 import ./rules/falcon { tick_seconds }
@@ -49,6 +50,12 @@ pub view Instruments() {
       <div>
         <dt>"Lands in"</dt>
         <dd>"{(F64(game.course.fall_seconds) - @seconds_flown).to_fixed(1)} s"</dd>
+      </div>
+      <div class="watched" class.ready={@marker.is_sized_up()}>
+        <dt>
+          if @marker.is_sized_up() { <Icon name={icons.check}/>"Ready" } else { "Watched" }
+        </dt>
+        <dd>{@marker.time_watched()}</dd>
       </div>
     </dl>
   </div>

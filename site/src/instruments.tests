@@ -1,5 +1,5 @@
-import test_tabs { BrowserTab, css, wait }
-import ./playing { bearing, hold, open_game, readings, sight }
+import test_tabs { BrowserTab, becomes_true, css, wait }
+import ./playing { bearing, hold, open_game, readings, sight, watching }
 
 with test_tabs
 
@@ -67,4 +67,46 @@ test "the portrait shows the marker on its own side, and as seen only while it i
   expect tab.count(css(".portrait.has-scrap")) == 1
   wait(2500ms)
   expect tab.count(css(".portrait.has-scrap")) == 0
+}
+
+// Turns her head for `time`, and then for as many more ticks as it takes the figure to read so.
+fn watch_until(tab: BrowserTab, time: Duration, reading: Str) {
+  tab.key_down("space")
+  wait(time)
+  expect watching(tab) != reading
+  tab.set_frame_rate(50)
+  expect becomes_true(200ms, () => watching(tab) == reading)
+  tab.set_frame_rate(10)
+  tab.key_up("space")
+}
+
+// Her head takes 7 or 8 ticks to bring a band onto the scrap, and keeps it for 1 or 2 once let go.
+test "only sight adds to her watching, nothing takes it off, and each dive starts from nothing" {
+  set_time_limit(120s)
+  tab = open_game()
+  tab.click("Launch")
+  watch_until(tab, 3s, "Watched 3.0 s")
+  for _ in 0..10 {
+    wait(100ms)
+    expect sight(tab).starts_with("Guessing") and watching(tab) == "Watched 3.0 s"
+  }
+
+  tab.press("p")
+  wait(10s)
+  expect watching(tab) == "Watched 3.0 s"
+  tab.press("p")
+  expect tab.count(css(".watched svg")) == 0
+  watch_until(tab, 2s, "Ready 5.0 s")
+  wait(1s)
+  expect sight(tab).starts_with("Guessing") and watching(tab) == "Ready 5.0 s"
+  expect tab.count(css(".watched svg")) == 1
+
+  tab.press("r")
+  hold(tab, "left", 800ms)
+  wait(1s)
+  expect sight(tab) == "Lined up" and watching(tab) == "Watched 0.0 s"
+  tab.click("Launch")
+  expect watching(tab) == "Watched 0.0 s"
+  wait(500ms)
+  expect watching(tab) == "Watched 0.5 s"
 }

@@ -21,7 +21,10 @@ pub fn hold(tab: BrowserTab, key: Str, time: Duration) {
 pub fn sight(tab: BrowserTab) -> Text { tab.texts(css(".sight p")).join("") }
 
 // Her speed, her drag and the time that's left.
-pub fn readings(tab: BrowserTab) -> List<Text> { tab.texts(css(".instruments dd")) }
+pub fn readings(tab: BrowserTab) -> List<Text> { tab.texts(css(".instruments dd"))[..3] }
+
+// How much watching is done, as in "Watched 3.0 s" or "Ready 5.2 s".
+pub fn watching(tab: BrowserTab) -> Text { tab.texts(css(".watched > *")).join(" ") }
 
 // How many degrees to her right the gauge shows the marker.
 pub fn bearing(tab: BrowserTab) -> F64 {

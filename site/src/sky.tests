@@ -1,6 +1,7 @@
 // These read the canvas back. Each works out for itself where the camera must be.
 import test_tabs { BrowserTab, TestColor, css, wait }
-import ./playing { are_well_apart, find_scrap, hold, open_game }
+import ./playing { are_well_apart, bearing, find_scrap, hold, open_game }
+import ./rules/vector { toward }
 
 with test_tabs
 
@@ -111,6 +112,43 @@ test "the guide leads to the guess, and not to where the scrap has really gone" 
 
   tab.click("Resume")
   expect find_scrap(tab) > 1.5
+}
+
+// The pixel at the middle of a scrap that's in sight. She's flying east, so it's at the gauge's
+// bearing from the middle of the canvas.
+fn scrap_pixel(tab: BrowserTab) -> Vector {
+  box = tab.bounding_box(css("canvas"))
+  (middle, step) = (Vector { x: box.width, y: box.height } / 2.0, toward(bearing(tab)))
+  red = List
+    .filled_by(80, along => middle + step * F64(110 + along))
+    .filter(pixel => is_scrap_red(tab.color_at(css("canvas"), pixel.x, pixel.y)))
+  red[red.size / 2]
+}
+
+// The edge of a stroke is blended a little with what's under it.
+fn is_gold(tab: BrowserTab, pixel: Vector) -> Bool {
+  found = tab.color_at(css("canvas"), pixel.x, pixel.y)
+  (found.r - 255).abs() + (found.g - 210).abs() + (found.b - 122).abs() < 40
+}
+
+test "a ring at the marker fills as she watches, and closes under a word when she's ready" {
+  set_time_limit(120s)
+  (time, seconds) = each((3200ms, 3), (5400ms, 5))
+  tab = open_game()
+  tab.click("Launch")
+  hold(tab, "space", time)
+  tab.press("p")
+  wait(2s)
+
+  marker = scrap_pixel(tab)
+  for second in 0..5 {
+    gap = F64(second) * 72.0 - 90.0
+    expect is_gold(tab, marker + toward(gap + 36.0) * 27.0) == (second < seconds)
+    expect is_gold(tab, marker + toward(gap) * 27.0) == (seconds == 5)
+  }
+
+  word = List.filled_by(30, across => marker + Vector { x: F64(across - 15), y: -41.0 })
+  expect word.any(pixel => is_gold(tab, pixel)) == (seconds == 5)
 }
 
 // Which of a grid of spots on the canvas are on a sunlit tower, once the camera has come to rest.

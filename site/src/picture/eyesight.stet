@@ -1,15 +1,16 @@
 // What the falcon can see, and what she believes. Nothing here is given the real scrap.
 import browser
 import math { tau }
+import ../rules/falcon { ticks_per_second }
 import ../rules/flight { Snapshot }
-import ../rules/marker { Marker }
+import ../rules/marker { Marker, seconds_to_size_up }
 import ../rules/sight { band_angle, band_half_width, near_range }
 import ../rules/tower { Tower, clear_distance }
 import ../rules/vector { Vector, toward, turn_between }
 import ./camera { Camera }
 import ./pen {
-  Color, Pen, coral, cream, fill_circle, fill_polygon, glow, gold, mist, stroke_line, trace_circle,
-  trace_line,
+  Color, Pen, coral, cream, fill_circle, fill_polygon, glow, gold, mist, night, stroke_line,
+  trace_circle, trace_line,
 }
 
 // Her sight has no limit. This is just past the edge of any canvas.
@@ -75,6 +76,45 @@ pub fn draw_marker(pen: Pen, camera: Camera, marker: Marker, height: F64) {
   pen.arc(place.x, place.y, camera.pixels(17.0), -tau / 4.0, tau * (height - 0.25))
   pen.stroke_style = if marker.is_in_sight() { cream.css(0.9) } else { mist.css(0.5) }
   pen.line_width = camera.pixels(2.0)
+  pen.stroke()
+  draw_watching(pen, camera, marker)
+}
+
+// An outer ring fills as she watches, one arc for each second. Once she's ready it closes, and
+// says so.
+fn draw_watching(pen: Pen, camera: Camera, marker: Marker) {
+  pen.save()
+  pen.translate(marker.last_seen.x, marker.last_seen.y)
+  pen.scale(camera.pixels(1.0), camera.pixels(1.0))
+  pen.line_cap = :butt
+  if marker.is_sized_up() {
+    stroke_watching_arc(pen, 0.0, 1.0, gold.css(), 5.0)
+    pen.font = "bold 14px system-ui, sans-serif"
+    pen.text_align = :center
+    pen.stroke_style = night.css()
+    pen.stroke_text("READY", 0, -36)
+    pen.fill_style = gold.css()
+    pen.fill_text("READY", 0, -36)
+  } else {
+    share = 1.0 / F64(seconds_to_size_up)
+    seconds_watched = F64(marker.ticks_watched) / F64(ticks_per_second)
+    for second in 0..seconds_to_size_up {
+      (start, length) = ((F64(second) + 0.08) * share, 0.84 * share)
+      filled = (seconds_watched - F64(second)).clamp(0.0, 1.0)
+      stroke_watching_arc(pen, start, length, mist.css(0.6), 1.5)
+      stroke_watching_arc(pen, start, length * filled, gold.css(), 5.0)
+    }
+  }
+
+  pen.restore()
+}
+
+// `start` and `length` are in turns, clockwise from the top.
+fn stroke_watching_arc(pen: Pen, start: F64, length: F64, color: Str, width: F64) {
+  pen.begin_path()
+  pen.arc(0, 0, 27, tau * (start - 0.25), tau * (start + length - 0.25))
+  pen.stroke_style = color
+  pen.line_width = width
   pen.stroke()
 }
 

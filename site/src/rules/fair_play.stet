@@ -17,7 +17,9 @@ pub spec fn follows_sight(
   course: Course,
 ) -> Bool {
   if can_see(falcon.position, falcon.heading + F64(falcon.head), scrap, course.towers) {
-    identical(now.last_seen, scrap) and now.spread == 0 and now.ticks_watched == was.ticks_watched + 1
+    identical(now.last_seen, scrap)
+      and now.spread == 0
+      and now.ticks_watched == was.ticks_watched + 1
   } else {
     identical(now.last_seen, was.last_seen)
       and now.ticks_watched == was.ticks_watched

@@ -50,6 +50,12 @@ pub fn Marker.is_in_sight(self) -> Bool { @spread == 0 }
 pub fn Marker.is_sized_up(self) -> Bool { @ticks_watched >= seconds_to_size_up * ticks_per_second }
 pub fn Marker.radius(self) -> F64 { F64(@spread) / 1000.0 }
 
+// It's rounded down, so that it never reads 5.0 s before she's ready.
+pub fn Marker.time_watched(self) -> Text {
+  tenths = @ticks_watched * 10 / ticks_per_second
+  "{tenths / 10}.{tenths % 10} s"
+}
+
 test "a guess stays where she last saw the scrap, and spreads as fast as the wind blows" {
   var marker = Marker.seen_at(Vector { x: 5.0 })
   for _ in 0..100 { marker.update(none, 12) }
@@ -57,4 +63,19 @@ test "a guess stays where she last saw the scrap, and spreads as fast as the win
 
   marker.update(Vector { x: 9.0 }, 12)
   expect marker.last_seen == Vector { x: 9.0 } and marker.is_in_sight()
+}
+
+test "her watching is rounded down, and first reads 5.0 s on the tick when she's ready" {
+  (ticks, time) = each(
+    (0, "0.0 s"),
+    (4, "0.0 s"),
+    (5, "0.1 s"),
+    (29, "0.5 s"),
+    (249, "4.9 s"),
+    (250, "5.0 s"),
+    (617, "12.3 s"),
+  )
+  var marker = Marker.seen_at(Vector {})
+  for _ in 0..ticks { marker.update(Vector {}, 12) }
+  expect marker.time_watched() == time and marker.is_sized_up() == (ticks >= 250)
 }
