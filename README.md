@@ -35,6 +35,8 @@ She can snatch a scrap only once she has *sized it up*, by having it in sight fo
 Until then she flies past it, and may come round again. Once she’s ready she may cut straight in.
 The time watched is shown under the sky, rounded down to a tenth of a second, and by a ring at the
 marker that has an arc for each second. When she’s ready the ring closes, and both say “Ready”.
+If she misses a scrap that she reached too soon, the comparison says how long she had watched it
+when that first happened.
 
 | | Keys | Mouse | Touch |
 |-|-|-|-|

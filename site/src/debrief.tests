@@ -46,7 +46,7 @@ test "a miss earns nothing, and offers the same lesson again" {
   expect heading(tab) == "The sideways look" and tab.is_focused("Launch")
 }
 
-test "launching in the long stoop and touching nothing is a miss" {
+test "launching in the long stoop and touching nothing is a miss, since she gets there too soon" {
   set_time_limit(120s)
   tab = open_game()
   tab.click("7. The long stoop, 0 feathers")
@@ -54,6 +54,9 @@ test "launching in the long stoop and touching nothing is a miss" {
   wait(22s)
   expect heading(tab) == "Missed" and column(tab, 2)[..2] == ["Too late", "18.00 s"]
   expect tally(tab) == "0 caught · 1 missed" and feathers_shown(tab).sum() == 0
+  expect ["0.5 s", "0.6 s"].any(time => {
+    tab.has_text(css(".verdict"), "She reached the scrap too soon, having watched it for {time} of")
+  })
 }
 
 test "Space that's still held when the dive ends doesn't skip the comparison" {

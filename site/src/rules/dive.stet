@@ -1,15 +1,13 @@
 // One dive after one scrap, a tick at a time.
 import ./course { Course, balcony }
 import ./fair_play { follows_sight, has_sized_up, is_fair, ticks_in_sight }
-import ./falcon { Controls, Falcon, pays_her_way, ticks_per_second }
+import ./falcon { Controls, Falcon, pays_her_way, reach, ticks_per_second }
 import ./flight { Flight, Outcome, Snapshot }
 import ./marker { Marker }
 import ./scrap { Scrap }
 import ./sight { can_see }
 import ./vector { Vector }
 
-// Once she has sized a scrap up, she can snatch it from this close.
-pub const reach = 14.0
 const wing_clearance = 3.0
 
 // The scrap is private, so the code that steers or draws a dive has only the marker to go by. A

@@ -19,6 +19,9 @@ const roll_out = 0.2
 
 const head_degrees_per_tick = 4
 
+// Once she has sized a scrap up, she can snatch it from this close.
+pub const reach = 14.0
+
 // `bank` runs from -1, hard left, to 1, hard right.
 pub data Controls { bank: F64 = 0.0, is_turning_head: Bool = false }
 

@@ -1,5 +1,5 @@
 // The record of a dive that has ended, and the figures that can be read from it.
-import ./falcon { Falcon, tick_seconds, ticks_in }
+import ./falcon { Falcon, reach, tick_seconds, ticks_in }
 import ./marker { Marker }
 import ./vector { Vector }
 
@@ -47,6 +47,20 @@ pub fn Flight.seconds(self) -> F64 { F64(@ticks()) * tick_seconds }
 
 pub fn Flight.last(self) -> Snapshot { @track[@ticks()] }
 pub fn Flight.path(self) -> List<Vector> { @track.map(snapshot => snapshot.falcon.position) }
+
+// How far she was from the real scrap.
+pub fn Flight.gap_at(self, tick: Int) -> F64 {
+  @track[tick].falcon.position.distance_to(@scrap_path[tick])
+}
+
+// Her marker on the first tick when she was within reach and hadn't sized the scrap up.
+pub fn Flight.first_reached_too_soon(self) -> Marker? {
+  for tick, snapshot in @track {
+    if @gap_at(tick) <= reach and not snapshot.marker.is_sized_up() { return snapshot.marker }
+  }
+
+  none
+}
 
 pub fn Flight.meters(self) -> F64 {
   @track[1..].sum(snapshot => snapshot.falcon.meters_per_second() * tick_seconds)

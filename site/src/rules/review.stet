@@ -2,7 +2,8 @@
 import ./course { Course }
 import ./fair_play { has_sized_up, is_fair }
 import ./falcon { tick_seconds }
-import ./flight { Flight, Outcome, tick_at }
+import ./flight { Flight, Miss, Outcome, tick_at }
+import ./marker { seconds_to_size_up }
 import ./pilot { fly_straight }
 import ./vector { Vector }
 
@@ -39,11 +40,19 @@ pub fn Review.verdict(self) -> Text {
     (:caught, :caught) => @race_result()
     (:caught, :missed(:tower)) => "The ghost flew straight into a tower."
     (:caught, _) => "The ghost was still on her way when the scrap hit the street."
-    (:missed(:tower), _) =>
-      "She had to pull up at a tower, and the scrap fell past. Only the sunlit tops are in her way."
-    (:missed(_), _) =>
-      "The scrap reached the street. Her closest pass was {closest_pass(@flight).to_fixed(0)} m."
+    (:missed(miss), _) => explain_miss(@flight, miss)
   }
+}
+
+fn explain_miss(flight: Flight, miss: Miss) -> Text {
+  ending = if miss == :tower {
+    "She had to pull up at a tower, and the scrap fell past. Only the sunlit tops are in her way."
+  } else {
+    "The scrap reached the street. Her closest pass was {closest_pass(flight).to_fixed(0)} m."
+  }
+
+  marker = flight.first_reached_too_soon() else return ending
+  "She reached the scrap too soon, having watched it for {marker.time_watched()} of the {seconds_to_size_up} s that she needs. {ending}"
 }
 
 fn Review.race_result(self) -> Text {
@@ -58,10 +67,7 @@ fn Review.race_result(self) -> Text {
 
 fn closest_pass(flight: Flight) -> F64 {
   var closest = F64.infinity()
-  for tick, snapshot in flight.track {
-    closest = min(closest, snapshot.falcon.position.distance_to(flight.scrap_path[tick]))
-  }
-
+  for tick in 0..=flight.ticks() { closest = min(closest, flight.gap_at(tick)) }
   closest
 }
 

@@ -4,7 +4,7 @@ import ./falcon { Controls, Falcon }
 import ./flight { Snapshot }
 import ./lesson { Lesson }
 import ./marker { Marker }
-import ./pilot { fly_spiral, hold_in_band }
+import ./pilot { fly, fly_spiral, hold_in_band }
 import ./scrap { Scrap }
 
 // A flight due east at a steady speed, past a scrap that hangs at (100, 30).
@@ -43,6 +43,47 @@ test "a ghost that missed isn't said to have won, however short her flight" {
 test "a miss says how close she came" {
   expect verdict(steady(:missed(:fell), 500, 50))
     == "The scrap reached the street. Her closest pass was 30 m."
+}
+
+// She flies east at a meter a tick, through a scrap at x = 100 that's in sight from `seen_from` on.
+// So she's first within reach on tick 86.
+fn flying_through(outcome: Outcome, seen_from: Int, ticks: Int = 200) -> Flight {
+  scrap = Vector { x: 100.0 }
+  var flight = steady(outcome, ticks, 50), marker = Marker.seen_at(scrap)
+  flight.scrap_path.fill(scrap)
+  for tick in 1..=ticks {
+    marker.update(if tick >= seen_from { scrap } else { none }, 4)
+    flight.track[tick].marker = marker
+  }
+
+  flight
+}
+
+test "a miss says how long she had watched when she first reached it too soon, however it ended" {
+  (miss, ending) = each(
+    (Miss.fell, "The scrap reached the street."),
+    (Miss.gave_up, "The scrap reached the street."),
+    (Miss.tower, "She had to pull up"),
+  )
+  (seen_from, time) = each((57, "0.6 s"), (58, "0.5 s"), (87, "0.0 s"))
+  expect verdict(flying_through(:missed(miss), seen_from)).starts_with(
+    "She reached the scrap too soon, having watched it for {time} of the 5 s that she needs. {ending}"
+  )
+}
+
+test "it isn't too soon if she never got within reach, or came round again and caught it" {
+  expect verdict(flying_through(:missed(:gave_up), 1, ticks: 85))
+    == "The scrap reached the street. Her closest pass was 15 m."
+  expect verdict(flying_through(:missed(:gave_up), 1, ticks: 86)).contains("too soon")
+  expect verdict(flying_through(:caught, 1, ticks: 400)) == "She beat the ghost by 2.00 s."
+}
+
+test "launching in the long stoop and touching nothing reaches the scrap with 0.5 or 0.6 s watched" (
+  seed: u32,
+) {
+  flight = fly(courses.long_stoop, seed, 0.0, _ => Controls {})
+  expect flight.outcome == :missed(:fell) and flight.ticks() == 900
+  expect flight.first_reached_too_soon()?.time_watched() is some("0.5 s" | "0.6 s")
 }
 
 test "each measure reads its own figure" {
