@@ -16,7 +16,7 @@ pub view Welcome() {
   <p class="advice">
     "So she keeps her head straight, holds the food in that narrow band, and curves in on a "
     <span class="hers">"gold spiral"</span>
-    ". Her parents are about to drop some. Teach her."
+    ". She can’t snatch it until she has watched it for 5 seconds in all. Once she’s ready, she may cut straight in. Her parents are about to drop some. Teach her."
   </p>
   <div class="actions">
     <button class="primary" autofocus on.click={game.perch(lesson)}>

@@ -1,5 +1,6 @@
-import test_tabs { css, open_blank_tab, wait }
+import test_tabs { css, open_blank_tab, open_tab, wait }
 import ./playing { tally }
+import ./rules/marker { seconds_to_size_up }
 
 with test_tabs
 
@@ -14,4 +15,13 @@ test "the opening flight plays unless motion is unwanted, and isn't counted" {
   wait(8s)
   expect (tab.value("Moment of the replay") == start) == is_reduced
   expect tally(tab) == "0 caught · 0 missed" and tab.count(css("[aria-current=step]")) == 0
+}
+
+test "the welcome and the first lesson both explain the watching, and cutting in" {
+  tab = open_tab("/")
+  for is_welcome in [true, false] {
+    expect tab.has_text(css(".advice"), "watched it for {seconds_to_size_up} seconds in all")
+    expect tab.has_text(css(".advice"), "may cut straight in")
+    if is_welcome { tab.click("Step onto the balcony") }
+  }
 }

@@ -20,7 +20,7 @@ pub fn Lesson.next(self) -> Lesson? { Lesson.all.get(Int(self) + 1) }
 
 pub fn Lesson.advice(self) -> Str {
   match self {
-    :sideways_look => "Don’t aim at the scrap. Turn until a band of sight lights it up, then launch, and keep banking so that it stays there."
+    :sideways_look => "Don’t aim at the scrap. Turn until a band of sight lights it up, then launch, and keep banking so that it stays there. She can’t snatch it until she has watched it for 5 seconds in all. Once she’s ready, you may cut straight in."
     :other_eye => "She has a band for each eye, so there are always two spirals. Towers block the upper one. Only their sunlit tops reach her height."
     :restless_scrap => "The wind is up, and a guess goes stale fast. If you lose the scrap, turn her head for a moment to find it."
     :out_of_sight => "A tower will slide between her and the scrap. Hold your curve while the guess spreads, and she’ll pick it up again."
