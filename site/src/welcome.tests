@@ -1,5 +1,5 @@
-import test_tabs { css, open_blank_tab, open_tab, wait }
-import ./playing { tally }
+import test_tabs { BrowserTab, css, open_blank_tab, open_tab, wait }
+import ./playing { feathers_shown, tally }
 import ./rules/marker { seconds_to_size_up }
 
 with test_tabs
@@ -24,4 +24,28 @@ test "the welcome and the first lesson both explain the watching, and cutting in
     expect tab.has_text(css(".advice"), "may cut straight in")
     if is_welcome { tab.click("Step onto the balcony") }
   }
+}
+
+const lost_logbook = "Your saved logbook couldn’t be read, so a new one has begun."
+
+fn open_with_logbook(saved: Str?) -> BrowserTab {
+  tab = open_blank_tab()
+  tab.resize(390, 760)
+  tab.store(:local, "logbook", saved)
+  tab.visit("/")
+  tab
+}
+
+test "a logbook with one bad value is said to be unreadable, and without it there's no notice" {
+  (value, count, feathers) = each((7, "0 caught · 0 missed", 0), (2, "2 caught · 1 missed", 5))
+  tab = open_with_logbook(
+    `{"ends":["caught","caught","missed"],"feathers_by_lesson":{"sideways_look":3,"other_eye":`
+      + "{value}}}"
+  )
+  expect tally(tab) == count and feathers_shown(tab).sum() == feathers
+  expect tab.is_visible(lost_logbook) == (value == 7)
+}
+
+test "a first visit says nothing of a lost logbook" {
+  expect not open_with_logbook(none).is_visible(lost_logbook)
 }
