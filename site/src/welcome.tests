@@ -49,3 +49,41 @@ test "a logbook with one bad value is said to be unreadable, and without it ther
 test "a first visit says nothing of a lost logbook" {
   expect not open_with_logbook(none).is_visible(lost_logbook)
 }
+
+const good_logbook = `{"ends":["caught","missed"],"ids":[8,9],"feathers_by_lesson":{"narrows":2}}`
+
+// Each swaps one part of a good logbook for another. Some leave it readable.
+const damage = [
+  ("missed", "eaten"),
+  (":2", ":-1"),
+  (":2", ":null"),
+  ("8,9", "7,8,9"),
+  ("8,9", "9"),
+  ("}}", "}"),
+  ("}}", `},"newer":true}`),
+  (good_logbook, ""),
+  (good_logbook, "null"),
+  (good_logbook, "[]"),
+]
+
+test "however a logbook is damaged, the page opens with her progress or else says in plain view that it's gone" {
+  set_time_limit(120s)
+  (part, replacement) = each(damage)
+  tab = open_with_logbook(good_logbook.replace(part, replacement))
+  is_kept = tally(tab) == "1 caught · 1 missed" and feathers_shown(tab).sum() == 2
+  expect tab.is_visible(lost_logbook) == not is_kept
+  if is_kept { return }
+  notice = tab.bounding_box(css("p", text: lost_logbook))
+  expect notice.y + notice.height <= 760.0 and not tab.overflows_horizontally(css("html"))
+
+  // The new logbook is saved at its first launch, and reads like any other.
+  for step in ["Step onto the balcony", "Launch"] { tab.press_in(step, "enter") }
+  tab.reload()
+  expect tally(tab) == "0 caught · 1 missed" and not tab.is_visible(lost_logbook)
+}
+
+test "a logbook that's damaged once the page has read it isn't said to be lost, since it's still here" {
+  tab = open_with_logbook(good_logbook)
+  tab.store(:local, "logbook", "not a logbook")
+  expect tally(tab) == "1 caught · 1 missed" and not tab.is_visible(lost_logbook)
+}
