@@ -122,8 +122,8 @@ may make a call is checked by the compiler, and what it shows is only tested.
 - The count and the feathers are only as safe as the browser’s storage. A browser that’s killed can
   lose the last minute. If two tabs save within a few milliseconds one ending can be lost, though a
   tab pauses when it’s left. A tab that can’t save says so, and if another saves meanwhile, it keeps
-  its later dives to itself. A logbook that can’t be read as the page opens is set aside without a
-  word, and a new one begins.
+  its later dives to itself. If the logbook can’t be read as the page opens, it’s set aside and a
+  new one begins, and the opening screen says so.
 
 **Feathers are earned by a catch, and never lost.**
 

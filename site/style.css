@@ -482,6 +482,7 @@ canvas.steering { touch-action: none; cursor: crosshair }
   .panel { border-left: 0; gap: 0.7rem }
   .panel h2 { font-size: 1.5rem }
   .panel > .portrait { display: none }
+  .panel > .alert { order: -2 }
   .panel > :is(.eyebrow, h2, .actions) { order: -1 }
   .strip { padding-inline: 1rem }
 

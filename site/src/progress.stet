@@ -6,6 +6,10 @@ import ./rules/review { Review }
 
 live saved = storage.slot("logbook", Logbook())
 
+// Whether the page opened without the logbook that was saved. Later damage doesn't count, since the
+// page then keeps the one that it has read.
+pub var was_unreadable = @saved.is_unreadable
+
 // The scrap that this tab has in the air.
 var in_air: ScrapId? = none
 

@@ -18,6 +18,13 @@ pub view Welcome() {
     <span class="hers">"gold spiral"</span>
     ". She can’t snatch it until she has watched it for 5 seconds in all. Once she’s ready, she may cut straight in. Her parents are about to drop some. Teach her."
   </p>
+
+  // It goes by the button, since a short window opens scrolled down to that.
+  if progress.was_unreadable {
+    <p class="alert warning" role="alert">
+      "Your saved logbook couldn’t be read, so a new one has begun."
+    </p>
+  }
   <div class="actions">
     <button class="primary" autofocus on.click={game.perch(lesson)}>
       if lesson.number() == 1 { "Step onto the balcony" } else { "Go on with “{lesson.title}”" }
