@@ -16,7 +16,7 @@ pub view Welcome() {
   <p class="advice">
     "So she keeps her head straight, holds the food in that narrow band, and curves in on a "
     <span class="hers">"gold spiral"</span>
-    ". She can’t snatch it until she has watched it for 5 seconds in all. Once she’s ready, she may cut straight in. Her parents are about to drop some. Teach her."
+    ". She can’t snatch a scrap until she has watched it for 5 seconds in all, and then she may cut straight in. Her parents are about to drop one. Teach her."
   </p>
 
   // It goes by the button, since a short window opens scrolled down to that.
