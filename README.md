@@ -67,6 +67,8 @@ may make a call is checked by the compiler, and what it shows is only tested.
   stays exactly where it was, and spreads at the wind’s speed. Until the scrap is seen or caught,
   where it has gone makes no difference to the marker. Nor does it to her flight or her head, even on
   the tick when she finds it.
+- Proved: the pace of the slow motion depends only on her and the marker. That the page runs at that
+  pace is only tested.
 - Proved: `Dive.flight` gives the scrap’s real path only for a dive that has ended. That alone
   doesn’t hide it, since a copy of the dive could be flown on or given up.
 - Checked by the compiler: only the four functions of game.stet that launch, fly, give up and finish
@@ -75,7 +77,8 @@ may make a call is checked by the compiler, and what it shows is only tested.
   cover what game.stet passes on, which has the dive and the seed of its gusts, or a field of `Dive`
   that someone makes public.
 - Only tested: that the figures, the gauge, the portrait, the sound and the picture of the guess are
-  the same for three different scraps, while she flies blind in lesson 3. Also that lesson 1’s guide
+  the same for three different scraps, while she flies blind in lesson 3. All but the picture are
+  compared on into the slow motion, until she’s 100 m from the marker. Also that lesson 1’s guide
   leads to the guess, that every scrap has new gusts, and that the open sky has a new city.
 - Only tested: what she can see, which is two bands from 32° to 48° off her beak, and what’s between
   them within 55 m, unless a tower is in the way. Also that the real scrap is inside the guess in

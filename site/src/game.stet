@@ -138,6 +138,13 @@ fn pace(dive: Dive) -> F64 {
   (distance / slow_motion_range).clamp(slowest_pace, 1.0)
 }
 
+// The slow motion tells nothing that the marker doesn't.
+pub proof fn pace_keeps_secret(one: Dive, other: Dive) {
+  claim if identical((one.falcon, one.marker), (other.falcon, other.marker)) {
+    identical(pace(one), pace(other))
+  }
+}
+
 fn finish_if_over() {
   :diving(dive, _) = @stage else return
   flight = dive.flight() else return

@@ -1,7 +1,7 @@
 // Dives that are flown alike, after different scraps, have to look and sound alike for as long
 // as she's guessing. sky.tests does the same for the canvas.
 import test_tabs { BrowserTab, css, wait }
-import ./playing { are_well_apart, find_scrap, open_game, sight }
+import ./playing { are_well_apart, column, find_scrap, number_in, open_game, sight }
 import ./speaker { Listener, Speaker }
 
 with test_tabs
@@ -69,4 +69,44 @@ test "the figures, the gauge, the portrait and the sound don't give the scrap aw
   }
 
   expect are_well_apart(scraps)
+}
+
+// She launches straight and is left alone until she's 100 m from the marker, which is well into the
+// slow motion. It's none if the scrap drifts into her sight before that.
+fn close_in_blind(tab: BrowserTab) -> List<Frame>? {
+  tab.click("3. A restless scrap, 0 feathers")
+  tab.click("Launch")
+  Speaker.notes.clear()
+  var frames = List<Frame>()
+  for _ in 0..67 {
+    wait(100ms)
+    if not sight(tab).starts_with("Guessing") { return none }
+    frames.push(read_frame(tab))
+  }
+
+  frames
+}
+
+// Gives up, and returns how close she had come to the real scrap, in meters.
+fn closest_pass(tab: BrowserTab) -> F64 {
+  for step in ["Pause", "Let it fall"] { tab.click(step) }
+  number_in(tab.texts(css(".verdict"))[0].cut_text("closest pass was ").1 else "")
+}
+
+test "the slow motion doesn't give the scrap away" {
+  set_time_limit(240s)
+  tab = open_game()
+  var flights = List<List<Frame>>(), passes = List<F64>()
+  while flights.size < 3 {
+    frames = close_in_blind(tab) else continue
+    pass = closest_pass(tab)
+    if passes.any(earlier => (earlier - pass).abs() < 10.0) { continue }
+    flights.push(frames)
+    passes.push(pass)
+  }
+
+  expect flights[1] == flights[0] and flights[2] == flights[0]
+
+  // Her clock did slow, or she would have flown for 6.70 s. The marker is 520 m from the balcony.
+  expect number_in(column(tab, 2)[1]) < 6.7 and number_in(column(tab, 2)[2]) >= 420.0
 }
