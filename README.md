@@ -14,17 +14,6 @@ comes from real falcons, but the numbers are chosen for play.
     stet prove          # proves the claims
     stet release        # writes the site to site/dist
 
-## Questions for the owner
-
-- **Should she have to line up before she knows where the scrap is?** The marker starts at the drop
-  whichever way she faces, and reads “In sight” until the first tick. It could start as a guess.
-- **Should the open sky’s city be built without knowing the gusts?** Its towers leave room round the
-  scrap’s path, so they hint at where it won’t go. That’s what makes every city flyable.
-- **Should a second tab leave out a scrap that’s in the air?** It shows one as a miss, since it can’t
-  tell it from one whose tab was closed. The alternative is to lose the misses of closed tabs.
-- **Is the logbook worth sturdier storage?** It’s one value in the browser’s local storage, with the
-  limits given below. A record for each scrap would avoid them, but an older build couldn’t read it.
-
 ## How to play
 
 Turn on the balcony until a band of sight lights up the scrap, launch, and bank to keep it there.
@@ -83,8 +72,11 @@ may make a call is checked by the compiler, and what it shows is only tested.
 - Only tested: what she can see, which is two bands from 32° to 48° off her beak, and what’s between
   them within 55 m, unless a tower is in the way. Also that the real scrap is inside the guess in
   every lesson, and never outruns any wind.
-- The marker starts at the drop, since she has watched her parent from the balcony. It’s tested that
-  no tower blocks that view. The ghost only appears afterward, or she’d point to the scrap.
+- The marker starts at the drop whichever way she faces, since she has watched her parent from the
+  balcony. It’s tested that no tower blocks that view. The ghost only appears afterward, or she’d
+  point to the scrap.
+- The open sky’s city is built knowing the gusts, which is what makes it flyable. Its towers leave
+  room round the scrap’s path, so they hint at where it won’t go.
 
 **Turning her head always adds drag.**
 
@@ -101,6 +93,8 @@ may make a call is checked by the compiler, and what it shows is only tested.
 - Proved: every catch has had at least 250 ticks of sight, counting its own. Each dive’s watching
   starts from nothing. A tick adds one if she can see the scrap, whichever way her head is turned,
   and otherwise leaves it as it was. What she can see is only tested, as above.
+- Only tested: that a pause adds nothing, the time and the ring that the page shows, and finding the
+  tick when she first reached a scrap too soon.
 - Only tested, on samples of gusts: that steering at the marker with her head straight is a miss in
   every lesson. In lesson 1, a spiral until she’s ready and then a straight line takes about 8.8 s,
   and the whole spiral 9.6 s. Flying straight with her head turned until she’s ready takes about
@@ -121,12 +115,14 @@ may make a call is checked by the compiler, and what it shows is only tested.
   an id of its own, which is drawn at random, and records each launch and ending. That includes when
   you start over, change lesson, reload, play in two tabs or clear storage during a dive. Walking out
   on a dive is a miss.
-- A scrap is saved as a miss when it’s dropped, and corrected if it’s caught.
-- The count and the feathers are only as safe as the browser’s storage. A browser that’s killed can
-  lose the last minute. If two tabs save within a few milliseconds one ending can be lost, though a
-  tab pauses when it’s left. A tab that can’t save says so, and if another saves meanwhile, it keeps
-  its later dives to itself. If the logbook can’t be read as the page opens, it’s set aside and a
-  new one begins, and the opening screen says so.
+- A scrap is saved as a miss when it’s dropped, and corrected if it’s caught. So a second tab shows a
+  scrap in the air as a miss, since it can’t tell it from one whose tab was closed.
+- The logbook is one value in the browser’s local storage, and is only as safe as that. A browser
+  that’s killed can lose the last minute. If two tabs save within a few milliseconds one ending can
+  be lost, though a tab pauses when it’s left. A tab that can’t save says so, and if another saves
+  meanwhile, it keeps its later dives to itself.
+- Only tested: if the logbook can’t be read as the page opens, a new one begins, and the opening
+  screen says so. The unreadable one is set aside at the first launch.
 
 **Feathers are earned by a catch, and never lost.**
 
