@@ -47,8 +47,9 @@ count of catches and misses are kept in the browser.
 
 ## The rules that it keeps
 
-The proofs are about the values in site/src/rules, and none says what the page draws. Where the page
-may make a call is checked by the compiler, and what it shows is only tested.
+The proofs are about the values in site/src/rules and the pace of the slow motion, and none says what
+the page draws. Where the page may make a call is checked by the compiler, and what it shows is only
+tested.
 
 **The marker updates only from what she has seen, and its uncertainty grows while she looks away.**
 
@@ -140,7 +141,8 @@ rules is left to a check at run time, except that a saved logbook is checked as 
 
 ## Where things are
 
-- site/src/rules has the flight, the lessons and the logbook, with all the proofs. Start at dive.stet.
+- site/src/rules has the flight, the lessons and the logbook, with all the proofs but the slow
+  motion’s, which is in game.stet. Start at dive.stet.
 - site/src/picture draws on the canvas.
 - The rest of site/src is the page. game.stet has its state, hands.stet its input and sky.stet its loop.
 - app.stet and package.stet say which code may touch a dive or the logbook.

@@ -69,7 +69,8 @@ const damage = [
 test "however a logbook is damaged, the page opens with her progress or else says in plain view that it's gone" {
   set_time_limit(120s)
   (part, replacement) = each(damage)
-  tab = open_with_logbook(good_logbook.replace(part, replacement))
+  saved = good_logbook.replace(part, replacement)
+  tab = open_with_logbook(saved)
   is_kept = tally(tab) == "1 caught · 1 missed" and feathers_shown(tab).sum() == 2
   expect tab.is_visible(lost_logbook) == not is_kept
   if is_kept { return }
@@ -80,6 +81,7 @@ test "however a logbook is damaged, the page opens with her progress or else say
   for step in ["Step onto the balcony", "Launch"] { tab.press_in(step, "enter") }
   tab.reload()
   expect tally(tab) == "0 caught · 1 missed" and not tab.is_visible(lost_logbook)
+  expect tab.stored(:local, "logbook.unread") == some(saved)
 }
 
 // In a short window, the panel scrolls down to the button that has the focus.
