@@ -17,21 +17,24 @@ comes from real falcons, but the numbers are chosen for play.
 ## How to play
 
 Turn on the balcony until a band of sight lights up the scrap, launch, and bank to keep it there.
-Only the towers’ sunlit tops are in her way. Time slows as she closes on the marker, and all times
-are given by her clock.
+Only the towers’ sunlit tops are in her way, and in lessons 1 to 8 the balcony shows them all. Time
+slows as she closes on the marker, and all times are given by her clock.
 
 She can snatch a scrap only once she has *sized it up*, by having it in sight for 5 seconds in all.
 Until then she flies past it, and may come round again. Once she’s ready she may cut straight in.
 The time watched is shown under the sky, rounded down to a tenth of a second, and by a ring at the
 marker that has an arc for each second. When she’s ready the ring closes, and both say “Ready”.
 If she misses a scrap that she reached too soon, the comparison says how long she had watched it
-when that first happened.
+when that first happened. If the scrap reaches the street, or you let it fall, and she was never
+ready nor within reach, it says how long she watched it in all, and that turning her head helps. Its
+“Ready at” row gives the time when each bird had sized the scrap up.
 
 | | Keys | Mouse | Touch |
 |-|-|-|-|
 | Aim and bank | ← → or A D | Point where she should go | Drag on the sky, or hold an arrow |
 | Launch | Enter or Space, on Launch | Click the sky | Tap Launch |
 | Turn her head | Hold Space | Hold the button | Hold the eye |
+| Hide or show the rival | B | Click Rival | Tap Rival |
 
 Once a lesson has begun, P pauses, R goes back to the balcony, and M switches the sound. A key that’s
 held during a pause takes effect when it ends. An arrow takes over from a pointer that’s resting on
@@ -44,6 +47,27 @@ and the ghost follows the dotted line of where it would have gone.
 A catch earns a feather, beating the ghost earns another, and the third is for *sideways sight*,
 which is having the scrap in sight with her head straight, for 60% of the dive. Feathers and the
 count of catches and misses are kept in the browser.
+
+### Racing her best
+
+Each of lessons 1 to 8 keeps her *best*, which is the whole flight of her quickest catch there,
+whatever its feathers. A tie keeps the earlier one, and a miss never counts. Bests are kept in the
+browser, and tabs share them. The balcony shows the best’s time and its path.
+
+In a dive, the best that stood at launch flies beside her as the *rival*, exactly as on that day and
+by her clock, and stops where she made her catch. Nothing touches the rival, and the camera ignores
+her. Hiding her is remembered, and holds on the balcony and in a dive, but not in the replay.
+
+A dive is judged against the best as it stands when the dive ends, even if another tab has just set
+it. That’s the flight in the comparison’s Best column, the replay and the chart. A catch says whether
+it’s her first best, a new best, level or slower, and by how much.
+
+A damaged best costs only that best. The opening screen says which was lost, until she makes another
+catch in that lesson.
+
+The open sky has no best, and keeps a *run* instead: her catches in a row there, in order of launch,
+and her longest run. Any miss there ends the run, including walking out or reloading in a dive. Other
+lessons leave it alone, and catches from before runs were kept don’t count.
 
 ## The rules that it keeps
 
