@@ -15,8 +15,9 @@ test "holding the scrap in a band flies farther than the ghost, and gets there f
 
   (hers, ghosts) = (column(tab, 2), column(tab, 3))
   expect column(tab, 1)
-    == ["Ending", "Time", "Distance", "Top speed", "Sideways sight", "Head turned"]
+    == ["Ending", "Time", "Distance", "Top speed", "Sideways sight", "Head turned", "Ready at"]
   expect hers[0] == "Caught" and hers[3] == "270 km/h" and hers[5] == "0%"
+  expect hers[6] == "5.00 s" and ghosts[6] == "5.14 s"
 
   // The ghost covers a little over 520 m at about 43 m/s, and a spiral is 1.3 times as long.
   expect ghosts[0] == "Caught" and 12.0 < number_in(ghosts[1]) < 12.4

@@ -9,6 +9,9 @@ pub const tick_seconds = 1.0 / F64(ticks_per_second)
 // How many whole ticks fit in a time. The nudge keeps a tick's own time from rounding down.
 pub fn ticks_in(seconds: F64) -> Int { (seconds / tick_seconds + 1e-6).floor().to_int_clamped(0) }
 
+// A tick is two hundredths of a second, so this is exact.
+pub fn time_of(ticks: Int) -> Text { "{(F64(ticks) * tick_seconds).to_fixed(2)} s" }
+
 // In a full bank she turns this many degrees a second.
 pub const turn_rate = 140.0
 

@@ -1,7 +1,7 @@
 // A flight beside the ghost of a straight attempt at the same scrap, in words and figures.
 import ./course { Course }
 import ./fair_play { has_sized_up, is_fair }
-import ./falcon { tick_seconds }
+import ./falcon { time_of }
 import ./flight { Flight, Miss, Outcome, tick_at }
 import ./marker { seconds_to_size_up }
 import ./pilot { fly_straight }
@@ -51,13 +51,17 @@ fn explain_miss(flight: Flight, miss: Miss) -> Text {
     "The scrap reached the street. Her closest pass was {closest_pass(flight).to_fixed(0)} m."
   }
 
-  marker = flight.first_reached_too_soon() else return ending
-  "She reached the scrap too soon, having watched it for {marker.time_watched()} of the {seconds_to_size_up} s that she needs. {ending}"
+  if flight.first_reached_too_soon() is some(marker) {
+    return "She reached the scrap too soon, having watched it for {marker.time_watched()} of the {seconds_to_size_up} s that she needs. {ending}"
+  }
+
+  if miss == :tower or flight.ready_tick() is not none { return ending }
+  "{ending} She watched it for {flight.last().marker.time_watched()} in all, of the {seconds_to_size_up} s that she needs. Turning her head helps her find it."
 }
 
 fn Review.race_result(self) -> Text {
   lead = @ghost.ticks() - @flight.ticks()
-  gap = "{(F64(lead.abs()) * tick_seconds).to_fixed(2)} s"
+  gap = time_of(lead.abs())
   detour = @flight.meters().round() - @ghost.meters().round()
   if lead == 0 { return "A dead heat with the ghost." }
   if lead < 0 { return "The ghost got there {gap} sooner." }
@@ -78,16 +82,18 @@ pub table Measure | label: Str {
   top_speed       | "Top speed"
   sideways        | "Sideways sight"
   head_turned     | "Head turned"
+  ready_at        | "Ready at"
 }
 
 pub fn Measure.of(self, flight: Flight) -> Text {
   match self {
     :ending => describe(flight.outcome)
-    :time => "{flight.seconds().to_fixed(2)} s"
+    :time => time_of(flight.ticks())
     :distance => "{flight.meters().round().to_fixed(0)} m"
     :top_speed => kilometers_an_hour(flight.top_speed())
     :sideways => "{flight.percent(:sideways)}%"
     :head_turned => "{flight.percent(:head_turned)}%"
+    :ready_at => flight.ready_tick().map(time_of) else "Never"
   }
 }
 

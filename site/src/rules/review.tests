@@ -40,9 +40,13 @@ test "a ghost that missed isn't said to have won, however short her flight" {
   expect verdict(catching, ghost: steady(:missed(:fell), 900, 40)).contains("still on her way")
 }
 
+fn advice_after(time: Str) -> Text {
+  "She watched it for {time} in all, of the 5 s that she needs. Turning her head helps her find it."
+}
+
 test "a miss says how close she came" {
   expect verdict(steady(:missed(:fell), 500, 50))
-    == "The scrap reached the street. Her closest pass was 30 m."
+    == "The scrap reached the street. Her closest pass was 30 m. {advice_after("0.0 s")}"
 }
 
 // She flies east at a meter a tick, through a scrap at x = 100 that's in sight from `seen_from` on.
@@ -73,9 +77,41 @@ test "a miss says how long she had watched when she first reached it too soon, h
 
 test "it isn't too soon if she never got within reach, or came round again and caught it" {
   expect verdict(flying_through(:missed(:gave_up), 1, ticks: 85))
-    == "The scrap reached the street. Her closest pass was 15 m."
+    == "The scrap reached the street. Her closest pass was 15 m. {advice_after("1.7 s")}"
   expect verdict(flying_through(:missed(:gave_up), 1, ticks: 86)).contains("too soon")
   expect verdict(flying_through(:caught, 1, ticks: 400)) == "She beat the ghost by 2.00 s."
+}
+
+// She has the scrap in sight all the way, and passes 30 m from it.
+fn watching_for(miss: Miss, ticks: Int) -> Flight {
+  var flight = flying_through(:missed(miss), 1, ticks: ticks)
+  flight.scrap_path.fill(Vector { x: 100.0, y: 30.0 })
+  flight
+}
+
+test "she's only told to turn her head if it reached the street with her never ready nor in reach" {
+  expect verdict(watching_for(:fell, 249)).ends_with(advice_after("4.9 s"))
+  for flight in [
+    watching_for(:fell, 250),
+    watching_for(:tower, 249),
+    flying_through(:missed(:fell), 1),
+  ] {
+    expect not verdict(flight).contains("Turning her head")
+  }
+}
+
+test "she's ready at the tick that completes five seconds of sight" {
+  (seen_from, ticks, time) = each((1, 250, "5.00 s"), (8, 400, "5.14 s"), (8, 256, "Never"))
+  expect Measure.ready_at.of(flying_through(:missed(:fell), seen_from, ticks: ticks)) == time
+}
+
+test "launching in the first lesson and touching nothing is never ready, with 0.2 to 0.4 s watched" (
+  seed: u32,
+) {
+  review = Review(courses.sideways_look, fly(courses.sideways_look, seed, 0.0, _ => Controls {}))
+  expect Measure.time.of(review.flight) == "16.00 s"
+  expect Measure.ready_at.of(review.flight) == "Never"
+  expect ["0.2 s", "0.3 s", "0.4 s"].any(time => review.verdict().ends_with(advice_after(time)))
 }
 
 test "launching in the long stoop and touching nothing reaches the scrap with 0.5 or 0.6 s watched" (
@@ -89,7 +125,7 @@ test "launching in the long stoop and touching nothing reaches the scrap with 0.
 test "each measure reads its own figure" {
   flight = steady(:missed(:tower), 125, 40, head: 20)
   expect Measure.all.map(measure => measure.of(flight))
-    == ["Met a tower", "2.50 s", "100 m", "144 km/h", "0%", "100%"]
+    == ["Met a tower", "2.50 s", "100 m", "144 km/h", "0%", "100%", "Never"]
 }
 
 test "a review's ghost chases the scrap that she did" {
