@@ -1,4 +1,5 @@
 // How the fledgling flies, and how she turns her head.
+import json { Json }
 import ./drag { HeadTurn, Speed, launch_speed, speed_after_tick, widest_head_turn }
 import ./sight { band_angle }
 import ./vector { Vector, toward, turn_between }
@@ -35,6 +36,8 @@ pub data Falcon {
   head: HeadTurn = 0,
   speed: Speed = launch_speed,
 }
+
+pub Falcon is Json
 
 // The way that her beak points. Only the head turn that she pays for takes it off her course.
 pub fn Falcon.gaze(self) -> F64 {

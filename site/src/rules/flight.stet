@@ -1,12 +1,16 @@
 // The record of a dive that has ended, and the figures that can be read from it.
+import json { Json }
 import ./falcon { Falcon, reach, tick_seconds, ticks_in }
 import ./marker { Marker }
 import ./vector { Vector }
 
 pub type Miss = fell | tower | gave_up
 pub type Outcome = caught | missed(Miss)
+pub Miss is Json
+pub Outcome is Json
 
 pub data Snapshot { falcon: Falcon, marker: Marker }
+pub Snapshot is Json
 
 // How she's getting on with the scrap. A turned head counts as turned, whatever it sees.
 pub type Look = sideways | head_turned | blind
@@ -40,6 +44,8 @@ pub data Flight {
   // This picked the scrap's gusts.
   seed: Int = 0,
 }
+
+pub Flight is Json
 
 pub fn Flight.is_catch(self) -> Bool { @outcome == :caught }
 pub fn Flight.ticks(self) -> Int { @track.size - 1 }

@@ -1,4 +1,5 @@
 // The lessons, in the order they're taught.
+import json { Json }
 import ./course { Course }
 import ./courses
 import ./open_sky
@@ -14,6 +15,8 @@ pub table Lesson | title: Str          | has_guide: Bool {
   downtown       | "Downtown"          | false
   open_sky       | "Open sky"          | false
 }
+
+pub Lesson is Json
 
 pub fn Lesson.number(self) -> Int { Int(self) + 1 }
 pub fn Lesson.next(self) -> Lesson? { Lesson.all.get(Int(self) + 1) }

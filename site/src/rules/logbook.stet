@@ -1,4 +1,4 @@
-// What became of every scrap, and her best in each lesson. This is what the page saves.
+// What became of every scrap, and her feathers in each lesson. The page saves this.
 //
 // A scrap is written down as a miss when it's dropped, and corrected if she catches it. So it has
 // exactly one entry even if the page is closed halfway through the dive.

@@ -1,6 +1,7 @@
 // Where the falcon believes the scrap to be, and how long she has watched it. This file knows
 // nothing of the real scrap, and no other file can write a marker's fields, so once it's made, a
 // marker learns only by `update`.
+import json { Json }
 import ./falcon { ticks_per_second }
 import ./vector { Vector }
 
@@ -17,6 +18,8 @@ pub type Marker {
   pub readonly ticks_watched: Int = 0,
 }
   claim @spread >= 0 and @ticks_watched >= 0
+
+pub Marker is Json
 
 pub fn Marker.seen_at(position: Vector) -> Marker {
   claim identical(result.last_seen, position) and result.spread == 0 and result.ticks_watched == 0

@@ -1,8 +1,10 @@
 // The city is seen from above. Distances are in meters, x points east and y points south. Angles
 // are in degrees, clockwise from east, so a positive turn is a turn to the right.
+import json { Json }
 
 pub data Vector { x: F64 = 0.0, y: F64 = 0.0 }
 pub Vector is vector
+pub Vector is Json
 
 // One meter in the direction of `angle`.
 pub fn toward(angle: F64) -> Vector {
