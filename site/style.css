@@ -2,7 +2,7 @@
 
 @palette { color: #ffd27a; gray: cool }
 
-/* The canvas has the first six of these colors too, in picture/pen.stet. */
+/* The canvas has the first seven of these colors too, in picture/pen.stet. */
 :root {
   --night: #12152e;
   --gold: #ffd27a;
@@ -10,6 +10,7 @@
   --mist: #a9b4e6;
   --ghost: #7fe9ee;
   --cream: #fff4e0;
+  --best: #b9f27c;
   --panel: #191d3c;
   --line: #30365f;
   --font-size: 0.9375rem;
@@ -164,10 +165,20 @@ canvas.steering { touch-action: none; cursor: crosshair }
 .panel > * { margin: 0 }
 
 .eyebrow {
+  display: flex;
+  align-items: baseline;
+  justify-content: space-between;
   color: var(--gold);
   font-size: 0.75rem;
   letter-spacing: 0.12em;
   text-transform: uppercase;
+}
+
+.record {
+  color: var(--best);
+  font-size: 0.9rem;
+  letter-spacing: 0;
+  text-transform: none;
 }
 
 .panel h2 {

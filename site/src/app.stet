@@ -1,4 +1,5 @@
 import widgets/tooltips
+import ./bests
 import ./briefing { Briefing, PauseNotice }
 import ./commands
 import ./debrief { Debrief }
@@ -6,6 +7,7 @@ import ./game
 import ./hands
 import ./instruments { Instruments }
 import ./progress
+import ./rules/best { Best }
 import ./rules/dive { Dive }
 import ./rules/logbook { Logbook }
 import ./rules/open_sky
@@ -41,8 +43,12 @@ claim never uses Logbook.record_ending except [progress.record_ending]
 claim never uses progress.record_drop except [game.launch]
 claim never uses progress.record_ending except [game.finish_if_over]
 
-// Nothing else saves at all, so nothing can put another logbook in its place.
-claim never uses Storage.set except [progress.record_drop, progress.record_ending, sound.toggle]
+// Only the end of a dive can set a best.
+claim never uses Best.judge except [bests.judge]
+claim never uses bests.judge except [game.finish_if_over]
+
+// Nothing else saves at all, so nothing can put another logbook or best in its place.
+claim never uses Storage.set except [progress.record_drop, progress.record_ending, bests.judge, sound.toggle]
 
 view Page() {
   <div

@@ -3,14 +3,24 @@ import widgets/shortcuts
 import ./commands
 import ./game
 import ./portrait { Portrait }
+import ./rules/falcon { time_of }
 import ./rules/lesson { Lesson }
 
-pub view LessonNumber() {
-  <p class="eyebrow">"Lesson {game.lesson.number()} of {Lesson.all.size}"</p>
+// `record` is what she has to beat.
+pub view LessonNumber(record: Str = "") {
+  <p class="eyebrow">
+    <span>"Lesson {game.lesson.number()} of {Lesson.all.size}"</span>
+    if record != "" { <span class="record">{record}</span> }
+  </p>
+}
+
+fn time_to_beat() -> Text {
+  if game.lesson == :open_sky { return "" }
+  if game.best is some(best) { "Best {time_of(best.ticks())}" } else { "No best yet" }
 }
 
 pub view Briefing() {
-  <LessonNumber/>
+  <LessonNumber record={if game.is_perched { time_to_beat() } else { "" }}/>
   <h2>{game.lesson.title}</h2>
   <p class="advice">{game.lesson.advice()}</p>
   <div class="actions">

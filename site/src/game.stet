@@ -1,4 +1,5 @@
 // The state of play: which lesson it is, and how far through it she has got.
+import ./bests
 import ./playback
 import ./progress
 import ./rules/course { balcony }
@@ -41,6 +42,7 @@ pub var is_paused = false
 var seed = new_seed()
 
 pub live course = @lesson.course(@seed)
+pub live best = bests.best_in(@lesson)
 pub live has_begun = @stage is not :welcome(_)
 pub live is_perched = @stage is :perched(_)
 pub live is_diving = @stage is :diving(_, _)
@@ -151,6 +153,7 @@ fn finish_if_over() {
   @is_paused = false
   review = Review(@course, flight)
   progress.record_ending(@lesson, review)
+  _ = bests.judge(@lesson, flight)
   playback.show_ending(review)
   @stage = :over(review)
 }

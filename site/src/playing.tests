@@ -88,3 +88,33 @@ pub fn tally(tab: BrowserTab) -> Text { tab.texts(css(".tally")).join("") }
 pub fn feathers_shown(tab: BrowserTab) -> List<Int> {
   List.filled_by(9, place => tab.count(css("nav button:nth-child({place + 1}) .earned")))
 }
+
+// What she has to beat, as in "Best 8.80 s".
+pub fn record(tab: BrowserTab) -> Text { tab.texts(css(".record")).join("") }
+
+// Holds an arrow for a tenth of a second if the marker has slipped from where it's wanted.
+fn steer_marker_to(tab: BrowserTab, wanted: F64) {
+  off_course = bearing(tab) - wanted
+  if off_course.abs() < 2.0 {
+    wait(100ms)
+  } else {
+    hold(tab, if off_course > 0.0 { "right" } else { "left" }, 100ms)
+  }
+}
+
+// Launches straight at the marker, with her head turned until she's ready.
+pub fn catch_with_head_turned(tab: BrowserTab) {
+  tab.click("Launch")
+  tab.key_down("space")
+  while not watching(tab).starts_with("Ready") { steer_marker_to(tab, 0.0) }
+  tab.key_up("space")
+  while tab.count(css(".verdict")) == 0 { steer_marker_to(tab, 0.0) }
+}
+
+// Holds the scrap in her left band from the launch until she's ready, and then cuts straight in.
+pub fn catch_by_cutting_in(tab: BrowserTab) {
+  hold(tab, "right", 700ms)
+  tab.click("Launch")
+  while not watching(tab).starts_with("Ready") { steer_marker_to(tab, -36.0) }
+  while tab.count(css(".verdict")) == 0 { steer_marker_to(tab, 0.0) }
+}

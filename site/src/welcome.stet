@@ -1,7 +1,9 @@
 // The panel that the page opens with, beside a flight that shows the idea.
+import ./bests
 import ./game
 import ./portrait { Portrait }
 import ./progress
+import ./rules/lesson { Lesson }
 
 pub view Welcome() {
   lesson = progress.logbook.first_unfinished()
@@ -19,12 +21,13 @@ pub view Welcome() {
     ". She can’t snatch a scrap until she has watched it for 5 seconds in all, and then she may cut straight in. Her parents are about to drop one. Teach her."
   </p>
 
-  // It goes by the button, since a short window opens scrolled down to that.
+  // These go by the button, since a short window opens scrolled down to that.
   if progress.was_unreadable {
     <p class="alert warning" role="alert">
       "Your saved logbook couldn’t be read, so a new one has begun."
     </p>
   }
+  if not bests.lost.is_empty() { <p class="alert warning" role="alert">{name_lost(bests.lost)}</p> }
   <div class="actions">
     <button class="primary" autofocus on.click={game.perch(lesson)}>
       if lesson.number() == 1 { "Step onto the balcony" } else { "Go on with “{lesson.title}”" }
@@ -40,4 +43,11 @@ pub view Welcome() {
       <figcaption>"Head straight" <small>"270 km/h"</small></figcaption>
     </figure>
   </div>
+}
+
+fn name_lost(lessons: [Lesson]) -> Text {
+  numbers = lessons.map(lesson => "{lesson.number()}")
+  last = numbers.size - 1
+  if last == 0 { return "Lesson {numbers[0]}’s best couldn’t be read, and was lost." }
+  "The bests of lessons {numbers[..last].join(", ")} and {numbers[last]} couldn’t be read, and were lost."
 }

@@ -1,0 +1,141 @@
+import test_tabs { BrowserTab, css, open_blank_tab, wait }
+import ./flown { catch_in, saved_text, store_best }
+import ./playing {
+  catch_by_cutting_in, catch_with_head_turned, column, feathers_shown, number_in, open_game, record,
+  tally,
+}
+import ./rules/pilot { fly_spiral }
+
+with test_tabs
+
+const old_logbook =
+  `{"ends":["caught","caught","missed"],"feathers_by_lesson":{"sideways_look":3,"other_eye":2}}`
+
+fn go_to(tab: BrowserTab, lesson: Lesson) {
+  tab.click(css("nav button:nth-child({lesson.number()})"))
+}
+
+fn notices(tab: BrowserTab) -> List<Text> { tab.texts(css(".alert")) }
+
+test "her first catch is her best in that lesson alone, and a quicker one replaces it" {
+  set_time_limit(240s)
+  tab = open_game()
+  expect record(tab) == "No best yet"
+  catch_with_head_turned(tab)
+  first = column(tab, 2)
+  expect first[0] == "Caught" and 9.8 <= number_in(first[1]) <= 10.1
+
+  tab.reload()
+  go_to(tab, :other_eye)
+  expect record(tab) == "No best yet"
+  go_to(tab, :sideways_look)
+  expect record(tab) == "Best {first[1]}"
+
+  catch_by_cutting_in(tab)
+  second = column(tab, 2)
+  expect second[0] == "Caught" and 8.6 <= number_in(second[1]) <= 9.0
+  tab.press("r")
+  expect record(tab) == "Best {second[1]}"
+}
+
+// Any catch will do for a best here, and each lesson's has a time of its own.
+test "every lesson shows its own best, names its own loss, and keeps it through a miss" {
+  set_time_limit(120s)
+  tab = open_game()
+  lessons = Lesson.all[..8]
+  for lesson in lessons { store_best(tab, lesson, catch_in(500 + Int(lesson))) }
+  for lesson in lessons {
+    time = "10.{(2 * Int(lesson)).zero_pad(2)} s"
+    go_to(tab, lesson)
+    for step in ["Launch", "Pause", "Let it fall", "Try again"] { tab.click(step) }
+    expect record(tab) == "Best {time}"
+  }
+
+  for lesson in lessons { tab.store(:local, "best/{lesson.name}", "") }
+  tab.reload()
+  expect notices(tab)
+    == ["The bests of lessons 1, 2, 3, 4, 5, 6, 7 and 8 couldn’t be read, and were lost."]
+}
+
+test "a logbook from before there were bests opens as it was, with none" {
+  set_time_limit(120s)
+  tab = open_game()
+  tab.store(:local, "logbook", old_logbook)
+  tab.reload()
+  expect tally(tab) == "2 caught · 1 missed" and feathers_shown(tab).sum() == 5
+  expect notices(tab).is_empty()
+  for lesson in reverse Lesson.all[..8] {
+    go_to(tab, lesson)
+    expect record(tab) == "No best yet"
+  }
+
+  catch_with_head_turned(tab)
+  time = column(tab, 2)[1]
+  tab.press("r")
+  expect record(tab) == "Best {time}"
+}
+
+type Damage = cut_short | one_digit | not_a_best | another_lessons
+
+const other_best = fly_spiral(Lesson.other_eye.course(1), 1, :left)
+
+fn open_with_damaged_best(damage: Damage) -> BrowserTab {
+  good = saved_text(:sideways_look, catch_in(440))
+  tab = open_game()
+  tab.store(:local, "logbook", old_logbook)
+  store_best(tab, :other_eye, other_best)
+  tab.store(:local, "best/sideways_look", match damage {
+    :cut_short => good.first_bytes(good.size / 2)
+    :one_digit => good.replace(`"ticks_watched":77}`, `"ticks_watched":78}`)
+    :not_a_best => "null"
+    :another_lessons => saved_text(:other_eye, other_best)
+  })
+
+  tab.reload()
+  tab
+}
+
+const first_lost = "Lesson 1’s best couldn’t be read, and was lost."
+
+test "a damaged best costs only that best, and the opening screen says which" {
+  set_time_limit(120s)
+  tab = open_with_damaged_best(each(Damage.all))
+  expect notices(tab) == [first_lost]
+  expect tally(tab) == "2 caught · 1 missed" and feathers_shown(tab)[..3] == [3, 2, 0]
+  go_to(tab, :other_eye)
+  expect record(tab) == "Best {other_best.seconds().to_fixed(2)} s"
+  go_to(tab, :sideways_look)
+  expect record(tab) == "No best yet"
+}
+
+test "the next catch takes a damaged best's place, though it's slower, and ends the notice" {
+  set_time_limit(120s)
+  tab = open_with_damaged_best(:cut_short)
+  go_to(tab, :sideways_look)
+  catch_with_head_turned(tab)
+  time = column(tab, 2)[1]
+  tab.reload()
+  expect notices(tab).is_empty()
+  go_to(tab, :sideways_look)
+  expect record(tab) == "Best {time}"
+}
+
+test "a lost logbook costs no best" {
+  tab = open_game()
+  store_best(tab, :sideways_look, catch_in(440))
+  tab.store(:local, "logbook", "not a logbook")
+  tab.reload()
+  tab.click("Step onto the balcony")
+  expect record(tab) == "Best 8.80 s"
+}
+
+test "the notice of a lost best is in view in a small window" {
+  (width, height) = each((360, 640), (667, 375))
+  tab = open_blank_tab()
+  tab.resize(width, height)
+  tab.store(:local, "best/sideways_look", "")
+  tab.visit("/")
+  wait(200ms)
+  (notice, panel) = (tab.bounding_box(css("p", text: first_lost)), tab.bounding_box(css(".panel")))
+  expect notice.y >= max(panel.y, 0.0) and notice.y + notice.height <= F64(height)
+}
