@@ -321,6 +321,34 @@ canvas.steering { touch-action: none; cursor: crosshair }
 
 /* After a dive */
 
+.standing {
+  display: flex;
+  align-items: center;
+  gap: 0.6rem;
+  color: var(--best);
+  font-size: 1.05rem;
+}
+
+.standing svg { flex: none; width: 1.25em; height: 1.25em }
+
+.standing.is-new {
+  padding: 0.6rem 0.8rem;
+  border-radius: var(--radius);
+  background: linear-gradient(100deg, var(--best), var(--gold));
+  box-shadow: 0 0 1.5rem rgb(185 242 124 / 0.35);
+  color: var(--night);
+  font-size: 1.15rem;
+  font-weight: 700;
+}
+
+@media (prefers-reduced-motion: no-preference) {
+  .standing.is-new { animation: arrive 0.7s cubic-bezier(0.2, 1.5, 0.4, 1) }
+}
+
+@keyframes arrive {
+  from { scale: 0.5; box-shadow: 0 0 4rem var(--best) }
+}
+
 .verdict { font-size: 1.05rem; line-height: 1.45 }
 
 .goals {
@@ -352,6 +380,7 @@ canvas.steering { touch-action: none; cursor: crosshair }
 .comparison :is(th, td) {
   height: auto;
   padding: 0.4rem 0;
+  white-space: normal;
   border-color: var(--line);
   background: none;
 }
@@ -359,6 +388,9 @@ canvas.steering { touch-action: none; cursor: crosshair }
 .comparison tr > :nth-child(1) { color: var(--mist) }
 .comparison tr > :nth-child(2) { color: var(--gold) }
 .comparison tr > :nth-child(3) { color: var(--ghost) }
+.comparison tr > :nth-child(4) { color: var(--best) }
+.comparison tr > * + * { padding-left: 0.4rem }
+.comparison:has(th:nth-child(4)) :is(th, td) { font-size: 0.8rem }
 
 .legend {
   display: flex;
@@ -494,7 +526,7 @@ canvas.steering { touch-action: none; cursor: crosshair }
   .panel h2 { font-size: 1.5rem }
   .panel > .portrait { display: none }
   .panel > .alert { order: -2 }
-  .panel > :is(.eyebrow, h2, .actions) { order: -1 }
+  .panel > :is(.eyebrow, h2, .standing, .actions) { order: -1 }
   .strip { padding-inline: 1rem }
 
   .instruments { flex-direction: column; align-items: stretch }

@@ -1,10 +1,11 @@
 import test_tabs { BrowserTab, css, open_blank_tab, wait }
 import ./flown { catch_in, saved_text, store_best }
 import ./playing {
-  catch_by_cutting_in, catch_with_head_turned, column, feathers_shown, number_in, open_game, record,
-  tally,
+  catch_by_cutting_in, catch_with_head_turned, column, feathers_shown, headers, hold, number_in,
+  open_game, record, standing, tally,
 }
 import ./rules/pilot { fly_spiral }
+import ./speaker { Listener, Speaker }
 
 with test_tabs
 
@@ -24,6 +25,7 @@ test "her first catch is her best in that lesson alone, and a quicker one replac
   catch_with_head_turned(tab)
   first = column(tab, 2)
   expect first[0] == "Caught" and 9.8 <= number_in(first[1]) <= 10.1
+  expect standing(tab) == "Her first best." and headers(tab) == ["Compared", "Fledgling", "Ghost"]
 
   tab.reload()
   go_to(tab, :other_eye)
@@ -34,6 +36,10 @@ test "her first catch is her best in that lesson alone, and a quicker one replac
   catch_by_cutting_in(tab)
   second = column(tab, 2)
   expect second[0] == "Caught" and 8.6 <= number_in(second[1]) <= 9.0
+  expect standing(tab)
+    == "A new best, by {(number_in(first[1]) - number_in(second[1])).to_fixed(2)} s!"
+  expect headers(tab) == ["Compared", "Fledgling", "Ghost", "Best"] and column(tab, 4) == first
+  expect second[6] == "5.00 s" and column(tab, 3)[6] == "5.14 s"
   tab.press("r")
   expect record(tab) == "Best {second[1]}"
 }
@@ -47,7 +53,9 @@ test "every lesson shows its own best, names its own loss, and keeps it through 
   for lesson in lessons {
     time = "10.{(2 * Int(lesson)).zero_pad(2)} s"
     go_to(tab, lesson)
-    for step in ["Launch", "Pause", "Let it fall", "Try again"] { tab.click(step) }
+    for step in ["Launch", "Pause", "Let it fall"] { tab.click(step) }
+    expect column(tab, 4)[..2] == ["Caught", time] and standing(tab) == ""
+    tab.click("Try again")
     expect record(tab) == "Best {time}"
   }
 
@@ -70,9 +78,88 @@ test "a logbook from before there were bests opens as it was, with none" {
   }
 
   catch_with_head_turned(tab)
+  expect standing(tab) == "Her first best."
+}
+
+test "a quicker catch is her best though it earns fewer feathers, and the lesson keeps its three"
+    with Speaker = Listener {} {
+  set_time_limit(120s)
+  tab = open_game()
+  tab.store(:local, "logbook", old_logbook)
+  store_best(tab, :sideways_look, catch_in(507))
+  catch_with_head_turned(tab)
+  expect tab.count(css(".goals .earned")) == 2 and feathers_shown(tab)[0] == 3
+  expect tab.count(css(".standing.is-new")) == 1 and Speaker.notes.size == 10
   time = column(tab, 2)[1]
   tab.press("r")
   expect record(tab) == "Best {time}"
+}
+
+test "a catch is judged against the best that another tab has set during its dive" {
+  set_time_limit(240s)
+  tab = open_game()
+  store_best(tab, :sideways_look, catch_in(507))
+  for step in ["Launch", "Pause"] { tab.click(step) }
+
+  other = open_game()
+  catch_by_cutting_in(other)
+  quickest = column(other, 2)
+  other.press("r")
+  other.hide()
+
+  tab.click("Resume")
+  catch_with_head_turned(tab)
+  lag = number_in(column(tab, 2)[1]) - number_in(quickest[1])
+  expect standing(tab) == "{lag.to_fixed(2)} s slower than her best." and column(tab, 4) == quickest
+  tab.press("r")
+  expect record(tab) == "Best {quickest[1]}" and record(other) == record(tab)
+}
+
+test "a slower catch leaves a best alone, and has no fanfare, even in a tab that hasn't heard of it"
+    with Speaker = Listener {} {
+  set_time_limit(120s)
+  tab = open_game()
+  tab.click("Launch")
+  store_best(tab, :sideways_look, catch_in(440), is_heard: false)
+  catch_with_head_turned(tab)
+  expect standing(tab).ends_with(" s slower than her best.") and column(tab, 4)[1] == "8.80 s"
+  expect tab.count(css(".is-new")) == 0 and Speaker.notes.size == 4
+  expect tab.stored(:local, "best/sideways_look") == some(saved_text(:sideways_look, catch_in(440)))
+}
+
+test "a best that can't be saved is said not to be, and stands in that tab" {
+  set_time_limit(120s)
+  tab = open_game()
+  tab.set_storage_full(true)
+  catch_with_head_turned(tab)
+  time = column(tab, 2)[1]
+  expect tab.is_visible("Your changes couldn't be saved on this device.")
+  tab.press("r")
+  expect record(tab) == "Best {time}"
+}
+
+test "the comparison with her best fits a phone, and a narrow panel" {
+  set_time_limit(120s)
+  tab = open_game()
+  store_best(tab, :sideways_look, catch_in(507))
+  if each(true, false) {
+    catch_with_head_turned(tab)
+  } else {
+    hold(tab, "left", 700ms)
+    tab.click("Launch")
+    wait(11s)
+    expect column(tab, 2)[0] == "Met a tower"
+  }
+
+  for (width, height) in [(360, 640), (320, 640), (667, 375), (1440, 900)] {
+    tab.resize(width, height)
+    for part in ["html", ".panel", ".comparison", ".comparison *"] {
+      expect not tab.overflows_horizontally(css(part))
+    }
+
+    last = tab.bounding_box(css("th", text: "Best"))
+    expect last.x + last.width <= F64(width)
+  }
 }
 
 type Damage = cut_short | one_digit | not_a_best | another_lessons
@@ -113,6 +200,7 @@ test "the next catch takes a damaged best's place, though it's slower, and ends 
   tab = open_with_damaged_best(:cut_short)
   go_to(tab, :sideways_look)
   catch_with_head_turned(tab)
+  expect standing(tab) == "Her first best."
   time = column(tab, 2)[1]
   tab.reload()
   expect notices(tab).is_empty()

@@ -1,13 +1,13 @@
-// The panel after a dive, which compares it with the ghost's.
+// The panel after a dive, which compares it with the ghost's and with her best.
 import fields
 import icons { Icon }
 import extra/data_table
 import ./briefing { LessonNumber }
 import ./game
 import ./rules/feathers { Feather, graceful_percent, is_earned }
-import ./rules/review { Measure, Review }
+import ./rules/review { Measure, Review, Standing }
 
-data Line { measure: Text, fledgling: Text, ghost: Text }
+data Line { measure: Text, fledgling: Text, ghost: Text, best: Text }
 Line is fields.Fields
 
 table goal(feather: Feather) -> Text {
@@ -21,6 +21,7 @@ pub view Debrief(review: Review) {
   <h2>
     if review.flight.is_catch() { "Caught!" } else { "Missed" }
   </h2>
+  if game.standing is some(standing) { <Result standing={standing}/> }
   <p id="verdict" class="verdict">{review.verdict()}</p>
   <Choices is_catch={review.flight.is_catch()}/>
   <ul class="goals">
@@ -45,11 +46,18 @@ pub view Debrief(review: Review) {
   </ul>
 }
 
+view Result(standing: Standing) {
+  <p id="standing" class="standing" class.is-new={standing is :new_best(_)}>
+    <Icon name={if standing is :first_best | :new_best(_) { icons.trophy } else { icons.timer }}/>
+    {standing.words()}
+  </p>
+}
+
 // The way forward has the focus, so Enter is all that it takes to go on.
 view Choices(is_catch: Bool) {
   next = if is_catch { game.lesson.next() } else { none }
 
-  <div class="actions" role="group" aria-labelledby="verdict">
+  <div class="actions" role="group" aria-labelledby={if game.standing is none { "verdict" } else { "standing verdict" }}>
     <button
       class.primary={next is none}
       autofocus={next is none}
@@ -68,18 +76,20 @@ view Comparison(review: Review) {
     measure: measure.label,
     fledgling: measure.of(review.flight),
     ghost: measure.of(review.ghost),
+    best: review.best.map(best => measure.of(best)) else "",
   })
 
   live columns = [
     data_table.column("measure", "Compared", sortable: false),
     data_table.column("fledgling", "Fledgling", sortable: false, numeric: true),
     data_table.column("ghost", "Ghost", sortable: false, numeric: true),
+    data_table.column("best", "Best", sortable: false, hidden: review.best is none, numeric: true),
   ]
   live comparison = data_table.table(@lines, line => line.measure, @columns)
 
   <data_table.Table
     table={@comparison}
-    label="The flight and the ghost"
+    label={if review.best is none { "The flight and the ghost" } else { "The flight, the ghost and her best" }}
     cards={false}
     class="comparison"
   />

@@ -48,6 +48,9 @@ pub live is_perched = @stage is :perched(_)
 pub live is_diving = @stage is :diving(_, _)
 pub live is_flying = @is_diving and not @is_paused
 
+// How the catch that she has just made stands with her best.
+pub live standing = if @stage is :over(review) and @lesson != :open_sky { review.standing() } else { none }
+
 // The falcon and her marker as they are now.
 pub live snapshot = match @stage {
   :perched(heading) => Snapshot {
@@ -151,9 +154,9 @@ fn finish_if_over() {
   :diving(dive, _) = @stage else return
   flight = dive.flight() else return
   @is_paused = false
-  review = Review(@course, flight)
+  var review = Review(@course, flight)
   progress.record_ending(@lesson, review)
-  _ = bests.judge(@lesson, flight)
+  review.best = bests.judge(@lesson, flight)
   playback.show_ending(review)
   @stage = :over(review)
 }

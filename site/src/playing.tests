@@ -72,7 +72,7 @@ pub fn watch_and_fly_at_marker(tab: BrowserTab) {
   }
 }
 
-// The cells in one column of the comparison, where the fledgling's is 2 and the ghost's is 3.
+// The cells in one column of the comparison, where the fledgling's is 2, the ghost's is 3 and her best's is 4.
 pub fn column(tab: BrowserTab, number: Int) -> List<Text> {
   tab.texts(css(".comparison tbody tr > :nth-child({number})"))
 }
@@ -92,6 +92,11 @@ pub fn feathers_shown(tab: BrowserTab) -> List<Int> {
 // What she has to beat, as in "Best 8.80 s".
 pub fn record(tab: BrowserTab) -> Text { tab.texts(css(".record")).join("") }
 
+// What a catch says about her best.
+pub fn standing(tab: BrowserTab) -> Text { tab.texts(css(".standing")).join("") }
+
+pub fn headers(tab: BrowserTab) -> List<Text> { tab.texts(css(".comparison thead th")) }
+
 // Holds an arrow for a tenth of a second if the marker has slipped from where it's wanted.
 fn steer_marker_to(tab: BrowserTab, wanted: F64) {
   off_course = bearing(tab) - wanted
@@ -102,9 +107,9 @@ fn steer_marker_to(tab: BrowserTab, wanted: F64) {
   }
 }
 
-// Launches straight at the marker, with her head turned until she's ready.
+// Flies straight at the marker, with her head turned until she's ready.
 pub fn catch_with_head_turned(tab: BrowserTab) {
-  tab.click("Launch")
+  if tab.is_visible("Launch") { tab.click("Launch") }
   tab.key_down("space")
   while not watching(tab).starts_with("Ready") { steer_marker_to(tab, 0.0) }
   tab.key_up("space")

@@ -4,7 +4,7 @@ import ./game
 import ./hands
 import ./picture/camera { Camera }
 import ./picture/pen { Pen, look_through }
-import ./picture/replay { draw_burst, draw_replay }
+import ./picture/replay { draw_burst, draw_fireworks, draw_replay }
 import ./picture/scene
 import ./picture/streets { make_streets }
 import ./playback
@@ -81,6 +81,7 @@ fn draw_stage(pen: Pen, camera: Camera, clock: F64) {
       flight = review.flight
       if flight.is_catch() and playback.since_ending is some(age) {
         draw_burst(pen, camera, flight.last().falcon.position, age)
+        if game.standing is some(:new_best(_)) { draw_fireworks(pen, camera, flight, age) }
       }
     }
   }

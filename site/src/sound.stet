@@ -6,6 +6,9 @@ import ./speaker { Speaker }
 live saved_choice = storage.slot("is_sound_on", true)
 pub live is_on = @saved_choice.value
 
+// These notes follow a catch's, if it's a new best.
+const fanfare: List<F64> = [1046.5, 1318.51, 1567.98, 1318.51, 1567.98, 2093.0]
+
 var is_awake = false
 
 live is_rushing = @is_on and game.is_flying
@@ -42,6 +45,7 @@ task mark_ending {
 
   has_caught = @is_catch else return
   if not @is_awake or not @is_on { return }
-  notes: List<F64> = if has_caught { [523.25, 659.25, 783.99, 1174.66] } else { [293.66, 220.0] }
+  var notes: List<F64> = if has_caught { [523.25, 659.25, 783.99, 1174.66] } else { [293.66, 220.0] }
+  if game.standing is some(:new_best(_)) { notes += fanfare }
   for beat, pitch in notes { Speaker.ring(pitch, F64(beat) * 0.11) }
 }

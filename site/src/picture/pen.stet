@@ -23,6 +23,7 @@ pub const coral = Color(0xff6f7d)
 pub const mist = Color(0xa9b4e6)
 pub const ghost_blue = Color(0x7fe9ee)
 pub const cream = Color(0xfff4e0)
+pub const best_green = Color(0xb9f27c)
 
 // From here on, the pen's units are meters of the city.
 pub fn look_through(pen: Pen, camera: Camera, pixel_ratio: F64) {

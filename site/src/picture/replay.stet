@@ -7,12 +7,13 @@ import ../rules/vector { Vector, toward }
 import ./bird { draw_bird, wing_spread }
 import ./camera { Camera }
 import ./eyesight { draw_scrap }
-import ./pen { Pen, cream, fill_circle, ghost_blue, glow, gold, stroke_line, trace_circle }
+import ./pen { Pen, best_green, cream, fill_circle, ghost_blue, glow, gold, stroke_line, trace_circle }
 import ./scene { draw_dive }
 import ./trails { draw_trail }
 
 const ticks_between_sight_lines = 9
 const burst_seconds = 1.4
+const fireworks = 12
 
 pub fn draw_replay(pen: Pen, camera: Camera, course: Course, review: Review, seconds: F64) {
   (flight, scrap) = (review.flight, review.scrap_at(seconds))
@@ -79,5 +80,21 @@ pub fn draw_burst(pen: Pen, camera: Camera, place: Vector, age: F64) {
       cream.css(left),
       camera.pixels(2.5),
     )
+  }
+}
+
+// Fireworks run along her path from the balcony to the catch, `age` seconds after a new best.
+pub fn draw_fireworks(pen: Pen, camera: Camera, flight: Flight, age: F64) {
+  for number in 1..=fireworks {
+    left = 1.0 - (age - F64(number) * 0.11) / burst_seconds
+    if not (0.0 < left <= 1.0) { continue }
+    place = flight.track[flight.ticks() * number / fireworks].falcon.position
+    radius = camera.pixels(46.0) * (1.0 - left * left * left)
+    color = if number % 2 == 0 { best_green } else { gold }
+    glow(pen, place, camera.pixels(50.0), color, 0.35 * left)
+    for spark in 0..12 {
+      ray = toward(F64(spark * 30 + number * 11)) * radius
+      stroke_line(pen, [place + ray * 0.7, place + ray], color.css(left), camera.pixels(2.0))
+    }
   }
 }

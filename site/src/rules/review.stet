@@ -1,4 +1,5 @@
-// A flight beside the ghost of a straight attempt at the same scrap, in words and figures.
+// A flight beside the ghost of a straight attempt at the same scrap, and beside her best, in words
+// and figures.
 import ./course { Course }
 import ./fair_play { has_sized_up, is_fair }
 import ./falcon { time_of }
@@ -7,7 +8,8 @@ import ./marker { seconds_to_size_up }
 import ./pilot { fly_straight }
 import ./vector { Vector }
 
-pub data Review { flight: Flight, ghost: Flight }
+// `best` is the one that this flight was judged against, so it's never the flight itself.
+pub data Review { flight: Flight, ghost: Flight, best: Flight? = none }
 
 pub fn Review.new(course: Course, take flight: Flight) -> Review {
   claim identical(result.flight, flight) and result.ghost.seed == flight.seed
@@ -73,6 +75,33 @@ fn closest_pass(flight: Flight) -> F64 {
   var closest = F64.infinity()
   for tick in 0..=flight.ticks() { closest = min(closest, flight.gap_at(tick)) }
   closest
+}
+
+pub type Standing = first_best | new_best(ticks: Int) | level | slower(ticks: Int)
+
+pub fn Review.standing(self) -> Standing? {
+  claim (result is none) == (@flight.outcome != :caught)
+  claim match result {
+    none => true
+    some(:first_best) => @best is none
+    some(:new_best(lead)) => lead > 0 and @best?.track.size == some(@flight.track.size + lead)
+    some(:level) => @best?.track.size == some(@flight.track.size)
+    some(:slower(lag)) => lag > 0 and @best?.track.size == some(@flight.track.size - lag)
+  }
+
+  if not @flight.is_catch() { return none }
+  best = @best else return :first_best
+  lead = best.ticks() - @flight.ticks()
+  if lead > 0 { :new_best(lead) } else if lead == 0 { :level } else { :slower(-lead) }
+}
+
+pub fn Standing.words(self) -> Text {
+  match self {
+    :first_best => "Her first best."
+    :new_best(ticks) => "A new best, by {time_of(ticks)}!"
+    :level => "Level with her best."
+    :slower(ticks) => "{time_of(ticks)} slower than her best."
+  }
 }
 
 pub table Measure | label: Str {

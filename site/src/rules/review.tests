@@ -40,6 +40,21 @@ test "a ghost that missed isn't said to have won, however short her flight" {
   expect verdict(catching, ghost: steady(:missed(:fell), 900, 40)).contains("still on her way")
 }
 
+test "a catch is her first best, a new best, level or slower, and a miss is none of them" {
+  ghost = steady(:caught, 610, 40)
+  (outcome, ticks, best_ticks, words) = each<(Outcome, Int, Int?, Text?)>(
+    (Outcome.caught, 500, none, some("Her first best.")),
+    (Outcome.caught, 456, some(440), some("0.32 s slower than her best.")),
+    (Outcome.caught, 440, some(440), some("Level with her best.")),
+    (Outcome.caught, 439, some(440), some("A new best, by 0.02 s!")),
+    (Outcome.missed(:gave_up), 150, some(440), none),
+    (Outcome.missed(:fell), 800, none, none),
+  )
+  best = best_ticks.map(length => steady(:caught, length, 70))
+  review = Review { flight: steady(outcome, ticks, 70), ghost, best }
+  expect review.standing()?.words() == words
+}
+
 fn advice_after(time: Str) -> Text {
   "She watched it for {time} in all, of the 5 s that she needs. Turning her head helps her find it."
 }
