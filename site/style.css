@@ -203,6 +203,9 @@ canvas.steering { touch-action: none; cursor: crosshair }
   font-size: 1rem;
 }
 
+.actions .rival { flex: none; color: var(--mist) }
+.actions .rival[aria-pressed="true"] { color: var(--best) }
+
 .controls {
   display: grid;
   grid-template-columns: 3.2rem 1fr;

@@ -7,6 +7,7 @@ import ./game
 import ./hands
 import ./instruments { Instruments }
 import ./progress
+import ./rival
 import ./rules/best { Best }
 import ./rules/dive { Dive }
 import ./rules/logbook { Logbook }
@@ -48,7 +49,13 @@ claim never uses Best.judge except [bests.judge]
 claim never uses bests.judge except [game.finish_if_over]
 
 // Nothing else saves at all, so nothing can put another logbook or best in its place.
-claim never uses Storage.set except [progress.record_drop, progress.record_ending, bests.judge, sound.toggle]
+claim never uses Storage.set except [
+  progress.record_drop,
+  progress.record_ending,
+  bests.judge,
+  rival.toggle,
+  sound.toggle,
+]
 
 view Page() {
   <div

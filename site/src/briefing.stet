@@ -1,8 +1,10 @@
 // The panel beside the sky, before and during a dive.
+import icons { Icon }
 import widgets/shortcuts
 import ./commands
 import ./game
 import ./portrait { Portrait }
+import ./rival
 import ./rules/falcon { time_of }
 import ./rules/lesson { Lesson }
 
@@ -28,6 +30,11 @@ pub view Briefing() {
       <button id="launch" class="primary" autofocus on.click={game.launch()}>"Launch"</button>
     } else {
       <button disabled={game.is_paused} on.click={game.set_paused(true)}>"Pause"</button>
+    }
+    if rival.can_toggle {
+      <button class="rival" aria-pressed={rival.is_shown} on.click={rival.toggle()}>
+        <Icon name={if rival.is_shown { icons.square_check } else { icons.square }}/>"Rival"
+      </button>
     }
   </div>
   <Portrait

@@ -57,7 +57,11 @@ view Result(standing: Standing) {
 view Choices(is_catch: Bool) {
   next = if is_catch { game.lesson.next() } else { none }
 
-  <div class="actions" role="group" aria-labelledby={if game.standing is none { "verdict" } else { "standing verdict" }}>
+  <div
+    class="actions"
+    role="group"
+    aria-labelledby={if game.standing is none { "verdict" } else { "standing verdict" }}
+  >
     <button
       class.primary={next is none}
       autofocus={next is none}
@@ -89,7 +93,13 @@ view Comparison(review: Review) {
 
   <data_table.Table
     table={@comparison}
-    label={if review.best is none { "The flight and the ghost" } else { "The flight, the ghost and her best" }}
+    label={
+      if review.best is none {
+        "The flight and the ghost"
+      } else {
+        "The flight, the ghost and her best"
+      }
+    }
     cards={false}
     class="comparison"
   />

@@ -11,12 +11,17 @@ import ./rules/pilot { fly, hold_in_band }
 pub fn catch_in(ticks: Int) -> Flight {
   is_spiral = ticks < 490
   for seed in 0..200 {
-    flight = fly(Lesson.sideways_look.course(seed), seed, if is_spiral { 40.0 } else { 0.0 }, dive => {
-      is_watching = not dive.marker.is_sized_up() or dive.ticks < 250 + seed % 20
-      if is_watching and is_spiral { return hold_in_band(dive, :left) }
-      bank = dive.falcon.bank_toward(dive.falcon.position.angle_to(dive.marker.last_seen))
-      Controls { bank, is_turning_head: is_watching }
-    })
+    flight = fly(
+      Lesson.sideways_look.course(seed),
+      seed,
+      if is_spiral { 40.0 } else { 0.0 },
+      dive => {
+        is_watching = not dive.marker.is_sized_up() or dive.ticks < 250 + seed % 20
+        if is_watching and is_spiral { return hold_in_band(dive, :left) }
+        bank = dive.falcon.bank_toward(dive.falcon.position.angle_to(dive.marker.last_seen))
+        Controls { bank, is_turning_head: is_watching }
+      },
+    )
 
     if flight.is_catch() and flight.ticks() == ticks { return flight }
   }

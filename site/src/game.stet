@@ -5,7 +5,7 @@ import ./progress
 import ./rules/course { balcony }
 import ./rules/dive { Dive }
 import ./rules/falcon { Controls, Falcon, ticks_in }
-import ./rules/flight { Snapshot }
+import ./rules/flight { Flight, Snapshot }
 import ./rules/lesson { Lesson }
 import ./rules/marker { Marker }
 import ./rules/pilot { fly_spiral }
@@ -38,6 +38,9 @@ pub var lesson = opening_lesson
 pub var stage: Stage = :welcome(opening_flight())
 pub var is_paused = false
 
+// The best that stood at the last launch. It's only there to be drawn.
+pub var rival: Flight? = none
+
 // This picks the gusts. Each scrap has its own, so its path can't be learned by heart.
 var seed = new_seed()
 
@@ -49,7 +52,11 @@ pub live is_diving = @stage is :diving(_, _)
 pub live is_flying = @is_diving and not @is_paused
 
 // How the catch that she has just made stands with her best.
-pub live standing = if @stage is :over(review) and @lesson != :open_sky { review.standing() } else { none }
+pub live standing = if @stage is :over(review) and @lesson != :open_sky {
+  review.standing()
+} else {
+  none
+}
 
 // The falcon and her marker as they are now.
 pub live snapshot = match @stage {
@@ -97,6 +104,7 @@ pub fn perch(chosen: Lesson) {
 pub fn launch() {
   :perched(heading) = @stage else return
   progress.record_drop()
+  @rival = @best
   @stage = :diving(Dive(@course, heading, @seed), 0.0)
 }
 

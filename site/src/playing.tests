@@ -72,7 +72,8 @@ pub fn watch_and_fly_at_marker(tab: BrowserTab) {
   }
 }
 
-// The cells in one column of the comparison, where the fledgling's is 2, the ghost's is 3 and her best's is 4.
+// The cells in one column of the comparison, where the fledgling's is 2, the ghost's is 3 and her
+// best's is 4.
 pub fn column(tab: BrowserTab, number: Int) -> List<Text> {
   tab.texts(css(".comparison tbody tr > :nth-child({number})"))
 }

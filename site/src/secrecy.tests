@@ -1,6 +1,7 @@
 // Dives that are flown alike, after different scraps, have to look and sound alike for as long
 // as she's guessing. sky.tests does the same for the canvas.
 import test_tabs { BrowserTab, css, wait }
+import ./flown { catch_in, store_best }
 import ./playing { are_well_apart, column, find_scrap, number_in, open_game, sight }
 import ./speaker { Listener, Speaker }
 
@@ -69,6 +70,15 @@ test "the figures, the gauge, the portrait and the sound don't give the scrap aw
   }
 
   expect are_well_apart(scraps)
+}
+
+// The rival flies straight at the drop too, so the two start out on top of each other.
+test "a rival changes nothing in the figures, the gauge, the portrait or the sound" {
+  set_time_limit(120s)
+  tab = open_game()
+  alone = fly_blind(tab)
+  store_best(tab, :restless_scrap, catch_in(500))
+  expect fly_blind(tab) == alone
 }
 
 // She launches straight and is left alone until she's 100 m from the marker, which is well into the

@@ -5,9 +5,11 @@ import ./hands
 import ./picture/camera { Camera }
 import ./picture/pen { Pen, look_through }
 import ./picture/replay { draw_burst, draw_fireworks, draw_replay }
+import ./picture/rivalry { draw_best_path, draw_rival }
 import ./picture/scene
 import ./picture/streets { make_streets }
 import ./playback
+import ./rival
 import ./rules/course { balcony }
 import ./rules/falcon { tick_seconds }
 import ./rules/flight { snapshot_at }
@@ -71,9 +73,13 @@ fn shown_seconds(seconds_flown: F64) -> F64 { max(seconds_flown - tick_seconds, 
 fn draw_stage(pen: Pen, camera: Camera, clock: F64) {
   has_guide = game.lesson.has_guide
   match game.stage {
-    :perched(_) => scene.draw_perch(pen, camera, game.course, game.snapshot, has_guide, clock)
+    :perched(_) => {
+      if rival.is_shown and game.best is some(best) { draw_best_path(pen, camera, best) }
+      scene.draw_perch(pen, camera, game.course, game.snapshot, has_guide, clock)
+    }
     :diving(dive, seconds_flown) => {
       seconds = shown_seconds(seconds_flown)
+      if rival.is_shown and game.rival is some(best) { draw_rival(pen, camera, best, seconds) }
       scene.draw_dive(pen, camera, game.course, dive.track, seconds, has_guide)
     }
     :welcome(review) | :over(review) => {

@@ -1,5 +1,6 @@
 // These read the canvas back. Each works out for itself where the camera must be.
 import test_tabs { BrowserTab, TestColor, css, wait }
+import ./flown { catch_in, store_best }
 import ./playing { are_well_apart, bearing, find_scrap, hold, open_game }
 import ./rules/vector { toward }
 
@@ -12,11 +13,29 @@ fn color(tab: BrowserTab, middle: Vector, span: Vector, place: Vector) -> TestCo
   tab.color_at(css("canvas"), box.width / 2.0 + offset.x, box.height / 2.0 + offset.y)
 }
 
+// The colors for 8 m round a place, since a line is thin and may have gaps.
+pub fn colors_near(tab: BrowserTab, middle: Vector, span: Vector, place: Vector) -> List<TestColor> {
+  List.filled_by(7 * 7, spot => {
+    color(tab, middle, span, place + Vector { x: F64(spot % 7 - 3), y: F64(spot / 7 - 3) } * 2.7)
+  })
+}
+
+// Nothing else on the sky is this green. Her path is fainter than she is.
+pub fn is_rivals_path(pixel: TestColor) -> Bool { pixel.g > 95 and pixel.g > pixel.r + 10 and pixel.g > pixel.b + 10 }
+pub fn is_rival(pixel: TestColor) -> Bool { is_rivals_path(pixel) and pixel.g > 200 }
+
 fn is_scrap_red(pixel: TestColor) -> Bool { pixel == TestColor { r: 232, g: 69, b: 47, a: 255 } }
 
 // From the balcony, the first lesson's 520 m are framed with 110 m to spare on every side.
+const balcony_middle = Vector { x: 260.0 }
+const balcony_span = Vector { x: 740.0, y: 470.0 }
+
 fn from_balcony(tab: BrowserTab, x: F64, y: F64) -> TestColor {
-  color(tab, Vector { x: 260.0 }, Vector { x: 740.0, y: 470.0 }, Vector { x, y })
+  color(tab, balcony_middle, balcony_span, Vector { x, y })
+}
+
+pub fn colors_from_balcony(tab: BrowserTab, place: Vector) -> List<TestColor> {
+  colors_near(tab, balcony_middle, balcony_span, place)
 }
 
 test "the scrap and the towers are drawn where they are, and a band lights up when it's on the scrap" {
@@ -82,6 +101,7 @@ fn fly_blind(tab: BrowserTab) -> List<TestColor> {
 test "the picture of a guess is the same wherever the scrap has really gone" {
   set_time_limit(120s)
   tab = open_game()
+  if each(false, true) { store_best(tab, :restless_scrap, catch_in(500)) }
   first = fly_blind(tab)
   expect while_guessing(tab, 520.0, 36.0).b > while_guessing(tab, 520.0, 48.0).b + 15
   tab.click("Resume")

@@ -45,7 +45,12 @@ task mark_ending {
 
   has_caught = @is_catch else return
   if not @is_awake or not @is_on { return }
-  var notes: List<F64> = if has_caught { [523.25, 659.25, 783.99, 1174.66] } else { [293.66, 220.0] }
+  var notes: List<F64> = if has_caught {
+    [523.25, 659.25, 783.99, 1174.66]
+  } else {
+    [293.66, 220.0]
+  }
+
   if game.standing is some(:new_best(_)) { notes += fanfare }
   for beat, pitch in notes { Speaker.ring(pitch, F64(beat) * 0.11) }
 }

@@ -27,7 +27,9 @@ pub view Welcome() {
       "Your saved logbook couldn’t be read, so a new one has begun."
     </p>
   }
-  if not bests.lost.is_empty() { <p class="alert warning" role="alert">{name_lost(bests.lost)}</p> }
+  if not bests.lost.is_empty() {
+    <p class="alert warning" role="alert">{name_lost(bests.lost)}</p>
+  }
   <div class="actions">
     <button class="primary" autofocus on.click={game.perch(lesson)}>
       if lesson.number() == 1 { "Step onto the balcony" } else { "Go on with “{lesson.title}”" }
@@ -48,6 +50,9 @@ pub view Welcome() {
 fn name_lost(lessons: [Lesson]) -> Text {
   numbers = lessons.map(lesson => "{lesson.number()}")
   last = numbers.size - 1
-  if last == 0 { return "Lesson {numbers[0]}’s best couldn’t be read, and was lost." }
+  if last == 0 {
+    return "Lesson {numbers[0]}’s best couldn’t be read, and was lost."
+  }
+
   "The bests of lessons {numbers[..last].join(", ")} and {numbers[last]} couldn’t be read, and were lost."
 }

@@ -5,10 +5,12 @@ import ../rules/vector { Vector }
 import ./camera { Camera }
 import ./pen { Pen, fill_circle, fill_polygon, stroke_line }
 
+// The rival is a bold outline with hollow wings, so that she's known by more than her color.
 pub table Plumage | wing: Str                | body: Str                 | head: Str | edge: Str {
   fledgling       | "#a8643a"                | "#f6dfba"                 | "#fff4e0" | "#fff4e0"
   parent          | "#66789f"                | "#c5d0ea"                 | "#e8eeff" | "#dfe7ff"
   ghost           | "rgb(127 233 238 / 0.3)" | "rgb(127 233 238 / 0.45)" | "#b9f6f8" | "#7fe9ee"
+  rival           | "rgb(18 21 46 / 0.6)"    | "#b9f27c"                 | "#b9f27c" | "#b9f27c"
 }
 
 // `spread` runs from 0, for wings that are folded, to 1.
@@ -20,7 +22,7 @@ pub fn draw_bird(pen: Pen, camera: Camera, falcon: Falcon, plumage: Plumage, spr
   pen.rotate(falcon.heading.to_radians())
   pen.scale(size, size)
   pen.stroke_style = plumage.edge
-  pen.line_width = 0.7
+  pen.line_width = if plumage == :rival { 1.5 } else { 0.7 }
   for side in [-1.0, 1.0] {
     // The wing on the inside of a turn dips, and looks shorter.
     draw_wing(pen, plumage, side * (1.0 - 0.35 * side * falcon.bank), spread)

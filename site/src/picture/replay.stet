@@ -7,7 +7,9 @@ import ../rules/vector { Vector, toward }
 import ./bird { draw_bird, wing_spread }
 import ./camera { Camera }
 import ./eyesight { draw_scrap }
-import ./pen { Pen, best_green, cream, fill_circle, ghost_blue, glow, gold, stroke_line, trace_circle }
+import ./pen {
+  Pen, best_green, cream, fill_circle, ghost_blue, glow, gold, stroke_line, trace_circle,
+}
 import ./scene { draw_dive }
 import ./trails { draw_trail }
 

@@ -60,7 +60,9 @@ pub fn Flight.gap_at(self, tick: Int) -> F64 {
 }
 
 // The tick on which she had sized the scrap up.
-pub fn Flight.ready_tick(self) -> Int? { @track.find_where(snapshot => snapshot.marker.is_sized_up()) }
+pub fn Flight.ready_tick(self) -> Int? {
+  @track.find_where(snapshot => snapshot.marker.is_sized_up())
+}
 
 // Her marker on the first tick when she was within reach and hadn't sized the scrap up.
 pub fn Flight.first_reached_too_soon(self) -> Marker? {
