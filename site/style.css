@@ -420,6 +420,7 @@ canvas.steering { touch-action: none; cursor: crosshair }
 .legend .turned { --swatch: var(--coral) }
 .legend .guessing { --swatch: var(--mist) }
 .legend .straight { --swatch: var(--ghost) }
+.legend .best::before { border-top: 2px dashed var(--best) }
 .legend .drift::before { border-top: 2px dotted var(--cream) }
 
 .timeline {
@@ -431,6 +432,7 @@ canvas.steering { touch-action: none; cursor: crosshair }
 
 .hers { color: var(--gold) }
 .ghosts { color: var(--ghost) }
+.bests { color: var(--best) }
 
 .speeds {
   display: grid;
@@ -438,6 +440,8 @@ canvas.steering { touch-action: none; cursor: crosshair }
   white-space: nowrap;
 }
 
+.speeds:has(.bests) { line-height: 1.15 }
+.speeds .bests { text-decoration: underline dashed 1px; text-underline-offset: 0.2em }
 .speeds small { color: var(--mist) }
 
 .chart {
@@ -460,6 +464,8 @@ canvas.steering { touch-action: none; cursor: crosshair }
   stroke-width: 2;
   vector-effect: non-scaling-stroke;
 }
+
+.chart .bests { stroke-dasharray: 6 4 }
 
 /* The slider is only a cursor that's dragged across the chart. */
 .chart input { appearance: none; background: none; cursor: ew-resize }

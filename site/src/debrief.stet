@@ -42,6 +42,7 @@ pub view Debrief(review: Review) {
     <li class="turned">"Head turned"</li>
     <li class="guessing">"Guessing"</li>
     <li class="straight">"The ghost"</li>
+    if review.best is not none { <li class="best">"Her best"</li> }
     <li class="drift">"The scrap’s drift"</li>
   </ul>
 }

@@ -1,4 +1,5 @@
 // Which moment of a finished dive is shown.
+import ./rules/falcon { tick_seconds }
 import ./rules/review { Review }
 
 pub var seconds = 0.0
@@ -27,7 +28,7 @@ pub fn toggle(review: Review) {
 pub fn advance(elapsed: F64, review: Review) {
   @since_ending = @since_ending.map(age => age + elapsed)
   if not @is_playing { return }
-  length = review.longer().seconds()
+  length = F64(review.ticks()) * tick_seconds
   next = min(@seconds + elapsed, length)
   if @seconds < review.flight.seconds() <= next { @since_ending = 0.0 }
   @seconds = next

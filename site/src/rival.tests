@@ -138,3 +138,22 @@ test "a phone reaches the rival's button without scrolling, on the balcony and i
     if tab.is_visible("Launch") { tab.tap("Launch") }
   }
 }
+
+// She gives up at once. The camera frames the ghost's path, which ends at about (521, 38), and the
+// best's, with 90 m to spare.
+test "the replay flies her best, even if the rival is hidden" {
+  set_time_limit(120s)
+  (tab, best) = (open_game(), catch_in(440))
+  store_best(tab, :sideways_look, best)
+  for step in ["Rival", "Launch", "Pause", "Let it fall"] { tab.click(step) }
+  corner = Vector { x: 521.0, y: best.path().map(place => place.y).max() else 0.0 }
+  for moment in [150, 300] {
+    tab.type("Moment of the replay", "{moment}")
+    wait(2s)
+    for tick in [150, 300] {
+      colors =
+        colors_near(tab, corner / 2.0, corner + Vector { x: 180.0, y: 180.0 }, best.path()[tick])
+      expect colors.any(is_rivals_path) and colors.any(is_rival) == (tick == moment)
+    }
+  }
+}

@@ -63,7 +63,7 @@ fn wanted_camera(size: Vector) -> Camera {
       Camera { ..Camera.framing([now.falcon.position, now.marker.last_seen], 175.0, size), height }
     }
     :welcome(review) | :over(review) =>
-      Camera.framing(review.flight.path() + review.ghost.path(), 90.0, size)
+      Camera.framing(review.places(), 90.0, size)
   }
 }
 

@@ -1,16 +1,16 @@
-// The strip under the sky after a dive: both birds' speeds over time, which is also the replay's
+// The strip under the sky after a dive: the birds' speeds over time, which is also the replay's
 // slider.
 import icons { Icon }
 import ./playback
-import ./rules/falcon { tick_seconds }
-import ./rules/flight { Flight, tick_at }
+import ./rules/falcon { tick_seconds, ticks_in }
+import ./rules/flight { Flight }
 import ./rules/review { Review, kilometers_an_hour }
 
 // The chart's top edge, in meters a second. Across it, one unit is one tick.
 const chart_height = 80.0
 
 pub view Timeline(review: Review) {
-  tick = tick_at(review.longer().track, playback.seconds)
+  tick = min(ticks_in(playback.seconds), review.ticks())
 
   <div class="timeline">
     <button on.click={playback.toggle(review)}>
@@ -27,7 +27,7 @@ pub view Timeline(review: Review) {
         aria-label="Moment of the replay"
         aria-valuetext="{playback.seconds.to_fixed(2)} seconds"
         min="0"
-        max={review.longer().ticks()}
+        max={review.ticks()}
         value={tick}
         on.input={playback.show_moment(F64(value) * tick_seconds)}
       />
@@ -36,6 +36,7 @@ pub view Timeline(review: Review) {
       <small>"Speed at {playback.seconds.to_fixed(1)} s"</small>
       <span class="hers">{speed_at(review.flight, tick)}</span>
       <span class="ghosts">{speed_at(review.ghost, tick)}</span>
+      if review.best is some(best) { <span class="bests">{speed_at(best, tick)}</span> }
     </div>
   </div>
 }
@@ -46,13 +47,20 @@ fn speed_at(flight: Flight, tick: Int) -> Text {
 }
 
 view SpeedChart(review: Review) {
+  birds = if review.best is none {
+    "the fledgling and the ghost"
+  } else {
+    "the fledgling, the ghost and her best"
+  }
+
   <svg
-    viewBox="0 0 {review.longer().ticks()} {chart_height}"
+    viewBox="0 0 {review.ticks()} {chart_height}"
     preserveAspectRatio="none"
     role="img"
-    aria-label="The speeds of the fledgling and the ghost over time"
+    aria-label="The speeds of {birds} over time"
   >
     <polyline class="ghosts" points={chart_points(review.ghost)}/>
+    if review.best is some(best) { <polyline class="bests" points={chart_points(best)}/> }
     <polyline class="hers" points={chart_points(review.flight)}/>
   </svg>
 }

@@ -1,4 +1,5 @@
 import test_tabs { BrowserTab, css, wait }
+import ./flown { catch_in, store_best }
 import ./playing { hold, open_game }
 
 with test_tabs
@@ -30,6 +31,7 @@ test "the chart and the slider give each bird's own speed" {
   (hers, ghosts) = (chart_line(tab, "polyline.hers"), chart_line(tab, "polyline.ghosts"))
   expect hers[0] == "0,48.0" and hers.last() == some("800,5.0")
   expect 600 < ghosts.size < 620 and ghosts[400].starts_with("400,36.")
+  expect tab.count(css(".bests")) == 0 and not tab.is_visible("Her best")
 }
 
 test "the replay starts over, pauses, plays on and stops at the end" {
@@ -43,4 +45,24 @@ test "the replay starts over, pauses, plays on and stops at the end" {
   tab.click("Replay")
   wait(2s)
   expect speeds(tab)[0] == "Speed at 16.0 s" and tab.is_visible("Replay")
+}
+
+// She gives up at once, and the ghost takes about 610 ticks. This best is slower still.
+test "the chart and the replay have her best too, and last until that has finished" {
+  set_time_limit(120s)
+  var best = catch_in(440)
+  best.track = List.filled(260, best.track[0]) + best.track
+  tab = open_game()
+  store_best(tab, :sideways_look, best)
+  for step in ["Launch", "Pause", "Let it fall"] { tab.click(step) }
+  line = chart_line(tab, "polyline.bests")
+  expect line.size == 701 and line[260] == "260,48.0" and tab.is_visible("Her best")
+
+  tab.type("Moment of the replay", "410")
+  expect speeds(tab) == ["Speed at 8.2 s", "Finished", "156 km/h", "243 km/h"]
+  tab.press_in("Moment of the replay", "end")
+  expect speeds(tab) == ["Speed at 14.0 s", "Finished", "Finished", "270 km/h"]
+  tab.click("Replay")
+  wait(15s)
+  expect speeds(tab)[0] == "Speed at 14.0 s"
 }

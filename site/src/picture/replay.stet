@@ -1,4 +1,4 @@
-// A finished dive, with the ghost beside it. Only now is the scrap's real path shown.
+// A finished dive, with the ghost and her best beside it. Only now is the scrap's real path shown.
 import browser
 import ../rules/course { Course }
 import ../rules/flight { Flight, snapshot_at, tick_at }
@@ -10,6 +10,7 @@ import ./eyesight { draw_scrap }
 import ./pen {
   Pen, best_green, cream, fill_circle, ghost_blue, glow, gold, stroke_line, trace_circle,
 }
+import ./rivalry { draw_rival }
 import ./scene { draw_dive }
 import ./trails { draw_trail }
 
@@ -23,6 +24,7 @@ pub fn draw_replay(pen: Pen, camera: Camera, course: Course, review: Review, sec
   stroke_line(pen, review.longer().scrap_path, cream.css(0.9), camera.pixels(2.0), dashes: [
     0.01, camera.pixels(4.5),
   ])
+  if review.best is some(best) { draw_rival(pen, camera, best, seconds) }
   draw_ghost(pen, camera, review.ghost, seconds)
   if seconds < flight.seconds() {
     stroke_line(pen, flight.path(), cream.css(0.25), camera.pixels(1.2))

@@ -19,10 +19,16 @@ pub fn Review.new(course: Course, take flight: Flight) -> Review {
   Review { ghost: fly_straight(course, flight.seed), flight }
 }
 
-// The flight that lasted longer, which has the more complete path of the scrap.
+// Of the two flights after this scrap, the one that lasted longer, which has the more complete path of the scrap.
 pub fn Review.longer(self) -> read Flight {
   if @ghost.ticks() > @flight.ticks() { @ghost } else { @flight }
 }
+
+// How long the replay lasts, which is until every bird has finished.
+pub fn Review.ticks(self) -> Int { max(@longer().ticks(), @best?.ticks() else 0) }
+
+// Every place that a bird passes in the replay.
+pub fn Review.places(self) -> List<Vector> { @flight.path() + @ghost.path() + (@best?.path() else []) }
 
 // Where the real scrap is, at a moment of the replay. If she misses it, it drifts on for the ghost.
 pub fn Review.scrap_at(self, seconds: F64) -> Vector {
