@@ -16,7 +16,12 @@ helper saved_best(lesson: Lesson) {
   pub live flight = @slot.value.flight
   pub live unreadable = if @slot.is_unreadable { some(lesson) } else { none }
 
-  pub fn judge(flight: Flight) -> Flight? { @slot.change(it => it.judge(flight)) }
+  // `change` always saves, so a miss only reads. Otherwise it would save an empty best.
+  pub fn judge(flight: Flight) -> Flight? {
+    if flight.is_catch() { return @slot.change(it => it.judge(flight)) }
+    @slot.read_again()
+    @flight
+  }
 }
 
 // A list can't hold slots, so each has a name.

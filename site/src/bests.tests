@@ -72,6 +72,8 @@ test "a logbook from before there were bests opens as it was, with none" {
   tab.reload()
   expect tally(tab) == "2 caught · 1 missed" and feathers_shown(tab).sum() == 5
   expect notices(tab).is_empty()
+  go_to(tab, :open_sky)
+  expect record(tab) == "Run 0 · Longest 0"
   for lesson in reverse Lesson.all[..8] {
     go_to(tab, lesson)
     expect record(tab) == "No best yet"
@@ -125,6 +127,15 @@ test "a slower catch leaves a best alone, and has no fanfare, even in a tab that
   expect standing(tab).ends_with(" s slower than her best.") and column(tab, 4)[1] == "8.80 s"
   expect tab.count(css(".is-new")) == 0 and Speaker.notes.size == 4
   expect tab.stored(:local, "best/sideways_look") == some(saved_text(:sideways_look, catch_in(440)))
+}
+
+test "a miss saves no best, and is compared with the newest one" {
+  tab = open_game()
+  for step in ["Launch", "Pause", "Let it fall", "Try again", "Launch", "Pause"] { tab.click(step) }
+  expect tab.stored_keys(:local) == ["logbook"]
+  store_best(tab, :sideways_look, catch_in(440), is_heard: false)
+  tab.click("Let it fall")
+  expect column(tab, 4)[1] == "8.80 s"
 }
 
 test "a best that can't be saved is said not to be, and stands in that tab" {

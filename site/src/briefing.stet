@@ -4,25 +4,31 @@ import widgets/shortcuts
 import ./commands
 import ./game
 import ./portrait { Portrait }
+import ./progress
 import ./rival
 import ./rules/falcon { time_of }
 import ./rules/lesson { Lesson }
 
-// `record` is what she has to beat.
-pub view LessonNumber(record: Str = "") {
+pub view LessonNumber() {
   <p class="eyebrow">
     <span>"Lesson {game.lesson.number()} of {Lesson.all.size}"</span>
-    if record != "" { <span class="record">{record}</span> }
+    if record_to_beat() is some(record) { <span class="record">{record}</span> }
   </p>
 }
 
-fn time_to_beat() -> Text {
-  if game.lesson == :open_sky { return "" }
+// After a dive, her best is in the comparison's table.
+fn record_to_beat() -> Text? {
+  if game.is_diving { return none }
+  if game.lesson == :open_sky {
+    return "Run {progress.run.current} · Longest {progress.run.longest}"
+  }
+
+  if not game.is_perched { return none }
   if game.best is some(best) { "Best {time_of(best.ticks())}" } else { "No best yet" }
 }
 
 pub view Briefing() {
-  <LessonNumber record={if game.is_perched { time_to_beat() } else { "" }}/>
+  <LessonNumber/>
   <h2>{game.lesson.title}</h2>
   <p class="advice">{game.lesson.advice()}</p>
   <div class="actions">

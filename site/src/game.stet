@@ -103,7 +103,7 @@ pub fn perch(chosen: Lesson) {
 
 pub fn launch() {
   :perched(heading) = @stage else return
-  progress.record_drop()
+  progress.record_drop(@lesson)
   @rival = @best
   @stage = :diving(Dive(@course, heading, @seed), 0.0)
 }

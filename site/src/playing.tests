@@ -124,3 +124,18 @@ pub fn catch_by_cutting_in(tab: BrowserTab) {
   while not watching(tab).starts_with("Ready") { steer_marker_to(tab, -36.0) }
   while tab.count(css(".verdict")) == 0 { steer_marker_to(tab, 0.0) }
 }
+
+// Flies the ghost's line, which the open sky keeps clear. Once she's ready, she only turns her head
+// when the guess has grown stale.
+pub fn catch_by_glancing(tab: BrowserTab) {
+  tab.click("Launch")
+  tab.key_down("space")
+  while not watching(tab).starts_with("Ready") { steer_marker_to(tab, 0.0) }
+  tab.key_up("space")
+  while tab.count(css(".verdict")) == 0 {
+    guess = sight(tab).strip_prefix("Guessing, within ").map(number_in) else 0.0
+    if guess > 14.0 { hold(tab, "space", 300ms) } else { steer_marker_to(tab, 0.0) }
+  }
+
+  expect heading(tab) == "Caught!"
+}

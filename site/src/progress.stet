@@ -15,11 +15,12 @@ var in_air: ScrapId? = none
 
 pub live logbook = @saved.value
 pub live tally = @logbook.tally(@in_air)
+pub live run = @logbook.run()
 
-pub fn record_drop() {
+pub fn record_drop(lesson: Lesson) {
   scrap = ScrapId(Random.below(1_000_000_000_000_000))
   @in_air = scrap
-  @saved.change(it => it.record_drop(scrap))
+  @saved.change(it => it.record_drop(scrap, lesson))
 }
 
 pub fn record_ending(lesson: Lesson, review: Review) {

@@ -1,8 +1,8 @@
 import random
 import test_tabs { BrowserTab, css, wait }
 import ./playing {
-  feathers_shown, watch_and_fly_at_marker, fly_by_gauge, heading, launch_northward, open_game,
-  tally,
+  catch_by_glancing, headers, record, standing, feathers_shown, watch_and_fly_at_marker,
+  fly_by_gauge, heading, launch_northward, open_game, tally,
 }
 
 with test_tabs
@@ -82,7 +82,8 @@ fn walk_out(tab: BrowserTab, exit: Exit) {
     :change_lesson => tab.click("2. The other eye, 0 feathers")
     :let_fall => {
       if not tab.is_visible("Paused") { tab.click("Pause") }
-      for step in ["Let it fall", "Try again"] { tab.click(step) }
+      tab.click("Let it fall")
+      tab.click(css(".actions button:first-child"))
     }
     :reload => {
       tab.reload()
@@ -206,4 +207,45 @@ test "a tab that couldn't save says so, and doesn't save over what another has s
   tab.click("Let it fall")
   expect tally(tab) == "1 caught · 1 missed" and tab.stored(:local, "logbook") == others
   expect tab.is_visible("Your changes couldn't be saved on this device.")
+}
+
+fn go_to_open_sky(tab: BrowserTab) { tab.click(css("nav button:last-child")) }
+
+test "the open sky keeps a run, which another lesson leaves alone and a reload in the air ends" {
+  set_time_limit(360s)
+  tab = open_game()
+  for run in 0..3 {
+    if run == 2 {
+      tab.click("1. The sideways look, 0 feathers")
+      for step in ["Launch", "Pause", "Let it fall"] { tab.click(step) }
+    }
+
+    go_to_open_sky(tab)
+    expect record(tab) == "Run {run} · Longest {run}"
+    catch_by_glancing(tab)
+    expect record(tab) == "Run {run + 1} · Longest {run + 1}"
+    expect standing(tab) == "" and headers(tab) == ["Compared", "Fledgling", "Ghost"]
+  }
+
+  for step in ["Another city", "Launch"] { tab.click(step) }
+  tab.reload()
+  go_to_open_sky(tab)
+  expect record(tab) == "Run 0 · Longest 3" and tally(tab) == "3 caught · 2 missed"
+
+  catch_by_glancing(tab)
+  tab.click("Another city")
+  tab.click("2. The other eye, 0 feathers")
+  go_to_open_sky(tab)
+  expect record(tab) == "Run 1 · Longest 3" and tab.stored_keys(:local) == ["logbook"]
+}
+
+test "every way of walking out in the open sky ends the run, and keeps the longest" {
+  tab = open_game()
+  tab.store(:local, "logbook", `{"ends":["caught","caught"],"open_sky_entries":[0,1]}`)
+  go_to_open_sky(tab)
+  expect record(tab) == "Run 2 · Longest 2"
+  tab.click("Launch")
+  walk_out(tab, each(Exit.all))
+  go_to_open_sky(tab)
+  expect record(tab) == "Run 0 · Longest 2"
 }

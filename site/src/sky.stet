@@ -62,8 +62,7 @@ fn wanted_camera(size: Vector) -> Camera {
       height = 1.0 - seconds_flown / F64(dive.course.fall_seconds)
       Camera { ..Camera.framing([now.falcon.position, now.marker.last_seen], 175.0, size), height }
     }
-    :welcome(review) | :over(review) =>
-      Camera.framing(review.places(), 90.0, size)
+    :welcome(review) | :over(review) => Camera.framing(review.places(), 90.0, size)
   }
 }
 

@@ -14,14 +14,22 @@ fn color(tab: BrowserTab, middle: Vector, span: Vector, place: Vector) -> TestCo
 }
 
 // The colors for 8 m round a place, since a line is thin and may have gaps.
-pub fn colors_near(tab: BrowserTab, middle: Vector, span: Vector, place: Vector) -> List<TestColor> {
+pub fn colors_near(
+  tab: BrowserTab,
+  middle: Vector,
+  span: Vector,
+  place: Vector,
+) -> List<TestColor> {
   List.filled_by(7 * 7, spot => {
     color(tab, middle, span, place + Vector { x: F64(spot % 7 - 3), y: F64(spot / 7 - 3) } * 2.7)
   })
 }
 
 // Nothing else on the sky is this green. Her path is fainter than she is.
-pub fn is_rivals_path(pixel: TestColor) -> Bool { pixel.g > 95 and pixel.g > pixel.r + 10 and pixel.g > pixel.b + 10 }
+pub fn is_rivals_path(pixel: TestColor) -> Bool {
+  pixel.g > 95 and pixel.g > pixel.r + 10 and pixel.g > pixel.b + 10
+}
+
 pub fn is_rival(pixel: TestColor) -> Bool { is_rivals_path(pixel) and pixel.g > 200 }
 
 fn is_scrap_red(pixel: TestColor) -> Bool { pixel == TestColor { r: 232, g: 69, b: 47, a: 255 } }

@@ -6,6 +6,7 @@ import json { Json }
 import ./feathers { FeatherCount, count_feathers }
 import ./lesson { Lesson }
 import ./review { Review }
+import ./run { Run, count_run }
 
 pub type End = caught | missed
 pub End is Json
@@ -19,8 +20,14 @@ pub type Logbook {
   // Whose the last entries are, in the same order. Any before those were saved without ids.
   ids: List<ScrapId> = [],
   feathers_by_lesson: Map<Text, FeatherCount> = Map(),
+  // Which of `ends` were dropped in the open sky, in order of launch.
+  open_sky_entries: List<Int> = [],
 }
   claim @ids.size <= @ends.size
+  claim every entry in @open_sky_entries { 0 <= entry < @ends.size }
+  claim every later in 1..@open_sky_entries.size {
+    @open_sky_entries[later - 1] < @open_sky_entries[later]
+  }
 
   // Nothing takes away a feather, an entry or a catch, even a method that's added later.
   claim every method {
@@ -31,13 +38,18 @@ pub type Logbook {
       and every number, end in old @ends { end == :missed or @ends[number] == :caught }
   }
 
-  // Nor does anything move a scrap to another entry.
+  // Her longest run never shrinks.
+  claim every method { @run().longest >= old @run().longest }
+
+  // Nothing moves a scrap to another entry.
   claim every method {
     every scrap in old @ids { @entry_of(scrap) == (old self).entry_of(scrap) }
   }
 
   // No other method adds an entry, a catch or a feather. app.stet says who records a dive.
-  claim every method except [record_drop, record_ending] { @ends == old @ends and @ids == old @ids }
+  claim every method except [record_drop, record_ending] {
+    @ends == old @ends and @ids == old @ids and @open_sky_entries == old @open_sky_entries
+  }
   claim every method except [record_ending, award] {
     identical(@feathers_by_lesson, old @feathers_by_lesson)
   }
@@ -46,6 +58,7 @@ pub Logbook is Json
 
 pub fn Logbook.new() -> Logbook {
   claim result.ends.is_empty() and every lesson: Lesson { result.feathers(lesson) == 0 }
+  claim result.run() == Run { current: 0, longest: 0 }
 
   Logbook {}
 }
@@ -61,14 +74,22 @@ pub proof fn entries_are_apart(logbook: Logbook, one: ScrapId, other: ScrapId) {
 }
 
 // Gives the scrap an entry, unless it has one.
-pub fn Logbook.record_drop(edit self, scrap: ScrapId) {
+pub fn Logbook.record_drop(edit self, scrap: ScrapId, lesson: Lesson) {
   claim if (old self).entry_of(scrap) is none {
     @ends == old @ends + [End.missed] and @entry_of(scrap) == some(old @ends.size)
   } else {
     identical(self, old self)
   }
 
+  // It counts toward the run just if it's dropped in the open sky.
+  claim if (old self).entry_of(scrap) is none and lesson == :open_sky {
+    @open_sky_entries == old @open_sky_entries + [old @ends.size]
+  } else {
+    @open_sky_entries == old @open_sky_entries
+  }
+
   if @ids.has(scrap) { return }
+  if lesson == :open_sky { @open_sky_entries.push(@ends.size) }
   @ends.push(:missed)
   @ids.push(scrap)
 }
@@ -89,10 +110,16 @@ pub fn Logbook.record_ending(edit self, scrap: ScrapId, lesson: Lesson, review: 
 
   claim @feathers(lesson) == max(old @feathers(lesson), count_feathers(review.flight, review.ghost))
   claim every other: Lesson { other == lesson or @feathers(other) == old @feathers(other) }
+  claim if was_lost and lesson == :open_sky {
+    @open_sky_entries == old @open_sky_entries + [old @ends.size]
+  } else {
+    @open_sky_entries == old @open_sky_entries
+  }
+
   claim if not is_catch and not was_lost { identical(self, old self) }
 
   // Its entry is missing if storage was cleared during the dive, or the drop wasn't saved.
-  @record_drop(scrap)
+  @record_drop(scrap, lesson)
   if not review.flight.is_catch() { return }
   @ends[@entry_of(scrap) else panic("it has just been entered")] = :caught
   @award(lesson, count_feathers(review.flight, review.ghost))
@@ -113,6 +140,9 @@ fn Logbook.award(edit self, lesson: Lesson, feathers: FeatherCount) {
 
   @feathers_by_lesson[lesson.name] = max(@feathers(lesson), feathers)
 }
+
+// A scrap that's still in the air counts as a miss here too, until it's caught.
+pub fn Logbook.run(self) -> Run { count_run(@open_sky_entries.map(entry => @ends[entry])) }
 
 pub data Tally { catches: Int, misses: Int }
 

@@ -5,18 +5,23 @@ import ./pilot { fly_spiral }
 
 const catching = Review(courses.sideways_look, fly_spiral(courses.sideways_look, 1, :left))
 
-fn record(edit logbook: Logbook, scrap: ScrapId, outcome: Outcome) {
+fn record(
+  edit logbook: Logbook,
+  scrap: ScrapId,
+  outcome: Outcome,
+  lesson: Lesson = :sideways_look,
+) {
   var review = copy catching
   review.flight.outcome = outcome
-  logbook.record_ending(scrap, :sideways_look, review)
+  logbook.record_ending(scrap, lesson, review)
 }
 
 test "a scrap counts as neither while it's in the air, and then as one or the other" {
   var logbook = Logbook()
   (first, second) = (ScrapId(7), ScrapId(3))
-  logbook.record_drop(first)
+  logbook.record_drop(first, :sideways_look)
   expect logbook.tally(first) == Tally { catches: 0, misses: 0 }
-  logbook.record_drop(second)
+  logbook.record_drop(second, :sideways_look)
   expect logbook.tally(second) == Tally { catches: 0, misses: 1 }
   record(edit logbook, second, :caught)
   expect logbook.tally(none) == Tally { catches: 1, misses: 1 }
@@ -24,14 +29,14 @@ test "a scrap counts as neither while it's in the air, and then as one or the ot
 
 test "a scrap can't be caught twice, even if its drop was lost" {
   var logbook = Logbook()
-  if each(true, false) { logbook.record_drop(ScrapId(7)) }
+  if each(true, false) { logbook.record_drop(ScrapId(7), :sideways_look) }
   for _ in 0..2 { record(edit logbook, ScrapId(7), :caught) }
   expect logbook.tally(none) == Tally { catches: 1, misses: 0 }
 }
 
 test "a scrap whose entry was lost doesn't take over another's" {
   var logbook = json.decode<Logbook>(`{"ends":["missed"]}`)
-  logbook.record_drop(ScrapId(1))
+  logbook.record_drop(ScrapId(1), :sideways_look)
   expect logbook.tally(ScrapId(0)) == Tally { catches: 0, misses: 2 }
   record(edit logbook, ScrapId(0), :caught)
   record(edit logbook, ScrapId(1), :missed(:fell))
@@ -58,4 +63,50 @@ test "a logbook that's already been saved keeps its entries and every lesson's f
 
   expect saved.tally(none) == Tally { catches: 1, misses: 2 }
   expect Lesson.all.map(lesson => saved.feathers(lesson)) == [3, 2, 1, 3, 2, 1, 3, 2, 1]
+  expect saved.run() == Run { current: 0, longest: 0 }
+}
+
+test "a run goes by the order of launch, whichever dive ends first" {
+  (outcome, run) = each(
+    (Outcome.caught, Run { current: 4, longest: 4 }),
+    (Outcome.missed(:fell), Run { current: 2, longest: 2 }),
+  )
+  var logbook = Logbook()
+  for number in 0..4 { logbook.record_drop(ScrapId(number), :open_sky) }
+  for number in [3, 0, 2] {
+    record(edit logbook, ScrapId(number), :caught, lesson: :open_sky)
+  }
+
+  expect logbook.run() == Run { current: 2, longest: 2 }
+  record(edit logbook, ScrapId(1), outcome, lesson: :open_sky)
+  expect logbook.run() == run and json.decode<Logbook>(json.encode(logbook)).run() == run
+}
+
+// Each dive is (is it in the open sky, is it caught, was its drop saved).
+test "the run counts catches in a row in the open sky, and no other lesson's" (
+  dives: List<(Bool, Bool, Bool)>,
+) {
+  var logbook = Logbook(), letters = ""
+  for number, (is_open_sky, is_caught, is_saved) in dives {
+    lesson = if is_open_sky { Lesson.open_sky } else { Lesson.narrows }
+    if is_saved { logbook.record_drop(ScrapId(number), lesson) }
+    record(
+      edit logbook,
+      ScrapId(number),
+      if is_caught { :caught } else { :missed(:tower) },
+      lesson: lesson,
+    )
+    if is_open_sky {
+      letters.add(if is_caught { "c" } else { " " })
+    }
+  }
+
+  runs = letters.split(' ').list().map(run => run.size)
+  expect runs.last() == some(logbook.run().current) and runs.max() == some(logbook.run().longest)
+}
+
+test "a logbook whose run names an entry twice, or one that isn't there, can't be read" {
+  entries = each("0", "1", "-1", "0,0")
+  saved = json.try_decode<Logbook>(`{"ends":["caught"],"open_sky_entries":[` + entries + "]}")
+  expect (saved is not none) == (entries == "0")
 }

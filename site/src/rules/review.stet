@@ -19,7 +19,8 @@ pub fn Review.new(course: Course, take flight: Flight) -> Review {
   Review { ghost: fly_straight(course, flight.seed), flight }
 }
 
-// Of the two flights after this scrap, the one that lasted longer, which has the more complete path of the scrap.
+// Of the two flights after this scrap, the one that lasted longer, which has the more complete path
+// of the scrap.
 pub fn Review.longer(self) -> read Flight {
   if @ghost.ticks() > @flight.ticks() { @ghost } else { @flight }
 }
@@ -28,7 +29,9 @@ pub fn Review.longer(self) -> read Flight {
 pub fn Review.ticks(self) -> Int { max(@longer().ticks(), @best?.ticks() else 0) }
 
 // Every place that a bird passes in the replay.
-pub fn Review.places(self) -> List<Vector> { @flight.path() + @ghost.path() + (@best?.path() else []) }
+pub fn Review.places(self) -> List<Vector> {
+  @flight.path() + @ghost.path() + (@best?.path() else [])
+}
 
 // Where the real scrap is, at a moment of the replay. If she misses it, it drifts on for the ghost.
 pub fn Review.scrap_at(self, seconds: F64) -> Vector {
