@@ -18,6 +18,9 @@ import ./rules/vector { Vector }
 // A hidden tab gets no frames, so a longer gap than this, in milliseconds, counts as this.
 const longest_frame = 100.0
 
+// The touch pad's buttons reach this many pixels up the canvas. style.css has their size.
+const touch_pad_height = 70.0
+
 pub view Sky() {
   <canvas
     class.steering={game.is_perched or game.is_diving}
@@ -52,6 +55,10 @@ fn animate(canvas: HTMLCanvasElement) {
 // During a dive the camera follows the marker, since following the scrap would give it away.
 fn wanted_camera(size: Vector) -> Camera {
   match game.stage {
+    :perched(_) if game.lesson != :open_sky => {
+      has_touch_pad = Window.matches_media("(any-pointer: coarse)")
+      Camera.surveying(game.course, size, if has_touch_pad { touch_pad_height } else { 0.0 })
+    }
     :perched(_) => {
       drop = game.course.drop_point
       widest = Vector { x: drop.x / 2.0, y: drop.x * 0.24 }

@@ -1,5 +1,5 @@
 // These read the canvas back. Each works out for itself where the camera must be.
-import test_tabs { BrowserTab, TestColor, css, wait }
+import test_tabs { BrowserTab, TestColor, css, open_blank_tab, wait }
 import ./flown { catch_in, store_best }
 import ./playing { are_well_apart, bearing, find_scrap, hold, open_game }
 import ./rules/vector { toward }
@@ -34,9 +34,10 @@ pub fn is_rival(pixel: TestColor) -> Bool { is_rivals_path(pixel) and pixel.g > 
 
 fn is_scrap_red(pixel: TestColor) -> Bool { pixel == TestColor { r: 232, g: 69, b: 47, a: 255 } }
 
-// From the balcony, the first lesson's 520 m are framed with 110 m to spare on every side.
-const balcony_middle = Vector { x: 260.0 }
-const balcony_span = Vector { x: 740.0, y: 470.0 }
+// From the balcony, the first lesson's towers are framed with 25 m to spare. They run from
+// (-90, -295) to (712, 323).
+const balcony_middle = Vector { x: 311.0, y: 14.0 }
+const balcony_span = Vector { x: 852.0, y: 668.0 }
 
 fn from_balcony(tab: BrowserTab, x: F64, y: F64) -> TestColor {
   color(tab, balcony_middle, balcony_span, Vector { x, y })
@@ -49,7 +50,9 @@ pub fn colors_from_balcony(tab: BrowserTab, place: Vector) -> List<TestColor> {
 test "the scrap and the towers are drawn where they are, and a band lights up when it's on the scrap" {
   tab = open_game()
   wait(3s)
-  expect is_scrap_red(from_balcony(tab, 520.0, 0.0))
+
+  // The edge of the scrap's smaller lobe blurs its very middle, so this looks a pixel or two away.
+  expect is_scrap_red(from_balcony(tab, 518.0, -3.0))
 
   // One tower's east wall is at x = 125.
   expect from_balcony(tab, 121.0, -200.0).r > 190 and from_balcony(tab, 130.0, -200.0).r < 130
@@ -58,6 +61,48 @@ test "the scrap and the towers are drawn where they are, and a band lights up wh
   hold(tab, "left", 800ms)
   lit = from_balcony(tab, 200.0, 0.0)
   expect unlit.b > unlit.r and lit.r > lit.b + 20
+}
+
+// The tower at (680, -150) turns its brightest wall to the camera, from x = 648 westward.
+test "a tower's top is sunlit, and its wall fades into the streets" {
+  tab = open_game()
+  wait(3s)
+  (top, high, low) = (
+    from_balcony(tab, 651.0, -130.0),
+    from_balcony(tab, 641.0, -140.0),
+    from_balcony(tab, 585.0, -75.0),
+  )
+  expect top.r > 190 and 60 < high.r < 110 and low.r < 60
+}
+
+// The pixels along the four edges of the sky, or along the top of the touch pad.
+fn sky_edges(tab: BrowserTab, bottom: F64) -> List<TestColor> {
+  right = tab.bounding_box(css("canvas")).width - 1.0
+  List
+    .filled_by(40, step => F64(step) / 40.0)
+    .flat_map(share => [
+      (right * share, 0.0),
+      (right * share, bottom),
+      (0.0, bottom * share),
+      (right, bottom * share),
+    ])
+    .map(((x, y)) => tab.color_at(css("canvas"), x, y))
+}
+
+// camera.tests checks every lesson's framing. This checks that the page uses it.
+test "no tower's top is cut off by the edge of the sky, or by a phone's buttons" {
+  set_time_limit(120s)
+  tab = open_blank_tab()
+  tab.add_touch_screen()
+  tab.resize(360, 640)
+  tab.visit("/")
+  tab.set_frame_rate(10)
+  for number in [1, 7, 8] {
+    tab.click(css("nav button:nth-child({number})"))
+    wait(3s)
+    pad_top = tab.bounding_box("Turn her head").y - tab.bounding_box(css("canvas")).y
+    expect sky_edges(tab, pad_top).all(pixel => pixel.r < 170)
+  }
 }
 
 // The camera frames her and the marker, so the middle of the canvas is on the line between them.

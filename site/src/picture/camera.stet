@@ -1,5 +1,6 @@
 // Which part of the city the canvas shows. The camera looks down on the level at which the falcon
 // flies, and things below that level are drawn smaller.
+import ../rules/course { Course }
 import ../rules/vector { Vector }
 
 const closest_zoom = 2.6
@@ -24,6 +25,19 @@ pub fn Camera.framing(points: [Vector], margin: F64, size: Vector) -> Camera {
 
   fit = min(size.x / (high.x - low.x + 2.0 * margin), size.y / (high.y - low.y + 2.0 * margin))
   Camera { center: low.blend(high, 0.5), zoom: fit.clamp(0.05, closest_zoom), size }
+}
+
+// Shows the drop and every tower's top, clear of the `covered` pixels at the foot of the canvas.
+pub fn Camera.surveying(course: Course, size: Vector, covered: F64) -> Camera {
+  // Her parent hovers beyond the drop, and the margin leaves room for the towers' masts.
+  var points: List<Vector> = [course.drop_point + Vector { x: 80.0 }]
+  for tower in course.towers {
+    half = Vector { x: tower.width, y: tower.depth } / 2.0
+    points.extend([tower.center - half, tower.center + half])
+  }
+
+  clear = Camera.framing(points, 25.0, size - Vector { y: covered })
+  Camera { ..clear, center: clear.center + Vector { y: clear.pixels(covered / 2.0) }, size }
 }
 
 // Glides toward another view. If the canvas has changed size, it jumps there.

@@ -1,19 +1,21 @@
 // The towers. Each has a sunlit terrace at the falcon's own level, which is exactly the shape that
-// she can fly into. Its walls fall away below that, and a narrower crown rises above.
+// she can fly into. A narrower crown rises above that. The walls below fade into the dusk, since
+// she flies through the place where they're drawn.
 import browser
 import ../rules/course { balcony }
 import ../rules/tower { Tower }
 import ../rules/vector { Vector }
 import ./camera { Camera }
-import ./pen {
-  Color, Pen, cream, fill_circle, fill_polygon, glow, gold, night, stroke_line, trace_line,
-}
+import ./pen { Color, Pen, cream, fill_circle, fill_polygon, gold, stroke_line, trace_line }
 
 // The sun is setting in the west. The walls are listed clockwise, from the north one.
 const wall_colors = [Color(0x433868), Color(0x36315f), Color(0x594070), Color(0x8a5468)]
 
 const terrace_colors = ["#d9967f", "#c98a8a", "#dba58a"]
 const floors = 16
+
+// How solid a wall is just under its terrace. It thins from there to nothing at the street.
+const wall_opacity = 0.6
 
 pub fn draw_towers(pen: Pen, camera: Camera, towers: [Tower]) {
   // A tower that's nearer the vanishing point stands in front of the others.
@@ -53,15 +55,14 @@ fn wall_outline(camera: Camera, from: Vector, to: Vector, top: F64, bottom: F64)
 
 fn draw_shaft(pen: Pen, camera: Camera, tower: Tower) {
   street_scale = camera.street_scale()
-  foot = camera.at_level(tower.center, street_scale)
-  glow(pen, foot, tower.width, night, 0.7)
   for (side, from, to) in visible_walls(camera, corners_of(tower, 1.0)) {
     // The shading runs square to the wall's top edge, into the dusk of the streets.
     drop = camera.at_level(from, street_scale) - from
     end = from + (if side % 2 == 0 { Vector { y: drop.y } } else { Vector { x: drop.x } })
     shading = pen.create_linear_gradient(from.x, from.y, end.x, end.y)
-    shading.add_color_stop(0, wall_colors[side].css())
-    shading.add_color_stop(1, "#1c2046")
+    shading.add_color_stop(0, wall_colors[side].css(wall_opacity))
+    shading.add_color_stop(0.35, wall_colors[side].css(wall_opacity * 0.4))
+    shading.add_color_stop(1, wall_colors[side].css(0.0))
     trace_line(pen, wall_outline(camera, from, to, 1.0, street_scale))
     pen.fill_style = shading
     pen.fill()
@@ -80,8 +81,7 @@ fn draw_windows(pen: Pen, camera: Camera, from: Vector, to: Vector) {
     ]
     gap = (from.x + from.y * 3.0 + F64(floor * floor) * 7.0).floor_mod(23.0)
     dashes = [0.0, gap / 2.0, 3.0, 2.0, 3.0, 2.0 + gap, 3.0, 7.0].map(length => length * scale)
-    stroke_line(pen, ends, night.css(0.22), 1.4)
-    stroke_line(pen, ends, gold.css(0.6 * (1.0 - depth)), 1.4, dashes: dashes)
+    stroke_line(pen, ends, gold.css(0.45 * (1.0 - depth).pow(2.0)), 1.4, dashes: dashes)
   }
 }
 
