@@ -6,7 +6,7 @@ import json { Json }
 import ./feathers { FeatherCount, count_feathers }
 import ./lesson { Lesson }
 import ./review { Review }
-import ./run { Run, count_run }
+import ./run { Run, count_run, longest_never_shrinks }
 
 pub type End = caught | missed
 pub End is Json
@@ -92,6 +92,7 @@ pub fn Logbook.record_drop(edit self, scrap: ScrapId, lesson: Lesson) {
   if lesson == :open_sky { @open_sky_entries.push(@ends.size) }
   @ends.push(:missed)
   @ids.push(scrap)
+  proof longest_never_shrinks(old @open_sky_ends(), @open_sky_ends())
 }
 
 // A catch corrects the scrap's own entry, and its feathers go to the lesson that was flown.
@@ -123,6 +124,7 @@ pub fn Logbook.record_ending(edit self, scrap: ScrapId, lesson: Lesson, review: 
   if not review.flight.is_catch() { return }
   @ends[@entry_of(scrap) else panic("it has just been entered")] = :caught
   @award(lesson, count_feathers(review.flight, review.ghost))
+  proof longest_never_shrinks(old @open_sky_ends(), @open_sky_ends())
 }
 
 pub fn Logbook.feathers(self, lesson: Lesson) -> FeatherCount {
@@ -142,7 +144,9 @@ fn Logbook.award(edit self, lesson: Lesson, feathers: FeatherCount) {
 }
 
 // A scrap that's still in the air counts as a miss here too, until it's caught.
-pub fn Logbook.run(self) -> Run { count_run(@open_sky_entries.map(entry => @ends[entry])) }
+pub fn Logbook.run(self) -> Run { count_run(@open_sky_ends()) }
+
+fn Logbook.open_sky_ends(self) -> List<End> { @open_sky_entries.map(entry => @ends[entry]) }
 
 pub data Tally { catches: Int, misses: Int }
 

@@ -29,5 +29,17 @@ pub fn count_run(ends: [End]) -> Run {
   Run { current, longest }
 }
 
+// Neither a new entry nor a miss that's corrected to a catch can shorten the longest run.
+pub proof fn longest_never_shrinks(before: [End], after: [End]) {
+  require before.size <= after.size
+  require every number in 0..before.size { before[number] == :missed or after[number] == :caught }
+  claim count_run(after).longest >= count_run(before).longest
+
+  length = count_run(before).longest
+  prove every to in 0..=before.size {
+    if are_caught(before, to - length, to) { are_caught(after, to - length, to) }
+  }
+}
+
 expect count_run([]) == Run { current: 0, longest: 0 }
 expect count_run([:caught, :caught, :missed, :caught]) == Run { current: 1, longest: 2 }
