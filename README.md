@@ -4,7 +4,7 @@ A game in a web page. You teach a young city peregrine to catch the food that he
 sharpest sight points 40° to each side of her beak, and turning her head adds drag, so a spiral
 keeps her eye on a scrap for free. After each dive you can replay it beside the ghost of a straight
 attempt at the same scrap, who turns her head to watch it. There are eight set lessons, and a ninth
-that builds a new city each time.
+that builds a new city each time. In the set lessons, she also races her own best flight.
 
 It’s written in Stet, whose pages are experimental, and it has only been tried in Chromium. The idea
 comes from real falcons, but the numbers are chosen for play.
@@ -56,11 +56,13 @@ browser, and tabs share them. The balcony shows the best’s time and its path.
 
 In a dive, the best that stood at launch flies beside her as the *rival*, exactly as on that day and
 by her clock, and stops where she made her catch. Nothing touches the rival, and the camera ignores
-her. Hiding her is remembered, and holds on the balcony and in a dive, but not in the replay.
+her. She’s a hollow outline tagged BEST, on a dashed path. Hiding her is remembered, and holds on the
+balcony and in a dive. The replay always has the best, and frames it with the other two flights.
 
 A dive is judged against the best as it stands when the dive ends, even if another tab has just set
 it. That’s the flight in the comparison’s Best column, the replay and the chart. A catch says whether
-it’s her first best, a new best, level or slower, and by how much.
+it’s her first best, a new best, level or slower, and by how much. A new best gets a banner, fireworks
+and a fanfare.
 
 A damaged best costs only that best. The opening screen says which was lost, until she makes another
 catch in that lesson.
@@ -135,7 +137,7 @@ tested.
   other method adds an entry or a catch, and none removes one. Catches and misses add up to the
   entries, less the one in the air.
 - Checked by the compiler: only a launch records a drop, and only the end of a dive records an ending.
-  Nothing else writes to storage, apart from the sound’s switch.
+  Nothing else writes to storage, apart from her bests and the switches for the sound and the rival.
 - Only tested: measuring her distance to the scrap and to a tower. Also that the page gives each scrap
   an id of its own, which is drawn at random, and records each launch and ending. That includes when
   you start over, change lesson, reload, play in two tabs or clear storage during a dive. Walking out
@@ -158,18 +160,52 @@ tested.
   flown, and that feathers survive being saved. Also, on samples of gusts and cities, that every
   lesson can be flown for three.
 
+**A best is a catch that she really flew in that lesson, and only a quicker catch there replaces it.**
+
+- Proved: a best is always a catch, and the open sky has none. A flight that’s judged becomes the
+  best, whole, exactly when it’s a catch and either the first or quicker. Otherwise nothing changes,
+  and no other method can put a slower or level flight in its place. Judging gives back the best that
+  stood before. A saved best is only read as its own lesson’s.
+- Proved: whether a catch is a first best, a new best, level or slower, and by how many ticks, given
+  the best that it’s compared with. The words and the seconds are only tested.
+- Checked by the compiler: only the end of a dive has a flight judged.
+- Only tested: that the page hands over her own flight and its lesson, and judges it against the
+  newest saved best. Also that a best reads back exactly as it was flown.
+- Checked as it’s read: each best is saved under its own key, with a checksum. That finds damage, but
+  not a forgery. All eight take under two million characters, of the five that a site may store.
+- Bests have the logbook’s limits, above. If two tabs save one within a few milliseconds, the slower
+  may stay, and a best that couldn’t be saved stands only in its own tab.
+
+**The rival tells nothing about today’s scrap, and changes nothing in the dive.**
+
+- She’s a recording, which is only drawn. A `Dive` doesn’t hold her, so the proofs above are the same
+  with or without her, and she adds no catch or miss.
+- Only tested: that she keeps the fledgling’s clock, and that the camera ignores her. Also that three
+  seconds of blind flight read and sound the same with her as without, and that with her the picture
+  of the guess is still the same for three different scraps.
+
+**Her longest run never shrinks.**
+
+- Proved: no method of the logbook shortens it. A scrap is added to the end of the open sky’s list
+  just when it’s entered for that lesson. The run is the catches since the last miss on that list, and
+  the longest is the most in a row anywhere on it.
+- Only tested: that the page names the lesson at each launch, and shows both figures.
+- Runs are counted from the logbook, and are lost with it. A scrap that’s in the air in another tab
+  shows as the end of the run, until it’s caught.
+
 The figures, the chart and the main things on the canvas are read back by page tests. During those,
 two `tested claim`s check that a dive has the city and the gusts that were chosen on the balcony. A
 test hears what the speaker is asked to play, but nobody has listened to the sound. None of these
-rules is left to a check at run time, except that a saved logbook is checked as it’s read.
+rules is left to a check at run time, except that a saved logbook or best is checked as it’s read.
 
 ## Where things are
 
-- site/src/rules has the flight, the lessons and the logbook, with all the proofs but the slow
-  motion’s, which is in game.stet. Start at dive.stet.
+- site/src/rules has the flight, the lessons, the logbook and her bests, with all the proofs but the
+  slow motion’s, which is in game.stet. Start at dive.stet.
 - site/src/picture draws on the canvas.
 - The rest of site/src is the page. game.stet has its state, hands.stet its input and sky.stet its loop.
-- app.stet and package.stet say which code may touch a dive or the logbook.
+  progress.stet saves the logbook, and bests.stet her bests.
+- app.stet and package.stet say which code may touch a dive, the logbook or a best.
 
 The page uses Stet’s look, icons, data table, shortcuts and tooltips. It leaves out three parts that
 might have fitted. A dialog for the pause would cover the sky that you paused to study. Tabs for the
