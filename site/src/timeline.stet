@@ -60,8 +60,10 @@ view SpeedChart(review: Review) {
     aria-label="The speeds of {birds} over time"
   >
     <polyline class="ghosts" points={chart_points(review.ghost)}/>
-    if review.best is some(best) { <polyline class="bests" points={chart_points(best)}/> }
     <polyline class="hers" points={chart_points(review.flight)}/>
+
+    // Two flights with straight heads have the same speeds, so the dashed line goes on top.
+    if review.best is some(best) { <polyline class="bests" points={chart_points(best)}/> }
   </svg>
 }
 

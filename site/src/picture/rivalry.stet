@@ -21,7 +21,7 @@ pub fn draw_rival(pen: Pen, camera: Camera, best: Flight, seconds: F64) {
   falcon = snapshot_at(best.track, seconds).falcon
   draw_path(pen, camera, best)
   draw_bird(pen, camera, falcon, :rival, wing_spread(falcon))
-  draw_tag(pen, camera, falcon.position, 34.0)
+  draw_tag(pen, camera, falcon.position, 20.0 + 14.0 * camera.zoom)
 }
 
 // The word goes `below` pixels under the place.
