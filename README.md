@@ -71,6 +71,21 @@ The open sky has no best, and keeps a *run* instead: her catches in a row there,
 and her longest run. Any miss there ends the run, including walking out or reloading in a dive. Other
 lessons leave it alone, and catches from before runs were kept don’t count.
 
+### How far to go, and who’s ahead
+
+*To go* is the straight distance from her to the marker, to the nearest meter. It’s with the other
+figures under the sky, on the balcony and all through a dive.
+
+Her *lead* is how much nearer to that same marker she is than the rival, at the same moment of her
+clock. The difference is taken first, and then rounded to the nearest meter, with a half going up
+whoever leads. It reads “23 m ahead”, “23 m behind” or “Level”, and from the moment of the rival’s
+catch, “Rival finished”. It’s at the top of the sky, only in a dive that has a rival, and hides and
+shows with her. It compares straight distances, so it doesn’t say who will make the quicker catch.
+
+On the balcony, and whenever she has the scrap in sight, the marker is the scrap itself. **While she’s
+guessing, both figures are measured to where she last saw it,** since the true distances would tell
+you what she hasn’t seen. They’re in italics then, and may jump when she finds it again.
+
 ## The rules that it keeps
 
 The proofs are about the values in site/src/rules and the pace of the slow motion, and none says what
