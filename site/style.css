@@ -292,6 +292,7 @@ canvas.steering { touch-action: none; cursor: crosshair }
   color: var(--lit);
   text-align: center;
   font-variant-numeric: tabular-nums;
+  white-space: nowrap;
 }
 
 .gauge { display: block; width: 100% }
@@ -502,12 +503,17 @@ canvas.steering { touch-action: none; cursor: crosshair }
   .controls.for-mouse { display: none }
 }
 
+/* The figures go under the gauge if it would be too small to steer by beside them. */
+@media (max-width: 66rem) {
+  .instruments { flex-wrap: wrap; justify-content: center; column-gap: 1rem }
+  .sight { flex: 1 1 13.5rem; max-width: 30rem }
+  .instruments dl { grid-template-columns: 5.1rem 3.4rem 3.7rem 3.5rem }
+  .instruments dd { font-size: 1rem }
+}
+
 @media (max-width: 62rem) {
   main { grid-template-columns: minmax(0, 1fr) 18.5rem }
   .panel { padding: 1rem }
-  .instruments { column-gap: 1rem }
-  .instruments dl { grid-template-columns: 5.1rem 3.4rem 3.7rem 3.5rem }
-  .instruments dd { font-size: 1rem }
   .game > header { column-gap: 0.6rem }
   .game nav button { width: 2.1rem }
   h1 { font-size: 1rem }
@@ -516,7 +522,8 @@ canvas.steering { touch-action: none; cursor: crosshair }
 
 @media (max-height: 30rem) {
   .strip { min-height: 3.75rem; padding: 0.2rem 0.5rem }
-  .instruments { column-gap: 0.5rem }
+  .instruments { gap: 0.15rem 0.5rem }
+  .instruments :is(p, dt, dd) { margin: 0; line-height: 1.2 }
   .chart { height: 3rem; overflow: hidden }
   .speeds, .sight p { font-size: 0.8rem }
   .instruments dl { grid-template-columns: 4.6rem 3rem 3.4rem 3.2rem }
@@ -538,8 +545,8 @@ canvas.steering { touch-action: none; cursor: crosshair }
   .panel > :is(.eyebrow, h2, .standing, .actions) { order: -1 }
   .strip { padding-inline: 1rem }
 
-  .instruments { flex-direction: column; align-items: stretch }
-  .sight { flex: none }
+  .instruments { flex-flow: column; align-items: stretch }
+  .sight { flex: none; max-width: none }
   .instruments dl { grid-template-columns: repeat(4, 1fr); text-align: center }
   .instruments dd { font-size: 1rem }
   .timeline { grid-template-columns: 5.75rem 1fr 6rem; gap: 0.6rem }

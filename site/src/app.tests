@@ -17,12 +17,12 @@ test "her watching can be read on a phone without scrolling, and leaves room for
   tab.click("Launch")
   hold(tab, "space", 5500ms)
   tab.press("p")
-  for (width, height) in [(320, 640), (667, 375)] {
+  for (width, height) in [(320, 640), (640, 360), (667, 375), (740, 360), (844, 390), (1024, 768)] {
     tab.resize(width, height)
     figure = tab.bounding_box(css(".watched.ready"))
     expect figure.x + figure.width <= F64(width) and figure.y + figure.height <= F64(height)
     expect not tab.overflows_horizontally(css(".instruments dl > div"))
-    expect tab.bounding_box(css(".gauge")).width >= 110.0
+    expect tab.bounding_box(css(".gauge")).width >= 200.0
   }
 }
 
