@@ -304,7 +304,7 @@ canvas.steering { touch-action: none; cursor: crosshair }
 
 .instruments dl {
   display: grid;
-  grid-template-columns: 6.5rem 4.75rem 4.75rem 4rem;
+  grid-template-columns: 6.5rem 4.75rem 4.75rem 4.5rem 4.5rem;
   margin: 0;
 }
 
@@ -322,6 +322,8 @@ canvas.steering { touch-action: none; cursor: crosshair }
 .watched dt { white-space: nowrap }
 .watched svg { width: 1em; height: 1em; margin-right: 0.2em; stroke-width: 3.5 }
 .watched.ready :is(dt, dd) { color: var(--gold) }
+
+.to-go.guess dd { color: var(--mist); font-style: italic }
 
 /* After a dive */
 
@@ -504,10 +506,10 @@ canvas.steering { touch-action: none; cursor: crosshair }
 }
 
 /* The figures go under the gauge if it would be too small to steer by beside them. */
-@media (max-width: 66rem) {
+@media (max-width: 70rem) {
   .instruments { flex-wrap: wrap; justify-content: center; column-gap: 1rem }
   .sight { flex: 1 1 13.5rem; max-width: 30rem }
-  .instruments dl { grid-template-columns: 5.1rem 3.4rem 3.7rem 3.5rem }
+  .instruments dl { grid-template-columns: 5.1rem 3.4rem 3.7rem 3.7rem 3.6rem }
   .instruments dd { font-size: 1rem }
 }
 
@@ -526,7 +528,7 @@ canvas.steering { touch-action: none; cursor: crosshair }
   .instruments :is(p, dt, dd) { margin: 0; line-height: 1.2 }
   .chart { height: 3rem; overflow: hidden }
   .speeds, .sight p { font-size: 0.8rem }
-  .instruments dl { grid-template-columns: 4.6rem 3rem 3.4rem 3.2rem }
+  .instruments dl { grid-template-columns: 4.6rem 3rem 3.4rem 3.5rem 3.3rem }
   .instruments dd { font-size: 0.95rem }
 }
 
@@ -547,7 +549,7 @@ canvas.steering { touch-action: none; cursor: crosshair }
 
   .instruments { flex-flow: column; align-items: stretch }
   .sight { flex: none; max-width: none }
-  .instruments dl { grid-template-columns: repeat(4, 1fr); text-align: center }
+  .instruments dl { grid-template-columns: 25% 17% 18% 19% 21%; text-align: center }
   .instruments dd { font-size: 1rem }
   .timeline { grid-template-columns: 5.75rem 1fr 6rem; gap: 0.6rem }
 }

@@ -3,6 +3,7 @@ import icons { Icon }
 import ./game
 import ./rules/drag { drag_percent }
 import ./rules/falcon { tick_seconds }
+import ./rules/race { meters_to_go }
 import ./rules/review { kilometers_an_hour }
 import ./rules/sight { band_angle, band_half_width }
 
@@ -56,6 +57,10 @@ pub view Instruments() {
           if @marker.is_sized_up() { <Icon name={icons.check}/>"Ready" } else { "Watched" }
         </dt>
         <dd>{@marker.time_watched()}</dd>
+      </div>
+      <div class="to-go" class.guess={not @marker.is_in_sight()}>
+        <dt>"To go"</dt>
+        <dd>"{meters_to_go(game.snapshot).to_fixed(0)} m"</dd>
       </div>
     </dl>
   </div>

@@ -108,6 +108,17 @@ fn steer_marker_to(tab: BrowserTab, wanted: F64) {
   }
 }
 
+// Keeps the marker at a bearing until "Lands in" reads so.
+pub fn steer_until(tab: BrowserTab, wanted: F64, time_left: Str) {
+  while readings(tab)[2] != time_left { steer_marker_to(tab, wanted) }
+}
+
+// Turns right on the balcony until her left eye is on the scrap, and launches.
+pub fn launch_on_curve(tab: BrowserTab) {
+  hold(tab, "right", 700ms)
+  tab.click("Launch")
+}
+
 // Flies straight at the marker, with her head turned until she's ready.
 pub fn catch_with_head_turned(tab: BrowserTab) {
   if tab.is_visible("Launch") { tab.click("Launch") }
@@ -119,8 +130,7 @@ pub fn catch_with_head_turned(tab: BrowserTab) {
 
 // Holds the scrap in her left band from the launch until she's ready, and then cuts straight in.
 pub fn catch_by_cutting_in(tab: BrowserTab) {
-  hold(tab, "right", 700ms)
-  tab.click("Launch")
+  launch_on_curve(tab)
   while not watching(tab).starts_with("Ready") { steer_marker_to(tab, -36.0) }
   while tab.count(css(".verdict")) == 0 { steer_marker_to(tab, 0.0) }
 }
