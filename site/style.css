@@ -122,6 +122,42 @@ canvas.steering { touch-action: none; cursor: crosshair }
 
 .pause-notice p { margin: 0 0.5rem 0 0; font: italic 1.25rem var(--font-heading) }
 
+/* A pointer steers straight through it. Ahead is filled and behind is hollow, for those who can't
+   tell their colors apart. */
+.lead {
+  --tone: var(--cream);
+  position: absolute;
+  top: 0.25rem;
+  left: 50%;
+  display: flex;
+  align-items: center;
+  justify-content: center;
+  gap: 0.3em;
+  min-width: 9.5em;
+  margin: 0;
+  padding: 0.1em 0.6em;
+  border: 2px solid var(--tone);
+  border-radius: 1em;
+  background: rgb(18 21 46 / 0.85);
+  color: var(--tone);
+  font-size: clamp(0.9rem, 3.2vmin, 1.25rem);
+  font-weight: 700;
+  font-variant-numeric: tabular-nums;
+  line-height: 1.3;
+  white-space: nowrap;
+  translate: -50%;
+  pointer-events: none;
+}
+
+.lead svg { width: 1.1em; height: 1.1em; stroke-width: 3 }
+.lead.ahead { --tone: var(--gold); background: var(--gold); color: var(--night) }
+.lead.behind { --tone: var(--coral) }
+.lead.finished { --tone: var(--best) }
+.lead.guess { font-style: italic; font-weight: 400 }
+
+/* It's slimmer under the lead, so that the two hide little more of the sky than it does alone. */
+.lead ~ .pause-notice { top: clamp(1.95rem, 6.8vmin, 2.6rem); padding-block: 0.2rem }
+
 .touch-pad {
   position: absolute;
   inset: auto 0.75rem 0.75rem;

@@ -6,6 +6,7 @@ import ./debrief { Debrief }
 import ./game
 import ./hands
 import ./instruments { Instruments }
+import ./lead { LeadBadge }
 import ./progress
 import ./rival
 import ./rules/best { Best }
@@ -74,6 +75,7 @@ view Page() {
     <main>
       <div class="sky">
         <Sky/>
+        <LeadBadge/>
         if game.is_paused { <PauseNotice/> }
         <TouchPad is_shown={game.is_perched or game.is_diving}/>
       </div>

@@ -38,7 +38,7 @@ pub var lesson = opening_lesson
 pub var stage: Stage = :welcome(opening_flight())
 pub var is_paused = false
 
-// The best that stood at the last launch. It's only there to be drawn.
+// The best that stood at the last launch. It's only there to be drawn, and to measure her lead by.
 pub var rival: Flight? = none
 
 // This picks the gusts. Each scrap has its own, so its path can't be learned by heart.

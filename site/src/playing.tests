@@ -26,6 +26,9 @@ pub fn readings(tab: BrowserTab) -> List<Text> { tab.texts(css(".instruments dd"
 // How much watching is done, as in "Watched 3.0 s" or "Ready 5.2 s".
 pub fn watching(tab: BrowserTab) -> Text { tab.texts(css(".watched > *")).join(" ") }
 
+// It's none if no lead is shown.
+pub fn lead(tab: BrowserTab) -> Text? { tab.texts(css(".lead")).first() }
+
 // How many degrees to her right the gauge shows the marker.
 pub fn bearing(tab: BrowserTab) -> F64 {
   tab.attribute(css(".spot"), "cx")?.to_float() else panic("the gauge has no marker")

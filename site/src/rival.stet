@@ -1,4 +1,4 @@
-// Whether the rival and her path are shown, on the balcony and in a dive.
+// Whether the rival, her path and the lead over her are shown, on the balcony and in a dive.
 import storage
 import ./game
 

@@ -2,7 +2,7 @@
 // as she's guessing. sky.tests does the same for the canvas.
 import test_tabs { BrowserTab, css, wait }
 import ./flown { catch_in, store_best }
-import ./playing { are_well_apart, column, find_scrap, number_in, open_game, sight }
+import ./playing { are_well_apart, column, find_scrap, lead, number_in, open_game, sight }
 import ./speaker { Listener, Speaker }
 
 with test_tabs
@@ -11,6 +11,7 @@ with Speaker = Listener {}
 // The attributes of the gauge and the portrait that change in a dive.
 const moving_parts = [
   (".instruments", "class"),
+  (".to-go", "class"),
   (".gauge .spot", "cx"),
   (".gauge .spot", "rx"),
   (".gauge rect:first-of-type", "x"),
@@ -27,6 +28,8 @@ const moving_parts = [
 
 // All that a person can read, see outside the canvas or hear at one moment.
 data Frame {
+  lead: Text?,
+  // All the rest.
   words: List<Text>,
   drawing: List<Text?>,
   wind: (F64, F64)?,
@@ -36,7 +39,8 @@ data Frame {
 
 fn read_frame(tab: BrowserTab) -> Frame {
   Frame {
-    words: tab.texts(css("main")),
+    lead: lead(tab),
+    words: tab.texts(css("main > :not(.sky), .sky > :not(.lead)")),
     drawing: moving_parts.map(((part, name)) => tab.attribute(css(part), name)),
     wind: Speaker.winds.last(),
     hum: Speaker.hums.last(),
@@ -58,9 +62,11 @@ fn fly_blind(tab: BrowserTab) -> List<Frame> {
 }
 
 test "the figures, the gauge, the portrait and the sound don't give the scrap away" {
-  set_time_limit(120s)
-  tab = open_game()
+  set_time_limit(180s)
+  (tab, has_rival) = (open_game(), each(false, true))
+  if has_rival { store_best(tab, :restless_scrap, catch_in(440)) }
   first = fly_blind(tab)
+  expect first.all(frame => (frame.lead is not none) == has_rival)
   expect first[0].drawing != first[29].drawing and first[0].wind != first[29].wind
 
   var scraps: List<F64> = [find_scrap(tab)]
@@ -73,12 +79,12 @@ test "the figures, the gauge, the portrait and the sound don't give the scrap aw
 }
 
 // The rival flies straight at the drop too, so the two start out on top of each other.
-test "a rival changes nothing in the figures, the gauge, the portrait or the sound" {
+test "a rival adds her lead, and changes nothing in the other figures, the gauge, the portrait or the sound" {
   set_time_limit(120s)
   tab = open_game()
   alone = fly_blind(tab)
   store_best(tab, :restless_scrap, catch_in(500))
-  expect fly_blind(tab) == alone
+  expect fly_blind(tab).map(frame => Frame { ..frame, lead: none }) == alone
 }
 
 // She launches straight and is left alone until she's 100 m from the marker, which is well into the
@@ -106,6 +112,7 @@ fn closest_pass(tab: BrowserTab) -> F64 {
 test "the slow motion doesn't give the scrap away" {
   set_time_limit(240s)
   tab = open_game()
+  store_best(tab, :restless_scrap, catch_in(440))
   var flights = List<List<Frame>>(), passes = List<F64>()
   while flights.size < 3 {
     frames = close_in_blind(tab) else continue
