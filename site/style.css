@@ -544,9 +544,14 @@ canvas.steering { touch-action: none; cursor: crosshair }
 /* The figures go under the gauge if it would be too small to steer by beside them. */
 @media (max-width: 70rem) {
   .instruments { flex-wrap: wrap; justify-content: center; column-gap: 1rem }
-  .sight { flex: 1 1 13.5rem; max-width: 30rem }
-  .instruments dl { grid-template-columns: 5.1rem 3.4rem 3.7rem 3.7rem 3.6rem }
+  .sight { flex: 99 1 13.5rem; max-width: 30rem }
   .instruments dd { font-size: 1rem }
+
+  .instruments dl {
+    flex-grow: 1;
+    grid-template-columns: 5.1rem 3.4rem 3.7rem 3.7rem 3.6rem;
+    justify-content: space-evenly;
+  }
 }
 
 @media (max-width: 62rem) {
