@@ -107,10 +107,10 @@ tested.
   and to build the open sky. So no view or sound can work out the real scrap for itself. This doesn’t
   cover what game.stet passes on, which has the dive and the seed of its gusts, or a field of `Dive`
   that someone makes public.
-- Only tested: that the figures, the gauge, the portrait, the sound and the picture of the guess are
-  the same for three different scraps, while she flies blind in lesson 3. All but the picture are
-  compared on into the slow motion, until she’s 100 m from the marker. Also that lesson 1’s guide
-  leads to the guess, that every scrap has new gusts, and that the open sky has a new city.
+- Only tested: that the figures, her lead, the gauge, the portrait, the sound and the picture of the
+  guess are the same for three different scraps, while she flies blind in lesson 3. All but the
+  picture are compared on into the slow motion, until she’s 100 m from the marker. Also that lesson
+  1’s guide leads to the guess, that every scrap has new gusts, and that the open sky has a new city.
 - Only tested: what she can see, which is two bands from 32° to 48° off her beak, and what’s between
   them within 55 m, unless a tower is in the way. Also that the real scrap is inside the guess in
   every lesson, and never outruns any wind.
@@ -193,11 +193,22 @@ tested.
 
 **The rival tells nothing about today’s scrap, and changes nothing in the dive.**
 
-- She’s a recording, which is only drawn. A `Dive` doesn’t hold her, so the proofs above are the same
-  with or without her, and she adds no catch or miss.
+- She’s a recording, which is only drawn and measured. A `Dive` doesn’t hold her, so the proofs above
+  are the same with or without her, and she adds no catch or miss.
 - Only tested: that she keeps the fledgling’s clock, and that the camera ignores her. Also that three
-  seconds of blind flight read and sound the same with her as without, and that with her the picture
-  of the guess is still the same for three different scraps.
+  seconds of blind flight read and sound the same with her as without, apart from the lead, and that
+  with her the picture of the guess is still the same for three different scraps.
+
+**To go and her lead tell nothing that the marker doesn’t, and change nothing in a dive.**
+
+- Proved: To go is her distance to the marker, rounded. The lead is the rival’s distance to that same
+  marker on the same tick, less hers, and then rounded. She’s only ahead if she’s nearer, and only
+  behind if she’s farther. The rival has finished exactly from the last tick of her flight.
+- Checked by the compiler: both are worked out by views and live values, which can’t change a dive.
+- Only tested: measuring a distance, the words, and when each figure shows. Also that the page hands
+  over her own marker and clock, and the rival who stood at launch, whatever another tab has set since.
+- Only tested: that both fit a phone either way up, clear of the touch buttons and without moving the
+  other figures, and that the gauge is at least 200 pixels wide there.
 
 **Her longest run never shrinks.**
 
@@ -215,8 +226,8 @@ rules is left to a check at run time, except that a saved logbook or best is che
 
 ## Where things are
 
-- site/src/rules has the flight, the lessons, the logbook and her bests, with all the proofs but the
-  slow motion’s, which is in game.stet. Start at dive.stet.
+- site/src/rules has the flight, the lessons, the logbook, her bests and her lead, with all the proofs
+  but the slow motion’s, which is in game.stet. Start at dive.stet.
 - site/src/picture draws on the canvas.
 - The rest of site/src is the page. game.stet has its state, hands.stet its input and sky.stet its loop.
   progress.stet saves the logbook, and bests.stet her bests.
