@@ -88,32 +88,34 @@ you what she hasn’t seen. They’re in italics then, and may jump when she fin
 
 ## The rules that it keeps
 
-The proofs are about the values in site/src/rules and the pace of the slow motion, and none says what
-the page draws. Where the page may make a call is checked by the compiler, and what it shows is only
-tested.
+A dive moves in *ticks*, of which there are 50 to a second of her clock. The *logbook* is the saved
+record of her catches, misses and feathers.
+
+*Proved* means true of every dive, and *only tested* means tried on samples. *Checked by the compiler*
+means that it rejects code that breaks the rule. Three gaps apply to all the rules below:
+
+- No proof says what the page draws, prints or plays. That’s only tested.
+- The geometry is only tested: distances, angles, touching a tower, and what she can see. She sees two
+  bands from 32° to 48° off her beak, and what’s between them within 55 m, unless a tower is in the way.
+- No proof covers saving, so the browser can still lose a catch, a feather, a best or a run. See
+  [What the browser can lose](#what-the-browser-can-lose).
 
 **The marker updates only from what she has seen, and its uncertainty grows while she looks away.**
 
 - Proved: on each tick of any dive, the marker moves to the scrap if she can see it. Otherwise it
   stays exactly where it was, and spreads at the wind’s speed. Until the scrap is seen or caught,
-  where it has gone makes no difference to the marker. Nor does it to her flight or her head, even on
-  the tick when she finds it.
+  where it has gone makes no difference to the marker, to her flight or to where her head turns.
 - Proved: the pace of the slow motion depends only on her and the marker. That the page runs at that
   pace is only tested.
-- Proved: `Dive.flight` gives the scrap’s real path only for a dive that has ended. That alone
-  doesn’t hide it, since a copy of the dive could be flown on or given up.
-- Checked by the compiler: only the four functions of game.stet that launch, fly, give up and finish
-  may do those things to the player’s dive. Pilots fly only for the opening flight, for the ghost,
-  and to build the open sky. So no view or sound can work out the real scrap for itself. This doesn’t
-  cover what game.stet passes on, which has the dive and the seed of its gusts, or a field of `Dive`
-  that someone makes public.
+- Proved: a dive gives out the scrap’s real path only once it has ended.
+- Checked by the compiler: nothing that draws or sounds a dive can play a copy of it to its end, to
+  learn where the scrap is. That doesn’t stop game.stet, which knows the gusts, from giving it away,
+  nor a later change that makes the scrap a public field of `Dive`.
 - Only tested: that the figures, her lead, the gauge, the portrait, the sound and the picture of the
   guess are the same for three different scraps, while she flies blind in lesson 3. All but the
   picture are compared on into the slow motion, until she’s 100 m from the marker. Also that lesson
   1’s guide leads to the guess, that every scrap has new gusts, and that the open sky has a new city.
-- Only tested: what she can see, which is two bands from 32° to 48° off her beak, and what’s between
-  them within 55 m, unless a tower is in the way. Also that the real scrap is inside the guess in
-  every lesson, and never outruns any wind.
+- Only tested: that the real scrap is inside the guess in every lesson, and never outruns any wind.
 - The marker starts at the drop whichever way she faces, since she has watched her parent from the
   balcony. It’s tested that no tower blocks that view. The ghost only appears afterward, or she’d
   point to the scrap.
@@ -124,17 +126,17 @@ tested.
 
 - Proved: every further degree to either side adds drag, and at any speed, a tick with her head
   turned leaves her slower than one with it straight. Every tick of a dive sets her speed that way,
-  and moves her just that fast along her heading. She sees from that heading plus the head turn that
-  she pays for, and from no other angle. The ghost’s dives are no different. A straight head stays
-  straight until she’s told to turn it.
-- Only tested: how large the drag is, which is three times at 40°, the trigonometry that turns a
-  heading into a step, and that a spiral beats the ghost.
+  and moves her just that fast along her heading. Her sight turns only with her heading and her head,
+  so she can’t look aside for free. The same goes for the ghost. A straight head stays straight until
+  she’s told to turn it.
+- Only tested: that her head turns when she’s told, that 40° triples the drag, and that a spiral beats
+  the ghost.
 
 **No scrap is caught, by her or the ghost, with less than 5 seconds in sight.**
 
-- Proved: every catch has had at least 250 ticks of sight, counting its own. Each dive’s watching
-  starts from nothing. A tick adds one if she can see the scrap, whichever way her head is turned,
-  and otherwise leaves it as it was. What she can see is only tested, as above.
+- Proved: by the tick of any catch, she has seen the scrap for at least 250 ticks, which is 5 seconds.
+  Each dive’s count starts from nothing. It goes up on each tick when she can see the scrap, whichever
+  way her head is turned, and otherwise stays as it was.
 - Only tested: that a pause adds nothing, the time and the ring that the page shows, and finding the
   tick when she first reached a scrap too soon.
 - Only tested, on samples of gusts: that steering at the marker with her head straight is a miss in
@@ -145,51 +147,39 @@ tested.
 **Each scrap ends as exactly one catch or one miss.**
 
 - Proved: a dive has ended by the time its scrap is due at the street, and its ending never changes.
-  A tick ends it as a catch exactly when she’s within reach and has sized it up, and as a miss only
-  at a tower or the street.
-- Proved: the logbook adds one entry for each scrap’s id, and no two share one. Recording an ending
-  leaves that scrap with an entry, even if its first was lost, and a catch changes only that entry. No
-  other method adds an entry or a catch, and none removes one. Catches and misses add up to the
-  entries, less the one in the air.
+  It’s a catch exactly when she’s within reach and has sized the scrap up. Unless you give up, it’s a
+  miss only at a tower or the street.
+- Proved: each scrap that the logbook is told of has one entry of its own, and a catch changes only
+  that entry. If the entry was lost during the dive, the ending puts it back. The logbook adds an entry
+  or a catch in no other way, and never removes one. Catches and misses add up to the entries, less
+  the one in the air.
 - Checked by the compiler: only a launch records a drop, and only the end of a dive records an ending.
   Nothing else writes to storage, apart from her bests and the switches for the sound and the rival.
-- Only tested: measuring her distance to the scrap and to a tower. Also that the page gives each scrap
-  an id of its own, which is drawn at random, and records each launch and ending. That includes when
-  you start over, change lesson, reload, play in two tabs or clear storage during a dive. Walking out
-  on a dive is a miss.
+- Only tested: that the page tells the logbook of each launch and ending, and tells scraps apart, which
+  it does by random ids. That includes when you start over, change lesson, reload, play in two tabs or
+  clear storage during a dive. Walking out on a dive is a miss.
 - A scrap is saved as a miss when it’s dropped, and corrected if it’s caught. So a second tab shows a
   scrap in the air as a miss, since it can’t tell it from one whose tab was closed.
-- The logbook is one value in the browser’s local storage, and is only as safe as that. A browser
-  that’s killed can lose the last minute. If two tabs save within a few milliseconds one ending can
-  be lost, though a tab pauses when it’s left. A tab that can’t save says so, and if another saves
-  meanwhile, it keeps its later dives to itself.
-- Only tested: if the logbook can’t be read as the page opens, a new one begins, and the opening
-  screen says so. The unreadable one is set aside at the first launch.
 
 **Feathers are earned by a catch, and never lost.**
 
-- Proved: a miss earns none, and a catch at least one. Recording an ending leaves the lesson that it’s
-  given with the better of its old and new counts, and every other lesson as it was. The logbook has
-  no other method that gives a feather, and none that takes one away.
+- Proved: a miss earns none, and a catch at least one. After a dive, its lesson has the better of its
+  old and new counts, and every other lesson is as it was. The logbook gives a feather in no other way,
+  and never takes one away.
 - Only tested: who earns the second and third feathers, that the page names the lesson that was
   flown, and that feathers survive being saved. Also, on samples of gusts and cities, that every
   lesson can be flown for three.
 
 **A best is a catch that she really flew in that lesson, and only a quicker catch there replaces it.**
 
-- Proved: a best is always a catch, and the open sky has none. A flight that’s judged becomes the
-  best, whole, exactly when it’s a catch and either the first or quicker. Otherwise nothing changes,
-  and no other method can put a slower or level flight in its place. Judging gives back the best that
-  stood before. A saved best is only read as its own lesson’s.
+- Proved: a best is always a catch, and the open sky has none. A flight becomes the best, whole, exactly
+  when it’s her first catch there or a quicker one. A slower or level flight never takes its place. A
+  flight is compared with the best that stood before it. A saved best is only read as its own lesson’s.
 - Proved: whether a catch is a first best, a new best, level or slower, and by how many ticks, given
   the best that it’s compared with. The words and the seconds are only tested.
-- Checked by the compiler: only the end of a dive has a flight judged.
+- Checked by the compiler: only the end of a dive can set a best.
 - Only tested: that the page hands over her own flight and its lesson, and judges it against the
   newest saved best. Also that a best reads back exactly as it was flown.
-- Checked as it’s read: each best is saved under its own key, with a checksum. That finds damage, but
-  not a forgery. All eight take under two million characters, of the five that a site may store.
-- Bests have the logbook’s limits, above. If two tabs save one within a few milliseconds, the slower
-  may stay, and a best that couldn’t be saved stands only in its own tab.
 
 **The rival tells nothing about today’s scrap, and changes nothing in the dive.**
 
@@ -202,20 +192,24 @@ tested.
 **To go and her lead tell nothing that the marker doesn’t, and change nothing in a dive.**
 
 - Proved: To go is her distance to the marker, rounded. The lead is the rival’s distance to that same
-  marker on the same tick, less hers, and then rounded. She’s only ahead if she’s nearer, and only
-  behind if she’s farther. The rival has finished exactly from the last tick of her flight.
+  marker on the same tick, less hers, and then rounded. She’s only ahead if she’s nearer to the
+  marker, and only behind if she’s farther from it. The rival has finished exactly from the last tick
+  of her flight.
+- Neither is a distance to the real scrap while she’s guessing, when that may be far from the marker.
 - Checked by the compiler: both are worked out by views and live values, which can’t change a dive.
-- Only tested: measuring a distance, the words, and when each figure shows. Also that the page hands
-  over her own marker and clock, and the rival who stood at launch, whatever another tab has set since.
-- Only tested: that both fit a phone either way up, clear of the touch buttons and without moving the
-  other figures, and that the gauge is at least 200 pixels wide there.
+- Only tested: the words, and when each figure shows. Also that the page uses her own marker and clock,
+  and the rival who stood at launch, whatever another tab has set since.
+- Only tested, at 360 by 640 and 667 by 375: that both are in view, clear of the touch buttons and
+  without moving the other figures, and that the gauge is at least 200 pixels wide. On a shorter screen
+  the sky and the lead can be scrolled out of view, as REVIEWS.md describes.
 
 **Her longest run never shrinks.**
 
-- Proved: no method of the logbook shortens it. A scrap is added to the end of the open sky’s list
-  just when it’s entered for that lesson. The run is the catches since the last miss on that list, and
-  the longest is the most in a row anywhere on it.
-- Only tested: that the page names the lesson at each launch, and shows both figures.
+- Proved: the logbook never shortens it. The logbook lists the open sky’s scraps, and no others, in
+  order of launch. Given a list of catches and misses, the run is the catches since the last miss, and
+  the longest is the most in a row.
+- Only tested: that the run is counted from the open sky’s list, so that other lessons leave it alone.
+  Also that the page names the lesson at each launch, and shows both figures.
 - Runs are counted from the logbook, and are lost with it. A scrap that’s in the air in another tab
   shows as the end of the run, until it’s caught.
 
@@ -223,6 +217,20 @@ The figures, the chart and the main things on the canvas are read back by page t
 two `tested claim`s check that a dive has the city and the gusts that were chosen on the balcony. A
 test hears what the speaker is asked to play, but nobody has listened to the sound. None of these
 rules is left to a check at run time, except that a saved logbook or best is checked as it’s read.
+
+### What the browser can lose
+
+The logbook and her bests are in the browser’s local storage, and are only as safe as that.
+
+- A browser that’s killed can lose the last minute, which may turn a catch into a miss.
+- If two tabs save within a few milliseconds, one ending can be lost, or the slower best may stay. A
+  tab pauses when it’s left, so that’s unlikely.
+- A tab that can’t save says so, and what it couldn’t save stands only in that tab. If another tab saves
+  the logbook meanwhile, the first tab’s later dives aren’t added to it either, with no new notice.
+- Only tested: if the logbook can’t be read as the page opens, a new one begins, and the opening
+  screen says so. The unreadable one is set aside at the first launch.
+- Each best is saved by itself, with a checksum, which finds damage but not a forgery. All eight take
+  under two million characters, of the five million that a site may store.
 
 ## Where things are
 
