@@ -69,3 +69,64 @@ README.md names each of these gaps, and each could hurt a player.
   balcony says “No best yet”.
 - **A killed browser can turn a catch into a miss.** Killed 2 s after a first catch, it came back with
   “0 caught · 1 missed” and “No best yet”, and no notice. In the open sky, that would end her run.
+
+## 2027-01-09, at 109ea68
+
+This second review looked where the first didn’t. Three more bugs were seen: two in the handling of
+input, and one in high contrast. None was found in the flight, the figures, the counts or the bests.
+The first review’s three still stand, since no code has changed.
+
+**Tried,** on the released site in headless Chromium, with touch, pen and high contrast emulated:
+
+- Back and Forward, two fingers at once, a pen, two mouse buttons, a held Enter, and turning a phone
+  during a dive.
+- The replay’s button and slider, the keys while the slider or the table has the focus, and giving up
+  before the first tick.
+- Storage that’s blocked, a logbook of 50,000 scraps, a logbook cut short and then put back, a best cut
+  short or copied to another lesson, and two tabs whose open-sky catches end out of order.
+- Twenty window sizes from 320 to 3440 pixels wide, including tablets. None scrolled sideways.
+- About 10,000 random keys, touches, clicks and resizes over 300 dives, with frames from 4 to 900 ms
+  apart. The count matched the logbook after each, and the page had no error.
+- On the rules alone, the ghost after 1,500 scraps in each lesson. She never met a tower or arrived too
+  soon, and she always ran out of time in lesson 7.
+
+### Bugs
+
+**1. After Back and then Forward, the dive isn’t paused, and a key that was down is stuck.**
+
+- Input: come to the game from another page, and launch in lesson 1. Hold ←, and go Back, as with the
+  mouse’s side button. Let go of the key, wait a few seconds, and go Forward.
+- Right: the dive is paused with no key held, as it is after a visit to another tab. README.md says “A
+  tab pauses when it’s left”. Or it has ended as a miss, as it does on a reload.
+- Seen: the dive runs on at once, with no pause, whether or not a key was down. She banks hard left
+  with nothing held, and meets a tower within 3 s. On the next balcony she swings to 80° left by
+  herself, and → can’t turn her back, until ← has been pressed again. Space sticks in the same way,
+  and keeps her head turned.
+
+**2. While one finger is steering, a tap on Pause, Launch, Resume or Rival does nothing.**
+
+- Input: on a touch screen of 360 by 640 or 667 by 375, launch, and keep one thumb on the sky or on an
+  arrow. Tap Pause with the other. Or aim with a finger on the sky, keep it there, and tap Launch.
+- Right: the dive pauses, or she launches. The game is played with two thumbs, which can bank and turn
+  her head at once, and README.md says “Tap Launch”. A phone has no other control that pauses.
+- Seen: the tap is ignored, and the dive flies on. The same goes for Resume while an arrow is held,
+  and for Rival while the eye is. Launch and Pause work once every other finger has been lifted.
+
+**3. In high contrast, the top bar shows no feathers but the current lesson’s.**
+
+- Input: with forced colors on, as in Windows’ contrast themes, earn three feathers in lesson 1, and
+  go on to lesson 2.
+- Right: lesson 1’s button shows its three feathers. Nothing else on the screen shows them.
+- Seen: they’re white on white, so it looks just like a lesson that she has never flown.
+
+### For the owner to decide
+
+- **A pen is taken for a mouse.** A touch screen says “Drag on the sky … to aim and bank”. A pen that
+  doesn’t hover launches her, unaimed, as soon as it touches the sky, which puts a scrap at stake. Each
+  later stroke also turns her head, at triple the drag. README.md doesn’t mention pens.
+- **A replay that’s paused after her own flight has ended can’t be played on.** Let a scrap fall at 2 s,
+  replay it, and pause at 5 s to study the ghost. The button then starts again from 0 s. A comment in
+  playback.stet says that this is meant.
+- **The replay’s chart, which is also its slider, is tiny on a phone.** It’s 116 pixels wide at 667 by
+  375, and 121 at 360 by 640, for 12 s or more of flight. TICKET.md calls 120 too small for the gauge,
+  but leaves the replay as it is.
