@@ -41,6 +41,9 @@ held during a pause takes effect when it ends. An arrow takes over from a pointe
 the sky, until that moves again. Space does nothing for half a second after a dive ends in flight, so
 that a late look can’t skip the comparison.
 
+However you leave the page, the dive pauses and everything that was held is let go. If the browser
+loads the page afresh when you return, the scrap is one miss.
+
 In the replay, a scrap that she missed drifts on for the ghost. One that she caught stays with her,
 and the ghost follows the dotted line of where it would have gone.
 

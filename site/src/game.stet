@@ -115,9 +115,12 @@ pub fn give_up() {
 
 pub fn set_paused(is_wanted: Bool) { @is_paused = is_wanted and @is_diving }
 
-task pause_on_blur {
+// A page can be hidden, or put by for Back and Forward, without ever losing the focus.
+pub fn wait_for_leaving() { await Window.wait_for(["blur", "visibilitychange", "pagehide"]) }
+
+task pause_on_leaving {
   loop {
-    await Window.wait_for(["blur"])
+    await wait_for_leaving()
     set_paused(true)
   }
 }
