@@ -1,5 +1,5 @@
 // Helpers that play the page as a person would, going only by what it shows.
-import test_tabs { BrowserTab, css, open_tab, wait }
+import test_tabs { BrowserTab, css, open_blank_tab, open_tab, wait }
 
 // Ten frames a second is the slowest rate at which the game keeps up with the clock, and a small
 // window is quicker to paint.
@@ -9,6 +9,16 @@ pub fn open_game() -> BrowserTab {
   tab.set_frame_rate(10)
   tab.click("Step onto the balcony")
   wait(300ms)
+  tab
+}
+
+// Opens the page on a touch screen, and leaves it at the opening screen.
+pub fn open_phone(width: Int, height: Int) -> BrowserTab {
+  tab = open_blank_tab()
+  tab.add_touch_screen()
+  tab.resize(width, height)
+  tab.visit("/")
+  tab.set_frame_rate(10)
   tab
 }
 
