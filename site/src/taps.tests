@@ -1,5 +1,5 @@
 import test_tabs { BrowserTab, css, wait }
-import ./playing { bearing, open_phone, readings }
+import ./playing { bearing, heading, open_phone, readings, tally }
 
 with test_tabs
 
@@ -64,4 +64,73 @@ test "a thumb that slides off Pause doesn't pause, and a tap by itself pauses fo
   tab.tap("Pause")
   wait(1s)
   expect tab.is_visible("Paused") and readings(tab)[2] == "14.5 s"
+}
+
+// When the other finger is down, compared with the one on the button.
+type Overlap = throughout | lifts_first | lands_later | only_between
+type Gesture = tap | wobbly_tap | slide_off | slide_off_and_back | interrupted
+
+fn touch_rival(tab: BrowserTab, gesture: Gesture, other: Str, overlap: Overlap) {
+  is_other_first = overlap is :throughout | :lifts_first
+  is_other_last = overlap is :throughout | :lands_later
+  if is_other_first { tab.finger_down(other, 20.0, 10.0) }
+  tab.finger_down("Rival", 15.0, 15.0, finger: 2)
+  if not is_other_first { tab.finger_down(other, 20.0, 10.0) }
+  if not is_other_last { tab.finger_up() }
+
+  if gesture == :interrupted { return tab.cancel_touch() }
+  if gesture == :wobbly_tap { tab.finger_move("Rival", 19.0, 18.0, finger: 2) }
+  if gesture is :slide_off | :slide_off_and_back {
+    tab.finger_move("Rival", -60.0, 15.0, finger: 2)
+  }
+
+  if gesture == :slide_off_and_back { tab.finger_move("Rival", 15.0, 15.0, finger: 2) }
+  tab.finger_up(finger: 2)
+  if is_other_last { tab.finger_up() }
+}
+
+// Rival is a switch, so two presses would show as none.
+test "a tap is one press and nothing else is any, wherever and whenever another finger is down" {
+  set_time_limit(180s)
+  other = each(sky, "Bank left", "Turn her head", css(".strip"))
+  tab = open_balcony()
+  for overlap in Overlap.all {
+    for gesture in Gesture.all {
+      before = tab.attribute("Rival", "aria-pressed")
+      touch_rival(tab, gesture, other, overlap)
+      was_pressed = tab.attribute("Rival", "aria-pressed") != before
+      expect (overlap, gesture, was_pressed) == (overlap, gesture, gesture is :tap | :wobbly_tap)
+    }
+  }
+}
+
+test "the buttons of every screen work while a thumb rests on the sky" {
+  set_time_limit(120s)
+  tab = open_phone(820, 1100)
+  tab.finger_down(sky, 400.0, 240.0)
+  tap_with_other_thumb(tab, "Step onto the balcony")
+  tap_with_other_thumb(tab, "Sound")
+  expect tab.attribute("Sound", "aria-pressed") == some("false")
+
+  tab.set_storage_full(true)
+  for step in ["Launch", "Dismiss"] { tap_with_other_thumb(tab, step) }
+  expect not tab.is_visible("Dismiss")
+  tab.set_storage_full(false)
+
+  for step in ["Pause", "Let it fall", "Replay"] { tap_with_other_thumb(tab, step) }
+  expect heading(tab) == "Missed" and tab.is_visible("Pause")
+  tap_with_other_thumb(tab, "Try again")
+  expect tab.is_visible("Launch") and tally(tab) == "0 caught · 1 missed"
+  tap_with_other_thumb(tab, "2. The other eye, 0 feathers")
+  expect heading(tab) == "The other eye"
+}
+
+test "a pinch that begins on a button doesn't press it" {
+  tab = open_balcony()
+  tab.finger_down(css(".strip"), 20.0, 10.0)
+  tab.finger_down("Launch", 100.0, 15.0, finger: 2)
+  tab.finger_move(css(".strip"), 20.0, -100.0)
+  tab.finger_up(finger: 2)
+  tab.finger_up()
+  expect tab.is_visible("Launch")
 }
