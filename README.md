@@ -41,6 +41,9 @@ held during a pause takes effect when it ends. An arrow takes over from a pointe
 the sky, until that moves again. Space does nothing for half a second after a dive ends in flight, so
 that a late look can’t skip the comparison.
 
+A tap works any button once, whatever other fingers are holding, and they carry on as they were. A
+touch that slides off a button, turns into a scroll or a pinch, or is interrupted, isn’t a tap.
+
 However you leave the page, the dive pauses and everything that was held is let go. If the browser
 loads the page afresh when you return, the scrap is one miss.
 

@@ -19,6 +19,7 @@ import ./rules/scrap { Scrap }
 import ./sky { Sky }
 import ./sound
 import ./speaker { Speaker, WebAudio }
+import ./taps
 import ./timeline { Timeline }
 import ./top_bar { TopBar }
 import ./touch_pad { TouchPad }
@@ -62,6 +63,7 @@ view Page() {
   <div
     class="game dark"
     role="presentation"
+    on.mount={taps.listen()}
     on.keydown={
       hands.press_key(event)
       commands.press_key(event)

@@ -21,7 +21,7 @@ test "one thumb launches, pauses, resumes and hides the rival, while the other w
   set_time_limit(120s)
   (width, height) = each((360, 640), (667, 375))
   tab = open_balcony(width: width, height: height)
-  tab.finger_down(sky, 200.0, 90.0)
+  tab.finger_down(sky, 200.0, 40.0)
   wait(200ms)
   tap_with_other_thumb(tab, "Launch")
   wait(500ms)
