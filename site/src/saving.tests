@@ -1,6 +1,11 @@
 // What becomes of a dive that ends while storage is full.
+import json
+import random
 import test_tabs { BrowserTab, css }
-import ./playing { catch_by_cutting_in, catch_by_glancing, feathers_shown, open_game, tally }
+import ./flown { catch_in, store_best }
+import ./playing { catch_by_cutting_in, catch_by_glancing, catch_with_head_turned, column }
+import ./playing { feathers_shown, open_game, record, tally }
+import ./rules/logbook { Logbook }
 
 with test_tabs
 
@@ -55,4 +60,70 @@ test "a second catch that can't be saved brings the notice back, and both are sa
   fly_a_miss(tab)
   tab.reload()
   expect tally(tab) == "2 caught · 1 missed"
+}
+
+fn scraps_saved(tab: BrowserTab) -> Int {
+  tab.stored(:local, "logbook").map(text => json.decode<Logbook>(text).ends.size) else 0
+}
+
+// A tab owes the scraps that it has dropped since it last had room, and a reload forgets them.
+test "whenever storage fills and empties, two tabs save each scrap once, or say that they can't" {
+  set_time_limit(180s)
+  var rng = random.new(each(0..3))
+  tabs = [open_game(), open_game()]
+  var is_in_air = [false, false], owed = [0, 0], saved = 0
+  for _ in 0..30 {
+    (side, is_full) = (rng.below(2), rng.below(2) == 0)
+    tab = tabs[side]
+    if rng.below(15) == 0 {
+      tab.reload()
+      tab.click("Step onto the balcony")
+      is_in_air[side] = false
+      owed[side] = 0
+    }
+
+    if has_notice(tab) and rng.below(2) == 0 { tab.click("Dismiss") }
+    tab.set_storage_full(is_full)
+    if is_in_air[side] { tab.press("r") } else { tab.press_in("Launch", "enter") }
+    is_in_air[side] = not is_in_air[side]
+    if is_in_air[side] { owed[side] += 1 }
+    if not is_full { saved += replace(edit owed[side], 0) }
+
+    expect scraps_saved(tab) == saved and tab.stored_keys(:local).all(key => key == "logbook")
+    expect tally(tab) == "0 caught · {saved + owed[side] - Int(is_in_air[side])} missed"
+    if owed[side] > 0 { expect has_notice(tab) }
+    if not is_full { expect not has_notice(tab) }
+  }
+}
+
+// Her catch takes about 10 s, which is between the two that the other tab might save.
+test "a best that couldn't be saved is saved after the next dive, unless a quicker one has been" {
+  set_time_limit(120s)
+  others_ticks = each(440, 507)
+  tab = open_game()
+  tab.set_storage_full(true)
+  catch_with_head_turned(tab)
+  quickest = if others_ticks == 440 { "8.80 s" } else { column(tab, 2)[1] }
+  tab.set_storage_full(false)
+  store_best(tab, :sideways_look, catch_in(others_ticks))
+
+  go_to(tab, 2)
+  fly_a_miss(tab)
+  expect not has_notice(tab)
+  for _ in 0..2 {
+    go_to(tab, 1)
+    expect record(tab) == "Best {quickest}"
+    tab.reload()
+  }
+}
+
+test "a switch that can't be saved brings the notice each time" {
+  key = each("m", "b")
+  tab = open_game()
+  tab.set_storage_full(true)
+  for _ in 0..2 {
+    tab.press(key)
+    expect has_notice(tab)
+    tab.click("Dismiss")
+  }
 }
