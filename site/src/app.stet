@@ -9,6 +9,7 @@ import ./instruments { Instruments }
 import ./lead { LeadBadge }
 import ./progress
 import ./rival
+import ./rules/attempt { Attempt }
 import ./rules/best { Best }
 import ./rules/dive { Dive }
 import ./rules/logbook { Logbook }
@@ -41,8 +42,9 @@ claim never uses pilot.fly except [Review.new, game.opening_flight, open_sky.mak
 claim never uses Review.new except [game.finish_if_over, game.opening_flight]
 
 // Only a dive adds to the logbook, and only its end corrects that or earns feathers.
-claim never uses Logbook.record_drop except [progress.record_drop, Logbook.record_ending]
-claim never uses Logbook.record_ending except [progress.record_ending]
+claim never uses Logbook.record_all except [progress.record_drop, progress.record_ending]
+claim never uses Attempt.new except [progress.record_drop]
+claim never uses Attempt.end except [progress.record_ending]
 claim never uses progress.record_drop except [game.launch]
 claim never uses progress.record_ending except [game.finish_if_over]
 

@@ -116,7 +116,9 @@ pub fn give_up() {
 pub fn set_paused(is_wanted: Bool) { @is_paused = is_wanted and @is_diving }
 
 // A page can be hidden, or put by for Back and Forward, without ever losing the focus.
-pub fn wait_for_leaving() { await Window.wait_for(["blur", "visibilitychange", "pagehide"]) }
+pub fn wait_for_leaving() {
+  await Window.wait_for(["blur", "visibilitychange", "pagehide"])
+}
 
 task pause_on_leaving {
   loop {
@@ -166,7 +168,7 @@ fn finish_if_over() {
   flight = dive.flight() else return
   @is_paused = false
   var review = Review(@course, flight)
-  progress.record_ending(@lesson, review)
+  progress.record_ending(review)
   review.best = bests.judge(@lesson, flight)
   playback.show_ending(review)
   @stage = :over(review)

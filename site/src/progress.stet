@@ -1,29 +1,50 @@
 // Keeps the logbook in the browser, where every tab shares it.
+import json
 import storage
+import ./rules/attempt { Attempt }
 import ./rules/lesson { Lesson }
 import ./rules/logbook { Logbook, ScrapId }
 import ./rules/review { Review }
+import ./saving
 
-live saved = storage.slot("logbook", Logbook())
+const key = "logbook"
+live saved = storage.slot(key, Logbook())
 
 // Whether the page opened without the logbook that was saved. Later damage doesn't count, since the
 // page then keeps the one that it has read.
 pub var was_unreadable = @saved.is_unreadable
 
 // The scrap that this tab has in the air.
-var in_air: ScrapId? = none
+var in_air: Attempt? = none
+
+// Those that have ended since this tab last saved, oldest first.
+var unsaved: List<Attempt> = []
 
 pub live logbook = @saved.value
-pub live tally = @logbook.tally(@in_air)
+pub live tally = @logbook.tally(@in_air?.scrap)
 pub live run = @logbook.run()
 
 pub fn record_drop(lesson: Lesson) {
-  scrap = ScrapId(Random.below(1_000_000_000_000_000))
-  @in_air = scrap
-  @saved.change(it => it.record_drop(scrap, lesson))
+  attempt = Attempt(ScrapId(Random.below(1_000_000_000_000_000)), lesson)
+  @in_air = attempt
+  save(@unsaved + [attempt])
 }
 
-pub fn record_ending(lesson: Lesson, review: Review) {
-  scrap = @in_air.take() else panic("every dive begins with a drop")
-  @saved.change(it => it.record_ending(scrap, lesson, review))
+pub fn record_ending(review: Review) {
+  var attempt = @in_air.take() else panic("every dive begins with a drop")
+  attempt.end(review)
+  @unsaved.push(attempt)
+  save(copy @unsaved)
+}
+
+fn save(attempts: [Attempt]) {
+  if @saved.has_failed {
+    var newest = saving.read_newest(key, Logbook(), json.try_decode<Logbook>) else copy @logbook
+    newest.record_all(attempts)
+    @saved.set(newest)
+  } else {
+    @saved.change(it => it.record_all(attempts))
+  }
+
+  if not @saved.has_failed { @unsaved.clear() }
 }

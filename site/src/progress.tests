@@ -198,15 +198,16 @@ test "a tab keeps its logbook when the saved one is damaged, and saves it at the
   expect tally(tab) == "1 caught · 2 missed"
 }
 
-test "a tab that couldn't save says so, and doesn't save over what another has saved since" {
+test "a tab that couldn't save says so, and later adds its scrap to what another has saved since" {
   set_time_limit(120s)
   tab = open_game()
   launch_and_lose_entry(tab, :unsaved)
   miss_in_another_tab()
-  others = tab.stored(:local, "logbook")
-  tab.click("Let it fall")
-  expect tally(tab) == "1 caught · 1 missed" and tab.stored(:local, "logbook") == others
   expect tab.is_visible("Your changes couldn't be saved on this device.")
+  tab.click("Let it fall")
+  expect tally(tab) == "1 caught · 2 missed"
+  tab.reload()
+  expect tally(tab) == "1 caught · 2 missed"
 }
 
 fn go_to_open_sky(tab: BrowserTab) { tab.click(css("nav button:last-child")) }

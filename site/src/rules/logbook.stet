@@ -3,9 +3,9 @@
 // A scrap is written down as a miss when it's dropped, and corrected if she catches it. So it has
 // exactly one entry even if the page is closed halfway through the dive.
 import json { Json }
-import ./feathers { FeatherCount, count_feathers }
+import ./attempt { Attempt }
+import ./feathers { FeatherCount }
 import ./lesson { Lesson }
-import ./review { Review }
 import ./run { Run, count_run, longest_never_shrinks }
 
 pub type End = caught | missed
@@ -47,10 +47,10 @@ pub type Logbook {
   }
 
   // No other method adds an entry, a catch or a feather. app.stet says who records a dive.
-  claim every method except [record_drop, record_ending] {
+  claim every method except [record_drop, record_ending, record_all] {
     @ends == old @ends and @ids == old @ids and @open_sky_entries == old @open_sky_entries
   }
-  claim every method except [record_ending, award] {
+  claim every method except [record_ending, record_all, award] {
     identical(@feathers_by_lesson, old @feathers_by_lesson)
   }
 
@@ -74,7 +74,7 @@ pub proof fn entries_are_apart(logbook: Logbook, one: ScrapId, other: ScrapId) {
 }
 
 // Gives the scrap an entry, unless it has one.
-pub fn Logbook.record_drop(edit self, scrap: ScrapId, lesson: Lesson) {
+fn Logbook.record_drop(edit self, scrap: ScrapId, lesson: Lesson) {
   claim if (old self).entry_of(scrap) is none {
     @ends == old @ends + [End.missed] and @entry_of(scrap) == some(old @ends.size)
   } else {
@@ -96,8 +96,10 @@ pub fn Logbook.record_drop(edit self, scrap: ScrapId, lesson: Lesson) {
 }
 
 // A catch corrects the scrap's own entry, and its feathers go to the lesson that was flown.
-pub fn Logbook.record_ending(edit self, scrap: ScrapId, lesson: Lesson, review: Review) {
-  spec is_catch = review.flight.outcome == :caught
+fn Logbook.record_ending(edit self, attempt: Attempt) {
+  spec scrap = attempt.scrap
+  spec lesson = attempt.lesson
+  spec is_catch = attempt.is_catch()
   spec was_lost = (old self).entry_of(scrap) is none
 
   // No scrap ends as neither, whatever has become of the logbook since it was dropped.
@@ -109,7 +111,7 @@ pub fn Logbook.record_ending(edit self, scrap: ScrapId, lesson: Lesson, review: 
     (end == :caught) == (is_corrected or (old @ends).get(number) == some(End.caught))
   }
 
-  claim @feathers(lesson) == max(old @feathers(lesson), count_feathers(review.flight, review.ghost))
+  claim @feathers(lesson) == max(old @feathers(lesson), attempt.feathers)
   claim every other: Lesson { other == lesson or @feathers(other) == old @feathers(other) }
   claim if was_lost and lesson == :open_sky {
     @open_sky_entries == old @open_sky_entries + [old @ends.size]
@@ -120,11 +122,16 @@ pub fn Logbook.record_ending(edit self, scrap: ScrapId, lesson: Lesson, review: 
   claim if not is_catch and not was_lost { identical(self, old self) }
 
   // Its entry is missing if storage was cleared during the dive, or the drop wasn't saved.
-  @record_drop(scrap, lesson)
-  if not review.flight.is_catch() { return }
-  @ends[@entry_of(scrap) else panic("it has just been entered")] = :caught
-  @award(lesson, count_feathers(review.flight, review.ghost))
+  @record_drop(attempt.scrap, attempt.lesson)
+  if not attempt.is_catch() { return }
+  @ends[@entry_of(attempt.scrap) else panic("it has just been entered")] = :caught
+  @award(attempt.lesson, attempt.feathers)
   proof longest_never_shrinks(old @open_sky_ends(), @open_sky_ends())
+}
+
+// Enters whatever it lacks of these scraps. One that's still in the air is entered as a miss.
+pub fn Logbook.record_all(edit self, attempts: [Attempt]) {
+  for attempt in attempts { @record_ending(attempt) }
 }
 
 pub fn Logbook.feathers(self, lesson: Lesson) -> FeatherCount {

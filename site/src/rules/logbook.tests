@@ -2,8 +2,16 @@ import json
 import ./courses
 import ./flight { Outcome }
 import ./pilot { fly_spiral }
+import ./review { Review }
 
 const catching = Review(courses.sideways_look, fly_spiral(courses.sideways_look, 1, :left))
+
+fn ended(scrap: ScrapId, outcome: Outcome, lesson: Lesson) -> Attempt {
+  var review = copy catching, attempt = Attempt(scrap, lesson)
+  review.flight.outcome = outcome
+  attempt.end(review)
+  attempt
+}
 
 fn record(
   edit logbook: Logbook,
@@ -11,9 +19,7 @@ fn record(
   outcome: Outcome,
   lesson: Lesson = :sideways_look,
 ) {
-  var review = copy catching
-  review.flight.outcome = outcome
-  logbook.record_ending(scrap, lesson, review)
+  logbook.record_all([ended(scrap, outcome, lesson)])
 }
 
 test "a scrap counts as neither while it's in the air, and then as one or the other" {
