@@ -299,6 +299,27 @@ canvas.steering { touch-action: none; cursor: crosshair }
 
 .postures figcaption { display: grid; margin: 0.3rem 0 0; color: inherit; text-align: center }
 
+/* It can come with every dive, so it keeps clear of everything that she's flown by. */
+.save-notice {
+  position: sticky;
+  bottom: 0;
+  z-index: 5;
+  display: flex;
+  align-items: center;
+  justify-content: space-between;
+  gap: 0.6rem;
+  padding: 0.25rem 0.25rem 0.25rem 0.7rem;
+  border-radius: var(--radius);
+  background: var(--cream);
+  color: var(--night);
+  font-size: 0.8rem;
+  line-height: 1.2;
+}
+
+.panel > .save-notice { margin-top: auto }
+.save-notice p { margin: 0 }
+.save-notice button { color: var(--cream) }
+
 /* The strip under the sky */
 
 .strip {
@@ -586,6 +607,7 @@ canvas.steering { touch-action: none; cursor: crosshair }
   .panel > .portrait { display: none }
   .panel > .alert { order: -2 }
   .panel > :is(.eyebrow, h2, .standing, .actions) { order: -1 }
+  .save-notice { position: fixed; inset: 0 0 auto; border-radius: 0 }
   .strip { padding-inline: 1rem }
 
   .instruments { flex-flow: column; align-items: stretch }

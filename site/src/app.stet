@@ -17,6 +17,7 @@ import ./rules/open_sky
 import ./rules/pilot
 import ./rules/review { Review }
 import ./rules/scrap { Scrap }
+import ./saving { SaveNotice }
 import ./sky { Sky }
 import ./sound
 import ./speaker { Speaker, WebAudio }
@@ -95,6 +96,7 @@ view Page() {
           :over(review) => <Debrief review={review}/>
           else => <Briefing/>
         }
+        <SaveNotice/>
       </aside>
     </main>
     <tooltips.Tooltips/>

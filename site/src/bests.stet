@@ -4,13 +4,17 @@ import storage
 import ./rules/best { Best, read_best }
 import ./rules/flight { Flight }
 import ./rules/lesson { Lesson }
+import ./saving
 
 helper saved_best(lesson: Lesson) {
+  live key = "best/{lesson.name}"
+
   live slot = storage.slot(
-    "best/{lesson.name}",
+    @key,
     Best(lesson),
     from_text: text => read_best(lesson, text),
     to_text: best => best.saved_text(),
+    shows_notice: false,
   )
 
   pub live flight = @slot.value.flight
@@ -18,9 +22,24 @@ helper saved_best(lesson: Lesson) {
 
   // `change` always saves, so a miss only reads. Otherwise it would save an empty best.
   pub fn judge(flight: Flight) -> Flight? {
-    if flight.is_catch() { return @slot.change(it => it.judge(flight)) }
-    @slot.read_again()
-    @flight
+    if not flight.is_catch() {
+      @slot.read_again()
+      return @flight
+    }
+
+    standing = @slot.change(it => it.judge(flight))
+    saving.report(@key, @slot.has_failed)
+    standing
+  }
+
+  // If there's still no room, the notice isn't repeated, since an earlier dive has brought it.
+  pub fn save_late() {
+    if not @slot.has_failed { return }
+    var newest =
+      saving.read_newest(@key, Best(lesson), text => read_best(lesson, text)) else Best(lesson)
+    if @flight is some(unsaved) { _ = newest.judge(unsaved) }
+    @slot.set(newest)
+    if not @slot.has_failed { saving.report(@key, false) }
   }
 }
 
@@ -55,8 +74,21 @@ pub fn best_in(lesson: Lesson) -> Flight? {
   }
 }
 
+// Saves any best that couldn't be saved before, unless another tab has saved a quicker one since.
+fn save_late() {
+  @sideways_look.save_late()
+  @other_eye.save_late()
+  @restless_scrap.save_late()
+  @out_of_sight.save_late()
+  @narrows.save_late()
+  @change_of_eye.save_late()
+  @long_stoop.save_late()
+  @downtown.save_late()
+}
+
 // Keeps the flight if it's her best, and returns the newest saved one, which it was judged against.
 pub fn judge(lesson: Lesson, flight: Flight) -> Flight? {
+  save_late()
   match lesson {
     :sideways_look => @sideways_look.judge(flight)
     :other_eye => @other_eye.judge(flight)

@@ -8,7 +8,7 @@ import ./rules/review { Review }
 import ./saving
 
 const key = "logbook"
-live saved = storage.slot(key, Logbook())
+live saved = storage.slot(key, Logbook(), shows_notice: false)
 
 // Whether the page opened without the logbook that was saved. Later damage doesn't count, since the
 // page then keeps the one that it has read.
@@ -46,5 +46,6 @@ fn save(attempts: [Attempt]) {
     @saved.change(it => it.record_all(attempts))
   }
 
+  saving.report(key, @saved.has_failed)
   if not @saved.has_failed { @unsaved.clear() }
 }

@@ -1,9 +1,11 @@
 // The rush of air, a hum while she holds the scrap in a band, and a few notes at the end.
 import storage
 import ./game
+import ./saving
 import ./speaker { Speaker }
 
-live saved_choice = storage.slot("is_sound_on", true)
+const key = "is_sound_on"
+live saved_choice = storage.slot(key, true, shows_notice: false)
 pub live is_on = @saved_choice.value
 
 // These notes follow a catch's, if it's a new best.
@@ -18,6 +20,7 @@ live is_catch = if game.stage is :over(review) { some(review.flight.is_catch()) 
 
 pub fn toggle() {
   @saved_choice.set(not @is_on)
+  saving.report(key, @saved_choice.has_failed)
   wake()
 }
 
