@@ -25,7 +25,8 @@ pub live tally = @logbook.tally(@in_air?.scrap)
 pub live run = @logbook.run()
 
 pub fn record_drop(lesson: Lesson) {
-  attempt = Attempt(ScrapId(Random.below(1_000_000_000_000_000)), lesson)
+  scrap = ScrapId(Random.below(1_000_000_000_000_000))
+  attempt = Attempt(scrap, lesson, @logbook.next_launch_time(Clock.now().ms()))
   @in_air = attempt
   save(@unsaved + [attempt])
 }

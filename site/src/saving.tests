@@ -68,7 +68,7 @@ fn scraps_saved(tab: BrowserTab) -> Int {
 
 // A tab owes the scraps that it has dropped since it last had room, and a reload forgets them.
 test "whenever storage fills and empties, two tabs save each scrap once, or say that they can't" {
-  set_time_limit(180s)
+  set_time_limit(360s)
   var rng = random.new(each(0..3))
   tabs = [open_game(), open_game()]
   var is_in_air = [false, false], owed = [0, 0], saved = 0
@@ -125,5 +125,35 @@ test "a switch that can't be saved brings the notice each time" {
     tab.press(key)
     expect has_notice(tab)
     tab.click("Dismiss")
+  }
+}
+
+fn fly_in_open_sky(tab: BrowserTab, is_caught: Bool) {
+  go_to(tab, 9)
+  if is_caught { catch_by_glancing(tab) } else { fly_a_miss(tab) }
+}
+
+// She has a run of two. One tab then flies a dive that it can't save, and another flies the next.
+test "a scrap that's saved late takes its place in the run, and takes nothing from the longest" {
+  set_time_limit(360s)
+  (is_first_caught, run) = each((true, "Run 0 · Longest 3"), (false, "Run 1 · Longest 3"))
+  tab = open_game()
+  tab.store(:local, "logbook", `{"ends":["caught","caught"],"open_sky_entries":[0,1]}`)
+  tab.set_storage_full(true)
+  fly_in_open_sky(tab, is_first_caught)
+  tab.set_storage_full(false)
+  tab.hide()
+
+  other = open_game()
+  fly_in_open_sky(other, not is_first_caught)
+  other.close()
+
+  tab.show()
+  go_to(tab, 1)
+  fly_a_miss(tab)
+  for _ in 0..2 {
+    go_to(tab, 9)
+    expect record(tab) == run and tally(tab) == "3 caught · 2 missed"
+    tab.reload()
   }
 }

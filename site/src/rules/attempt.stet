@@ -7,13 +7,15 @@ import ./review { Review }
 pub type Attempt {
   pub readonly scrap: ScrapId,
   pub readonly lesson: Lesson,
+  // In milliseconds of the device's clock.
+  pub readonly launched_at: Int,
   pub readonly feathers: FeatherCount = 0,
 }
 
-pub fn Attempt.new(scrap: ScrapId, lesson: Lesson) -> Attempt {
-  claim result.scrap == scrap and result.lesson == lesson and not result.is_catch()
+pub fn Attempt.new(scrap: ScrapId, lesson: Lesson, launched_at: Int) -> Attempt {
+  claim result == Attempt { scrap, lesson, launched_at, feathers: 0 }
 
-  Attempt { scrap, lesson }
+  Attempt { scrap, lesson, launched_at }
 }
 
 pub fn Attempt.is_catch(self) -> Bool { @feathers > 0 }

@@ -20,8 +20,13 @@ pub type Logbook {
   // Whose the last entries are, in the same order. Any before those were saved without ids.
   ids: List<ScrapId> = [],
   feathers_by_lesson: Map<Text, FeatherCount> = Map(),
-  // Which of `ends` were dropped in the open sky, in order of launch.
+  // Which of `ends` were dropped in the open sky.
   open_sky_entries: List<Int> = [],
+  // When those were launched, by entry, since one that's saved late comes after later ones. Any
+  // that has no time was saved before times were kept, and so comes first.
+  launch_times: Map<Int, Int> = Map(),
+  // Her longest run when the last of those was entered, since a late miss may split it in two.
+  longest_before: Int = 0,
 }
   claim @ids.size <= @ends.size
   claim every entry in @open_sky_entries { 0 <= entry < @ends.size }
@@ -74,7 +79,8 @@ pub proof fn entries_are_apart(logbook: Logbook, one: ScrapId, other: ScrapId) {
 }
 
 // Gives the scrap an entry, unless it has one.
-fn Logbook.record_drop(edit self, scrap: ScrapId, lesson: Lesson) {
+fn Logbook.record_drop(edit self, attempt: Attempt) {
+  spec scrap = attempt.scrap
   claim if (old self).entry_of(scrap) is none {
     @ends == old @ends + [End.missed] and @entry_of(scrap) == some(old @ends.size)
   } else {
@@ -82,17 +88,22 @@ fn Logbook.record_drop(edit self, scrap: ScrapId, lesson: Lesson) {
   }
 
   // It counts toward the run just if it's dropped in the open sky.
-  claim if (old self).entry_of(scrap) is none and lesson == :open_sky {
+  claim if (old self).entry_of(scrap) is none and attempt.lesson == :open_sky {
     @open_sky_entries == old @open_sky_entries + [old @ends.size]
+      and @launch_times.get(old @ends.size) == some(attempt.launched_at)
   } else {
     @open_sky_entries == old @open_sky_entries
   }
 
-  if @ids.has(scrap) { return }
-  if lesson == :open_sky { @open_sky_entries.push(@ends.size) }
+  if @ids.has(attempt.scrap) { return }
+  if attempt.lesson == :open_sky {
+    @longest_before = @run().longest
+    @launch_times[@ends.size] = attempt.launched_at
+    @open_sky_entries.push(@ends.size)
+  }
+
   @ends.push(:missed)
-  @ids.push(scrap)
-  proof longest_never_shrinks(old @open_sky_ends(), @open_sky_ends())
+  @ids.push(attempt.scrap)
 }
 
 // A catch corrects the scrap's own entry, and its feathers go to the lesson that was flown.
@@ -122,15 +133,18 @@ fn Logbook.record_ending(edit self, attempt: Attempt) {
   claim if not is_catch and not was_lost { identical(self, old self) }
 
   // Its entry is missing if storage was cleared during the dive, or the drop wasn't saved.
-  @record_drop(attempt.scrap, attempt.lesson)
+  @record_drop(attempt)
   if not attempt.is_catch() { return }
+  spec before_catch = @open_sky_ends()
   @ends[@entry_of(attempt.scrap) else panic("it has just been entered")] = :caught
   @award(attempt.lesson, attempt.feathers)
-  proof longest_never_shrinks(old @open_sky_ends(), @open_sky_ends())
+  proof longest_never_shrinks(before_catch, @open_sky_ends())
 }
 
 // Enters whatever it lacks of these scraps. One that's still in the air is entered as a miss.
 pub fn Logbook.record_all(edit self, attempts: [Attempt]) {
+  // The drops go first, or a catch could join up a run that a miss further on should have ended.
+  for attempt in attempts { @record_drop(attempt) }
   for attempt in attempts { @record_ending(attempt) }
 }
 
@@ -151,9 +165,28 @@ fn Logbook.award(edit self, lesson: Lesson, feathers: FeatherCount) {
 }
 
 // A scrap that's still in the air counts as a miss here too, until it's caught.
-pub fn Logbook.run(self) -> Run { count_run(@open_sky_ends()) }
+pub fn Logbook.run(self) -> Run {
+  counted = count_run(@open_sky_ends())
+  Run { ..counted, longest: max(counted.longest, @longest_before) }
+}
 
-fn Logbook.open_sky_ends(self) -> List<End> { @open_sky_entries.map(entry => @ends[entry]) }
+fn Logbook.open_sky_ends(self) -> List<End> {
+  in_order_of_launch(@open_sky_entries, @launch_times).map(entry => @ends[entry])
+}
+
+fn in_order_of_launch(entries: [Int], times: Map<Int, Int>) -> List<Int> {
+  claim is_permutation(result, entries)
+  claim every later in 1..result.size {
+    (times.get(result[later - 1]) else 0) <= (times.get(result[later]) else 0)
+  }
+
+  entries.sorted_by(entry => times.get(entry) else 0)
+}
+
+// A clock that has been set back mustn't put a new scrap before those that are here already.
+pub fn Logbook.next_launch_time(self, now: Int) -> Int {
+  max(now, @launch_times.values().max() else now)
+}
 
 pub data Tally { catches: Int, misses: Int }
 

@@ -6,8 +6,12 @@ import ./review { Review }
 
 const catching = Review(courses.sideways_look, fly_spiral(courses.sideways_look, 1, :left))
 
-fn ended(scrap: ScrapId, outcome: Outcome, lesson: Lesson) -> Attempt {
-  var review = copy catching, attempt = Attempt(scrap, lesson)
+fn drop(edit logbook: Logbook, scrap: ScrapId, lesson: Lesson) {
+  logbook.record_all([Attempt(scrap, lesson, 0)])
+}
+
+fn ended(scrap: ScrapId, outcome: Outcome, lesson: Lesson, launched_at: Int = 0) -> Attempt {
+  var review = copy catching, attempt = Attempt(scrap, lesson, launched_at)
   review.flight.outcome = outcome
   attempt.end(review)
   attempt
@@ -25,9 +29,9 @@ fn record(
 test "a scrap counts as neither while it's in the air, and then as one or the other" {
   var logbook = Logbook()
   (first, second) = (ScrapId(7), ScrapId(3))
-  logbook.record_drop(first, :sideways_look)
+  drop(edit logbook, first, :sideways_look)
   expect logbook.tally(first) == Tally { catches: 0, misses: 0 }
-  logbook.record_drop(second, :sideways_look)
+  drop(edit logbook, second, :sideways_look)
   expect logbook.tally(second) == Tally { catches: 0, misses: 1 }
   record(edit logbook, second, :caught)
   expect logbook.tally(none) == Tally { catches: 1, misses: 1 }
@@ -35,14 +39,14 @@ test "a scrap counts as neither while it's in the air, and then as one or the ot
 
 test "a scrap can't be caught twice, even if its drop was lost" {
   var logbook = Logbook()
-  if each(true, false) { logbook.record_drop(ScrapId(7), :sideways_look) }
+  if each(true, false) { drop(edit logbook, ScrapId(7), :sideways_look) }
   for _ in 0..2 { record(edit logbook, ScrapId(7), :caught) }
   expect logbook.tally(none) == Tally { catches: 1, misses: 0 }
 }
 
 test "a scrap whose entry was lost doesn't take over another's" {
   var logbook = json.decode<Logbook>(`{"ends":["missed"]}`)
-  logbook.record_drop(ScrapId(1), :sideways_look)
+  drop(edit logbook, ScrapId(1), :sideways_look)
   expect logbook.tally(ScrapId(0)) == Tally { catches: 0, misses: 2 }
   record(edit logbook, ScrapId(0), :caught)
   record(edit logbook, ScrapId(1), :missed(:fell))
@@ -78,7 +82,7 @@ test "a run goes by the order of launch, whichever dive ends first" {
     (Outcome.missed(:fell), Run { current: 2, longest: 2 }),
   )
   var logbook = Logbook()
-  for number in 0..4 { logbook.record_drop(ScrapId(number), :open_sky) }
+  for number in 0..4 { drop(edit logbook, ScrapId(number), :open_sky) }
   for number in [3, 0, 2] {
     record(edit logbook, ScrapId(number), :caught, lesson: :open_sky)
   }
@@ -95,7 +99,7 @@ test "the run counts catches in a row in the open sky, and no other lesson's" (
   var logbook = Logbook(), letters = ""
   for number, (is_open_sky, is_caught, is_saved) in dives {
     lesson = if is_open_sky { Lesson.open_sky } else { Lesson.narrows }
-    if is_saved { logbook.record_drop(ScrapId(number), lesson) }
+    if is_saved { drop(edit logbook, ScrapId(number), lesson) }
     record(
       edit logbook,
       ScrapId(number),
@@ -115,4 +119,56 @@ test "a logbook whose run names an entry twice, or one that isn't there, can't b
   entries = each("0", "1", "-1", "0,0")
   saved = json.try_decode<Logbook>(`{"ends":["caught"],"open_sky_entries":[` + entries + "]}")
   expect (saved is not none) == (entries == "0")
+}
+
+// Each dive is (which of two tabs flew it, is it in the open sky, is it caught, is there room).
+test "however late two tabs save, each scrap counts once, and the run is in order of launch" (
+  dives: List<(Bool, Bool, Bool, Bool)>,
+) {
+  var logbook = Logbook(), unsaved: List<List<Attempt>> = [[], []], letters = "", longest = 0
+  for number, (side, is_open_sky, is_caught, has_room) in dives {
+    lesson = if is_open_sky { Lesson.open_sky } else { Lesson.narrows }
+    outcome = if is_caught { Outcome.caught } else { Outcome.missed(:fell) }
+    unsaved[Int(side)].push(ended(ScrapId(number), outcome, lesson, launched_at: number))
+    if has_room { logbook.record_all(replace(edit unsaved[Int(side)], [])) }
+    if is_open_sky {
+      letters.add(if is_caught { "c" } else { " " })
+    }
+
+    longest = max(longest, logbook.run().longest)
+  }
+
+  for attempts in unsaved {
+    logbook = json.decode<Logbook>(json.encode(logbook))
+    for _ in 0..2 { logbook.record_all(attempts) }
+    if logbook.ends.size < dives.size { longest = max(longest, logbook.run().longest) }
+  }
+
+  catches = dives.count(dive => dive.2)
+  expect logbook.tally(none) == Tally { catches, misses: dives.size - catches }
+  expect (logbook.feathers(:narrows) == 3) == dives.any(dive => dive.2 and not dive.1)
+
+  // The longest is the real one, unless a longer was on record while some misses were unsaved.
+  runs = letters.split(' ').list().map(run => run.size)
+  expect runs.last() == some(logbook.run().current)
+  expect (runs + [longest]).max() == some(logbook.run().longest)
+}
+
+test "a late catch doesn't join a run across a miss that's saved with it" {
+  var logbook = Logbook()
+  attempts = List.filled_by(4, number => {
+    outcome = if number == 2 { Outcome.missed(:fell) } else { Outcome.caught }
+    ended(ScrapId(number), outcome, :open_sky, launched_at: number)
+  })
+
+  logbook.record_all([attempts[0], attempts[3]])
+  logbook.record_all(attempts[1..3])
+  expect logbook.run() == Run { current: 1, longest: 2 }
+}
+
+test "a miss ends the run though the clock has been set back, or the run has no times" {
+  var logbook = json.decode<Logbook>(`{"ends":["caught"],"open_sky_entries":[0]}`)
+  logbook.record_all([ended(ScrapId(1), :caught, :open_sky, launched_at: 900)])
+  logbook.record_all([Attempt(ScrapId(2), :open_sky, logbook.next_launch_time(5))])
+  expect logbook.run() == Run { current: 0, longest: 2 }
 }
