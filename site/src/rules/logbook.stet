@@ -143,9 +143,38 @@ fn Logbook.record_ending(edit self, attempt: Attempt) {
 
 // Enters whatever it lacks of these scraps. One that's still in the air is entered as a miss.
 pub fn Logbook.record_all(edit self, attempts: [Attempt]) {
+  // However late they come, none of their scraps, catches or feathers is left out.
+  claim every attempt in attempts { @holds(attempt) }
+
+  // No scrap is counted twice: a new entry is that of one of these, which had none.
+  claim every number in old @ends.size..@ends.size {
+    any attempt in attempts {
+      @entry_of(attempt.scrap) == some(number) and (old self).entry_of(attempt.scrap) is none
+    }
+  }
+
+  // Every new catch and feather is one that they earned.
+  claim every number, end in @ends {
+    end == :missed or (old @ends).get(number) == some(End.caught) or any attempt in attempts {
+      attempt.is_catch() and @entry_of(attempt.scrap) == some(number)
+    }
+  }
+
+  claim every lesson: Lesson {
+    @feathers(lesson) == old @feathers(lesson) or any attempt in attempts {
+      attempt.lesson == lesson and attempt.feathers == @feathers(lesson)
+    }
+  }
+
   // The drops go first, or a catch could join up a run that a miss further on should have ended.
   for attempt in attempts { @record_drop(attempt) }
   for attempt in attempts { @record_ending(attempt) }
+}
+
+spec fn Logbook.holds(self, attempt: Attempt) -> Bool {
+  @entry_of(attempt.scrap) is some(entry)
+    and (@ends[entry] == :caught or not attempt.is_catch())
+    and @feathers(attempt.lesson) >= attempt.feathers
 }
 
 pub fn Logbook.feathers(self, lesson: Lesson) -> FeatherCount {
