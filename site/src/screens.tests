@@ -1,0 +1,86 @@
+// What's in view on a phone, with no scrolling by hand.
+import test_tabs { BoundingBox, BrowserTab, css, wait }
+import ./flown { catch_in, store_best }
+import ./playing { open_phone }
+
+with test_tabs
+
+data Phone { tab: BrowserTab, width: Int, height: Int }
+
+// It opens with a best of 10.00 s in lesson 1, and goes to that lesson's balcony.
+fn open_balcony(width: Int, height: Int) -> Phone {
+  phone = Phone { tab: open_phone(width, height), width, height }
+  store_best(phone.tab, :sideways_look, catch_in(500))
+  phone.tap(css("nav button:first-child"))
+  phone
+}
+
+// A second tap in the same place that came sooner would be taken for a double tap.
+fn Phone.tap(self, button: Str) {
+  @tab.tap(button)
+  wait(600ms)
+}
+
+fn Phone.turn(edit self) {
+  (@width, @height) = (@height, @width)
+  @tab.resize(@width, @height)
+  wait(200ms)
+}
+
+// A scroll stops on a whole pixel, where a box may not.
+fn is_inside(box: BoundingBox, frame: BoundingBox) -> Bool {
+  box.x > frame.x - 1.0
+    and box.y > frame.y - 1.0
+    and box.x + box.width < frame.x + frame.width + 1.0
+    and box.y + box.height < frame.y + frame.height + 1.0
+}
+
+// The parts that are cut off by the window, or by the panel if they're in that.
+fn Phone.cut_off(self, selectors: [Str]) -> List<Text> {
+  window = BoundingBox { x: 0.0, y: 0.0, width: F64(@width), height: F64(@height) }
+  panel = @tab.bounding_box(css(".panel"))
+  selectors
+    .filter(selector => {
+      @tab.bounding_boxes(css(selector)).any(box => {
+        not is_inside(box, window) or (selector.starts_with(".panel") and not is_inside(box, panel))
+      })
+    })
+    .map(selector => "{selector} at {@width} by {@height}")
+}
+
+fn Phone.expect_whole_dive(self) {
+  var parts: List<Str> = ["canvas", ".touch-pad button", ".gauge", ".instruments dl > div"]
+  parts.push(".panel .actions button")
+  if not @tab.is_visible("Launch") { parts.push(".lead") }
+  if @tab.is_visible("Paused") { parts.push(".pause-notice") }
+  expect @cut_off(parts) == []
+  expect @tab.bounding_box(css("canvas")).height >= 150.0
+  expect @tab.bounding_box(css(".gauge")).width >= 200.0
+  for part in ["html", ".strip", ".instruments dl > div", ".panel"] {
+    expect not @tab.overflows_horizontally(css(part))
+  }
+}
+
+test "a short screen shows the whole dive, on a second try too, and after it's turned" {
+  set_time_limit(120s)
+  (width, height) = each((568, 320), (360, 512), (320, 480))
+  var phone = open_balcony(width, height)
+  for is_second_try in [false, true] {
+    if is_second_try {
+      for step in ["Let it fall", "Try again"] { phone.tap(step) }
+    }
+
+    phone.expect_whole_dive()
+    phone.tap("Launch")
+    wait(1400ms)
+    phone.expect_whole_dive()
+    phone.tap("Pause")
+    phone.expect_whole_dive()
+  }
+
+  phone.tap("Resume")
+  for _ in 0..2 {
+    phone.turn()
+    phone.expect_whole_dive()
+  }
+}
