@@ -1,7 +1,7 @@
 // What's in view on a phone, with no scrolling by hand.
 import test_tabs { BoundingBox, BrowserTab, css, wait }
 import ./flown { catch_in, store_best }
-import ./playing { open_phone }
+import ./playing { catch_by_cutting_in, heading, open_phone, record, standing }
 
 with test_tabs
 
@@ -83,4 +83,40 @@ test "a short screen shows the whole dive, on a second try too, and after it's t
     phone.turn()
     phone.expect_whole_dive()
   }
+}
+
+const miss = [".panel h2", ".panel .verdict"]
+const balcony = [".panel h2", ".panel .record", ".panel #launch"]
+
+// The wheel moves whichever of the panel and the page can scroll.
+fn Phone.scroll_to_end(self) {
+  @tab.scroll_by(css(".panel"), 0.0, 2000.0)
+  wait(300ms)
+}
+
+test "a miss opens on its heading and its reason, however far the last one was scrolled" {
+  set_time_limit(120s)
+  (width, height) = each((667, 375), (844, 390), (568, 320), (360, 512))
+  phone = open_balcony(width, height)
+  for _ in 0..2 {
+    for step in ["Launch", "Pause", "Let it fall"] { phone.tap(step) }
+    expect heading(phone.tab) == "Missed" and phone.cut_off(miss) == []
+    expect phone.tab.is_focused("Try again")
+    phone.scroll_to_end()
+    expect phone.cut_off([".panel .legend"]) == []
+    phone.tap("Try again")
+  }
+}
+
+test "a balcony opens on its title and her best, and a new best on its banner" {
+  set_time_limit(240s)
+  (width, height) = each((844, 390), (320, 480))
+  phone = open_balcony(width, height)
+  expect heading(phone.tab) == "The sideways look" and record(phone.tab) == "Best 10.00 s"
+  expect phone.cut_off(balcony) == []
+  catch_by_cutting_in(phone.tab)
+  wait(1s)
+  expect heading(phone.tab) == "Caught!" and standing(phone.tab).starts_with("A new best")
+  expect phone.cut_off([".panel h2", ".panel .standing.is-new"]) == []
+  expect phone.tab.is_focused("Next lesson")
 }
