@@ -120,3 +120,49 @@ test "a balcony opens on its title and her best, and a new best on its banner" {
   expect phone.cut_off([".panel h2", ".panel .standing.is-new"]) == []
   expect phone.tab.is_focused("Next lesson")
 }
+
+// The smallest of each way up, some common ones, and those on each side of a change of layout.
+const sizes = [
+  (320, 480), (320, 568), (360, 640), (375, 553), (412, 732), (576, 481), (577, 481), (600, 601),
+  (480, 320), (568, 320), (576, 480), (640, 360), (740, 360), (932, 430), (1024, 600),
+]
+
+// The keys take each step, since a test's tap would scroll to its button first.
+test "every screen opens with what it's for in view, at any size and however the last was scrolled" {
+  set_time_limit(120s)
+  (width, height) = each(sizes)
+  phone = open_balcony(width, height)
+  for key in ["r", "enter", "p", "p"] {
+    phone.scroll_to_end()
+    phone.tab.press(key)
+    phone.expect_whole_dive()
+  }
+
+  phone.tab.press("p")
+  phone.scroll_to_end()
+  phone.tab.press_in("Let it fall", "enter")
+  expect phone.cut_off(miss) == []
+  for part in ["html", ".game > header", ".strip", ".panel", ".comparison", ".comparison *"] {
+    expect not phone.tab.overflows_horizontally(css(part))
+  }
+
+  for number in 1..=9 {
+    phone.scroll_to_end()
+    phone.tab.press_in(css("nav button:nth-child({number})"), "enter")
+    phone.expect_whole_dive()
+    expect phone.cut_off(balcony) == [] and phone.tab.is_focused("Launch")
+  }
+}
+
+test "the notice of a failed save covers nothing that she's flown by, nor the lessons" {
+  set_time_limit(120s)
+  (width, height) = each((320, 480), (480, 320), (568, 320), (900, 500))
+  phone = open_balcony(width, height)
+  phone.tab.set_storage_full(true)
+  phone.tap("Launch")
+  phone.expect_whole_dive()
+  expect phone.cut_off([".save-notice"]) == []
+  notice = phone.tab.bounding_box(css(".save-notice"))
+  needed = phone.tab.bounding_boxes(css("nav, .sky, .strip, .actions"))
+  expect not needed.any(box => box.overlaps(notice))
+}
