@@ -412,7 +412,7 @@ canvas.steering { touch-action: none; cursor: crosshair }
   from { scale: 0.5; box-shadow: 0 0 4rem var(--best) }
 }
 
-.verdict { font-size: 1.05rem; line-height: 1.45 }
+.verdict { font-size: 1.05rem; line-height: 1.45; scroll-margin-bottom: 0.5rem }
 
 .goals {
   display: grid;
@@ -584,7 +584,10 @@ canvas.steering { touch-action: none; cursor: crosshair }
   .tally { font-size: 0.75rem }
 }
 
-@media (max-height: 30rem) {
+/* A short screen has no room to spare. */
+@media (max-height: 30rem), (max-height: 37.5rem) and (max-width: 41rem) {
+  main { --all-but-sky: 17.6rem }
+  .game > header { gap: 0.1rem 0.6rem; padding: 0.15rem 0.75rem }
   .strip { min-height: 3.75rem; padding: 0.2rem 0.5rem }
   .instruments { gap: 0.15rem 0.5rem }
   .instruments :is(p, dt, dd) { margin: 0; line-height: 1.2 }
@@ -592,22 +595,53 @@ canvas.steering { touch-action: none; cursor: crosshair }
   .speeds, .sight p { font-size: 0.8rem }
   .instruments dl { grid-template-columns: 4.6rem 3rem 3.4rem 3.5rem 3.3rem }
   .instruments dd { font-size: 0.95rem }
+
+  .pause-notice { gap: 0.4rem; padding-inline: 0.7rem 0.3rem }
+  .panel { gap: 0.5rem; padding: 0.5rem 0.75rem }
+  .panel h2 { margin-top: -0.4rem; font-size: 1.5rem }
+  .verdict { font-size: 0.95rem; line-height: 1.3 }
 }
 
-@media (max-width: 52rem) and (orientation: portrait), (max-width: 36rem) {
+/* Held sideways, Launch comes before the advice, and a result's notice goes over the replay. */
+@media (max-height: 30rem) and (min-width: 30rem) {
+  .panel:has(> .portrait) > :is(.eyebrow, h2, .actions) { order: -1 }
+  .verdict ~ .save-notice { position: fixed; inset: 3.3rem 18.75rem auto 0.25rem }
+}
+
+/* On the smallest of those, the panel gives way to the five figures, except to show the comparison. */
+@media (max-height: 30rem) and (30rem <= width <= 37.5rem) {
+  h1 { position: absolute; width: 0 }
+  .game > header nav { flex: 1; min-width: 0 }
+  .game nav button { flex: 1; min-width: 0 }
+  .eyebrow { flex-wrap: wrap }
+  .actions button { padding-inline: 0.35rem }
+  main { grid-template-columns: 19rem minmax(0, 1fr) }
+  main:has(.timeline) { grid-template: "sky panel" minmax(0, 1fr) "strip strip" auto / 1fr 18.5rem }
+}
+
+/* Upright, or too narrow for the panel to go beside the sky. */
+@media (max-width: 52rem) and (orientation: portrait),
+  (max-width: 41rem) and (height > 30rem),
+  (width < 30rem) {
   .game { height: auto; min-height: 100dvh }
   .game > header { flex-wrap: wrap; padding-inline: 0.75rem }
   h1 { flex: 1 }
   nav { order: 1; width: 100% }
   .game nav button { flex: 1; min-width: 0 }
 
-  main { grid-template: "sky" max(44svh, 16rem) "strip" auto "panel" 1fr / minmax(0, 1fr) }
+  /* The sky leaves room for the top bar, the figures and the panel as far as Launch. The gauge is
+     7.2% as tall as it's wide. */
+  main {
+    --sky: clamp(150px, 100svh - var(--all-but-sky, 20.75rem) - 7.2vw, max(44svh, 16rem));
+    grid-template: "sky" var(--sky) "strip" auto "panel" 1fr / minmax(0, 1fr);
+  }
+
   .panel { border-left: 0; gap: 0.7rem }
   .panel h2 { font-size: 1.5rem }
   .panel > .portrait { display: none }
   .panel > .alert { order: -2 }
   .panel > :is(.eyebrow, h2, .standing, .actions) { order: -1 }
-  .save-notice { position: fixed; inset: 0 0 auto; border-radius: 0 }
+  .save-notice { position: fixed; inset: 0 0 auto; padding-block: 0; border-radius: 0 }
   .strip { padding-inline: 1rem }
 
   .instruments { flex-flow: column; align-items: stretch }

@@ -90,7 +90,7 @@ view Page() {
           else => <Instruments/>
         }
       </div>
-      <aside class="panel" tabindex="-1">
+      <aside id="panel" class="panel" tabindex="-1">
         match game.stage {
           :welcome(_) => <Welcome/>
           :over(review) => <Debrief review={review}/>

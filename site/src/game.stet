@@ -127,6 +127,18 @@ task pause_on_leaving {
   }
 }
 
+// Each screen opens at its top, and then scrolls only as far as it takes to show what it's for.
+// Every balcony has a new seed. Upright it's the page that scrolls, and otherwise the panel.
+task scroll_to_start {
+  run while @has_begun
+  restart on @seed, @is_diving, @is_paused
+
+  for id in ["html", "panel"] { Window.scroll(id, 0, 0) }
+  if not @is_diving {
+    Window.scroll_into_view(if @is_perched { "launch" } else { "verdict" })
+  }
+}
+
 pub fn advance(seconds: F64, steering: Steering) {
   match @stage {
     :perched(_) => aim(seconds, steering)

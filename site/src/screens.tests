@@ -123,8 +123,9 @@ test "a balcony opens on its title and her best, and a new best on its banner" {
 
 // The smallest of each way up, some common ones, and those on each side of a change of layout.
 const sizes = [
-  (320, 480), (320, 568), (360, 640), (375, 553), (412, 732), (576, 481), (577, 481), (600, 601),
-  (480, 320), (568, 320), (576, 480), (640, 360), (740, 360), (932, 430), (1024, 600),
+  (320, 480), (320, 568), (360, 640), (375, 553), (412, 732), (656, 481), (657, 481), (600, 601),
+  (480, 480), (830, 832),
+  (480, 320), (568, 320), (601, 320), (640, 360), (740, 360), (932, 430), (1024, 600),
 ]
 
 // The keys take each step, since a test's tap would scroll to its button first.
@@ -154,7 +155,7 @@ test "every screen opens with what it's for in view, at any size and however the
   }
 }
 
-test "the notice of a failed save covers nothing that she's flown by, nor the lessons" {
+test "the notice of a failed save covers nothing that she's flown by, nor the result" {
   set_time_limit(120s)
   (width, height) = each((320, 480), (480, 320), (568, 320), (900, 500))
   phone = open_balcony(width, height)
@@ -165,4 +166,8 @@ test "the notice of a failed save covers nothing that she's flown by, nor the le
   notice = phone.tab.bounding_box(css(".save-notice"))
   needed = phone.tab.bounding_boxes(css("nav, .sky, .strip, .actions"))
   expect not needed.any(box => box.overlaps(notice))
+
+  for step in ["Pause", "Let it fall"] { phone.tap(step) }
+  moved = phone.tab.bounding_box(css(".save-notice"))
+  expect not phone.tab.bounding_boxes(css("h2, .verdict, .actions")).any(box => box.overlaps(moved))
 }
