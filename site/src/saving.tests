@@ -157,3 +157,17 @@ test "a scrap that's saved late takes its place in the run, and takes nothing fr
     tab.reload()
   }
 }
+
+test "a late save keeps the tab's logbook if the saved one is damaged, but not if it was cleared" {
+  (found, count) =
+    each((some("not a logbook"), "1 caught · 2 missed"), (none, "0 caught · 2 missed"))
+  tab = open_game()
+  tab.store(:local, "logbook", `{"ends":["caught"]}`)
+  tab.set_storage_full(true)
+  fly_a_miss(tab)
+  tab.set_storage_full(false)
+  tab.store(:local, "logbook", found)
+  fly_a_miss(tab)
+  tab.reload()
+  expect tally(tab) == count and tab.stored(:local, "logbook.unread") == found
+}
