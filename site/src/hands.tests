@@ -1,5 +1,5 @@
-import test_tabs { BrowserTab, css, open_blank_tab, wait }
-import ./playing { bearing, hold, open_game, readings }
+import test_tabs { BrowserTab, css, wait }
+import ./playing { bearing, hold, open_game, open_phone, readings }
 
 with test_tabs
 
@@ -8,11 +8,7 @@ const sky = css("canvas")
 fn drag(tab: BrowserTab) -> Text { readings(tab)[1] }
 
 fn open_on_phone() -> BrowserTab {
-  tab = open_blank_tab()
-  tab.add_touch_screen()
-  tab.resize(390, 760)
-  tab.visit("/")
-  tab.set_frame_rate(10)
+  tab = open_phone(390, 760)
   tab.tap("Step onto the balcony")
 
   // Launch appears in the same place, and a tap that came sooner would be taken for a double tap.

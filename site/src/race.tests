@@ -1,7 +1,7 @@
-import test_tabs { BoundingBox, BrowserTab, css, open_blank_tab, wait }
+import test_tabs { BoundingBox, BrowserTab, css, wait }
 import ./flown { catch_in, store_best }
 import ./playing { catch_by_cutting_in, column, find_scrap, hold, launch_on_curve, lead, number_in }
-import ./playing { bearing, open_game, record, sight, steer_until }
+import ./playing { bearing, open_game, open_phone, record, sight, steer_until }
 import ./rules/vector { Vector }
 
 with test_tabs
@@ -148,11 +148,7 @@ test "the lead is gone after the dive, and in lessons that have no best" {
 }
 
 fn open_on_phone(width: Int, height: Int) -> BrowserTab {
-  tab = open_blank_tab()
-  tab.add_touch_screen()
-  tab.resize(width, height)
-  tab.visit("/")
-  tab.set_frame_rate(10)
+  tab = open_phone(width, height)
   tab.tap(css("nav button:nth-child(1)"))
   wait(1s)
   store_best(tab, :sideways_look, straight_line)
