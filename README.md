@@ -54,6 +54,19 @@ A catch earns a feather, beating the ghost earns another, and the third is for *
 which is having the scrap in sight with her head straight, for 60% of the dive. Feathers and the
 count of catches and misses are kept in the browser.
 
+### On a phone
+
+Upright from 320 by 480, and sideways from 480 by 320, the balcony and the dive need no scrolling. They
+show the whole sky, at least 150 pixels tall, with the touch buttons, the lead, a gauge at least 200
+wide, the five figures, and Launch, Pause or Resume. A balcony also shows its title and her best’s time.
+
+However far you had scrolled, the page goes back to the top at each balcony, launch, pause and resume.
+A result opens on its heading, with the reason for a miss or what a catch did to her best. Upright,
+that may scroll the top bar away. A smaller screen, or enlarged text, may need scrolling by hand.
+
+All this is only tested, at about twenty sizes, and so are taps and leaving the page. Touch was
+emulated, and no real phone has been tried.
+
 ### Racing her best
 
 Each of lessons 1 to 8 keeps her *best*, which is the whole flight of her quickest catch there,
@@ -159,11 +172,14 @@ means that it rejects code that breaks the rule. Three gaps apply to all the rul
   that entry. If the entry was lost during the dive, the ending puts it back. The logbook adds an entry
   or a catch in no other way, and never removes one. Catches and misses add up to the entries, less
   the one in the air.
+- Proved: when a tab’s unsaved scraps are entered in a logbook, whichever of them it has already, each
+  ends up with one entry, and with its catch and its feathers. Nothing else is added or taken away.
 - Checked by the compiler: only a launch records a drop, and only the end of a dive records an ending.
   Nothing else writes to storage, apart from her bests and the switches for the sound and the rival.
 - Only tested: that the page tells the logbook of each launch and ending, and tells scraps apart, which
   it does by random ids. That includes when you start over, change lesson, reload, play in two tabs or
-  clear storage during a dive. Walking out on a dive is a miss.
+  clear storage during a dive. Also that a tab keeps what it couldn’t save, and enters that in the
+  newest saved logbook. Walking out on a dive is a miss.
 - A scrap is saved as a miss when it’s dropped, and corrected if it’s caught. So a second tab shows a
   scrap in the air as a miss, since it can’t tell it from one whose tab was closed.
 
@@ -206,16 +222,19 @@ means that it rejects code that breaks the rule. Three gaps apply to all the rul
 - Only tested: the words, and when each figure shows. Also that the page uses her own marker and clock,
   and the rival who stood at launch, whatever another tab has set since.
 - Only tested, at 360 by 640 and 667 by 375: that both are in view, clear of the touch buttons and
-  without moving the other figures, and that the gauge is at least 200 pixels wide. On a shorter screen
-  the sky and the lead can be scrolled out of view, as REVIEWS.md describes.
+  without moving the other figures, and that the gauge is at least 200 pixels wide. For other sizes,
+  see [On a phone](#on-a-phone).
 
 **Her longest run never shrinks.**
 
-- Proved: the logbook never shortens it. The logbook lists the open sky’s scraps, and no others, in
-  order of launch. Given a list of catches and misses, the run is the catches since the last miss, and
+- Proved: the logbook never shortens it. The logbook lists the open sky’s scraps, and no others, and
+  sorts them by the launch times that it’s given. Given a list of catches and misses, the run is the catches since the last miss, and
   the longest is the most in a row.
 - Only tested: that the run is counted from the open sky’s list, so that other lessons leave it alone.
-  Also that the page names the lesson at each launch, and shows both figures.
+  Also that the page names the lesson and the time at each launch, and shows both figures.
+- A scrap that’s saved late takes its place by its launch. If it’s a miss in the middle of a run that
+  has been saved, it cuts that run short, and the longest stands. While two tabs both can’t save, each
+  may show a run that the other’s miss has ended, and that one isn’t kept.
 - Runs are counted from the logbook, and are lost with it. A scrap that’s in the air in another tab
   shows as the end of the run, until it’s caught.
 
@@ -231,8 +250,11 @@ The logbook and her bests are in the browser’s local storage, and are only as 
 - A browser that’s killed can lose the last minute, which may turn a catch into a miss.
 - If two tabs save within a few milliseconds, one ending can be lost, or the slower best may stay. A
   tab pauses when it’s left, so that’s unlikely.
-- A tab that can’t save says so, and what it couldn’t save stands only in that tab. If another tab saves
-  the logbook meanwhile, the first tab’s later dives aren’t added to it either, with no new notice.
+- A tab says so each time that it can’t save a launch, an ending, a best or a switch, even if the last
+  notice was dismissed. The notice goes once what it’s about has been saved.
+- Once there’s room, the catches, misses, feathers and bests that a tab couldn’t save are saved by the
+  end of its next dive, along with what other tabs have saved. Until then they stand only in that tab,
+  and are lost if it’s closed or reloaded. Meanwhile it only sees others’ saves as it tries to save.
 - Only tested: if the logbook can’t be read as the page opens, a new one begins, and the opening
   screen says so. The unreadable one is set aside at the first launch.
 - Each best is saved by itself, with a checksum, which finds damage but not a forgery. All eight take
@@ -244,10 +266,12 @@ The logbook and her bests are in the browser’s local storage, and are only as 
   but the slow motion’s, which is in game.stet. Start at dive.stet.
 - site/src/picture draws on the canvas.
 - The rest of site/src is the page. game.stet has its state, hands.stet its input and sky.stet its loop.
-  progress.stet saves the logbook, and bests.stet her bests.
+  taps.stet lets a second finger press a button. progress.stet saves the logbook, bests.stet her
+  bests, and saving.stet has the notice of a failed save.
 - app.stet and package.stet say which code may touch a dive, the logbook or a best.
 
-The page uses Stet’s look, icons, data table, shortcuts and tooltips. It leaves out three parts that
+The page uses Stet’s look, icons, data table, shortcuts and tooltips. It leaves out four parts that
 might have fitted. A dialog for the pause would cover the sky that you paused to study. Tabs for the
 lessons would take the arrow keys, which steer. And extra/zoomable would take the pointer, which
-steers too.
+steers too. A plain toast can’t be taken back once a failed save has been made good, so the page draws
+that notice itself. Stet’s own comes only once for a run of failures.
