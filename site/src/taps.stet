@@ -52,8 +52,7 @@ fn end(event: TouchEvent) {
   }
 }
 
-action click(button: HTMLButtonElement) {
-  overlap if running
-
-  await button.click()
+fn click(button: HTMLButtonElement) {
+  index = document.query_selector_all("button").find_where(other => other.is_same_node(button))
+  Window.click_match("button", index else panic("it was just under a finger"))
 }
