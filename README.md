@@ -250,7 +250,7 @@ The logbook and her bests are in the browser’s local storage, and are only as 
 - A browser that’s killed can lose the last minute, which may turn a catch into a miss.
 - If two tabs save within a few milliseconds, one ending can be lost, or the slower best may stay. A
   tab pauses when it’s left, so that’s unlikely.
-- A tab says so each time that it can’t save a launch, an ending, a best or a switch, even if the last
+- A tab says so each time that it can’t save a launch, an ending, a new best or a switch, even if the last
   notice was dismissed. The notice goes once what it’s about has been saved.
 - Once there’s room, the catches, misses, feathers and bests that a tab couldn’t save are saved by the
   end of its next dive, along with what other tabs have saved. Until then they stand only in that tab,

@@ -153,6 +153,19 @@ pub fn Logbook.record_all(edit self, attempts: [Attempt]) {
     }
   }
 
+  // The open sky's list gains the new entries that are its own, and no others.
+  claim @open_sky_entries.starts_with(old @open_sky_entries)
+  claim every number in old @ends.size..@ends.size {
+    any attempt in attempts {
+      @entry_of(attempt.scrap) == some(number)
+        and @open_sky_entries.has(number) == (attempt.lesson == :open_sky)
+    }
+  }
+
+  claim every entry in @open_sky_entries {
+    entry >= old @ends.size or old @open_sky_entries.has(entry)
+  }
+
   // Every new catch and feather is one that they earned.
   claim every number, end in @ends {
     end == :missed or (old @ends).get(number) == some(End.caught) or any attempt in attempts {
