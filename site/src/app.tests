@@ -1,5 +1,5 @@
 import test_tabs { css, open_tab }
-import ./playing { hold, open_game }
+import ./playing { fly_a_miss, hold, open_game, work }
 
 with test_tabs
 
@@ -31,10 +31,14 @@ test "the page fits phones, tablets and desktops, before and after a dive" {
   (width, height) = each((320, 640), (667, 375), (820, 1100), (1440, 900))
   tab = open_tab("/")
   tab.resize(width, height)
-  for step in ["Step onto the balcony", "Launch", "Pause", "Let it fall"] {
-    expect not tab.overflows_horizontally(css("html"))
-    tab.press_in(step, "enter")
-  }
+  expect not tab.overflows_horizontally(css("html"))
+  always(
+    () => not tab.overflows_horizontally(css("html")),
+    () => {
+      work(tab, "Step onto the balcony", :enter_key)
+      fly_a_miss(tab, by: :enter_key)
+    },
+  )
 
   expect tab.is_visible("Missed") and not tab.overflows_horizontally(css("html"))
   expect not tab.overflows_horizontally(css(".panel"))

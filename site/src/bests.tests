@@ -1,8 +1,8 @@
 import test_tabs { BrowserTab, css, open_blank_tab, wait }
 import ./flown { catch_in, saved_text, store_best }
 import ./playing {
-  catch_by_cutting_in, catch_with_head_turned, column, feathers_shown, headers, hold, number_in,
-  open_game, record, standing, tally,
+  catch_by_cutting_in, catch_with_head_turned, column, feathers_shown, fly_a_miss, go_to, headers,
+  hold, number_in, open_game, record, standing, tally,
 }
 import ./rules/pilot { fly_spiral }
 import ./speaker { Listener, Speaker }
@@ -11,10 +11,6 @@ with test_tabs
 
 const old_logbook =
   `{"ends":["caught","caught","missed"],"feathers_by_lesson":{"sideways_look":3,"other_eye":2}}`
-
-fn go_to(tab: BrowserTab, lesson: Lesson) {
-  tab.click(css("nav button:nth-child({lesson.number()})"))
-}
 
 fn notices(tab: BrowserTab) -> List<Text> { tab.texts(css(".alert")) }
 
@@ -53,7 +49,7 @@ test "every lesson shows its own best, names its own loss, and keeps it through 
   for lesson in lessons {
     time = "10.{(2 * Int(lesson)).zero_pad(2)} s"
     go_to(tab, lesson)
-    for step in ["Launch", "Pause", "Let it fall"] { tab.click(step) }
+    fly_a_miss(tab)
     expect column(tab, 4)[..2] == ["Caught", time] and standing(tab) == ""
     tab.click("Try again")
     expect record(tab) == "Best {time}"
@@ -131,7 +127,8 @@ test "a slower catch leaves a best alone, and has no fanfare, even in a tab that
 
 test "a miss saves no best, and is compared with the newest one" {
   tab = open_game()
-  for step in ["Launch", "Pause", "Let it fall", "Try again", "Launch", "Pause"] { tab.click(step) }
+  fly_a_miss(tab)
+  for step in ["Try again", "Launch", "Pause"] { tab.click(step) }
   expect tab.stored_keys(:local) == ["logbook"]
   store_best(tab, :sideways_look, catch_in(440), is_heard: false)
   tab.click("Let it fall")

@@ -1,7 +1,7 @@
 import test_tabs { becomes_true, css, wait }
 import ./playing {
-  column, feathers_shown, watch_and_fly_at_marker, fly_by_gauge, heading, hold, launch_northward,
-  number_in, open_game, tally,
+  column, feathers_shown, fly_by_gauge, heading, hold, launch_northward, number_in, open_game,
+  tally, watch_and_fly_at_marker,
 }
 
 with test_tabs

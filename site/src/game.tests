@@ -1,5 +1,7 @@
 import test_tabs { BrowserTab, wait }
-import ./playing { column, find_scrap, heading, open_game, readings, sight }
+import ./playing {
+  bearing, column, find_scrap, fly_a_miss, heading, let_fall, open_game, readings, sight,
+}
 
 with test_tabs
 
@@ -39,9 +41,7 @@ test "leaving the tab pauses the dive, and lets go of the keys" {
 
 test "letting a scrap fall is a miss, even before the first tick" {
   tab = open_game()
-  tab.click("Launch")
-  tab.click("Pause")
-  tab.click("Let it fall")
+  fly_a_miss(tab)
   wait(200ms)
   expect heading(tab) == "Missed" and column(tab, 2)[..2] == ["Gave up", "0.00 s"]
   expect not tab.is_visible("Paused")
@@ -84,7 +84,10 @@ fn return_to_third_lesson(tab: BrowserTab, way: WayBack) {
   match way {
     :top_bar | :reload => tab.click("3. A restless scrap, 0 feathers")
     :retry_key => tab.press("r")
-    :try_again => for step in ["Pause", "Let it fall", "Try again"] { tab.click(step) }
+    :try_again => {
+      let_fall(tab)
+      tab.click("Try again")
+    }
   }
 }
 

@@ -1,20 +1,11 @@
 import test_tabs { BrowserTab, css, wait }
-import ./playing { bearing, hold, open_game, open_phone, readings }
+import ./playing { bearing, fly_a_miss, hold, let_fall, open_game, open_phone_balcony, readings }
 
 with test_tabs
 
 const sky = css("canvas")
 
 fn drag(tab: BrowserTab) -> Text { readings(tab)[1] }
-
-fn open_on_phone() -> BrowserTab {
-  tab = open_phone(390, 760)
-  tab.tap("Step onto the balcony")
-
-  // Launch appears in the same place, and a tap that came sooner would be taken for a double tap.
-  wait(1s)
-  tab
-}
 
 test "the mouse aims her, a click launches her, and only a later press turns her head" {
   tab = open_game()
@@ -52,7 +43,7 @@ test "she can't be aimed back at the wall" {
 }
 
 test "on a phone, a finger aims without launching, and everything needed is on the screen" {
-  tab = open_on_phone()
+  tab = open_phone_balcony(390, 760)
   tab.finger_down(sky, 150.0, 60.0)
   wait(200ms)
   tab.finger_up()
@@ -62,7 +53,7 @@ test "on a phone, a finger aims without launching, and everything needed is on t
 }
 
 test "two thumbs can bank and turn her head at once, and an interrupted touch lets go of both" {
-  tab = open_on_phone()
+  tab = open_phone_balcony(390, 760)
   tab.tap("Launch")
   tab.finger_down("Bank left", 20.0, 20.0)
   tab.finger_down("Turn her head", 20.0, 20.0, finger: 2)
@@ -101,7 +92,7 @@ test "a key that's down works her, whenever it was pressed" {
   tab = open_game()
   tab.click("Launch")
   for pressed_before in Step.all {
-    for button in ["Pause", "Let it fall"] { tab.press_in(button, "enter") }
+    let_fall(tab, by: :enter_key)
     for step in Step.all {
       if step == pressed_before { tab.key_down(key) }
       take_step(tab, step)
@@ -115,7 +106,7 @@ test "a key that's down works her, whenever it was pressed" {
 
 test "an arrow that's held on the replay's slider keeps moving it" {
   tab = open_game()
-  for step in ["Launch", "Pause", "Let it fall"] { tab.click(step) }
+  fly_a_miss(tab)
   tab.focus("Moment of the replay")
   tab.key_down("right")
   for _ in 0..2 { tab.key_repeat("right") }
@@ -130,7 +121,7 @@ test "Space launches her, and doesn't turn her head as well" {
 }
 
 test "an arrow on the touch pad takes over from a finger that's resting on the sky" {
-  tab = open_on_phone()
+  tab = open_phone_balcony(390, 760)
   tab.finger_down(sky, 150.0, 60.0)
   wait(200ms)
   aimed = bearing(tab)
@@ -142,7 +133,7 @@ test "an arrow on the touch pad takes over from a finger that's resting on the s
 }
 
 test "a finger that's on the sky goes on steering when another is lifted" {
-  tab = open_on_phone()
+  tab = open_phone_balcony(390, 760)
   tab.tap("Launch")
   tab.finger_down(sky, 150.0, 20.0)
   tab.finger_down(sky, 250.0, 200.0, finger: 2)
@@ -169,7 +160,7 @@ fn interrupt(tab: BrowserTab, interruption: Interruption) {
 test "whatever interrupts a resting pointer, she ends up aimed as she was last told" {
   set_time_limit(180s)
   (resting, interruption) = (each(Resting.all), each(Interruption.all))
-  tab = open_on_phone()
+  tab = open_phone_balcony(390, 760)
   match resting {
     :mouse => tab.point_at(sky, 150.0, 60.0)
     :finger => tab.finger_down(sky, 150.0, 60.0)

@@ -1,5 +1,8 @@
 // Helpers that play the page as a person would, going only by what it shows.
 import test_tabs { BrowserTab, css, open_blank_tab, open_tab, wait }
+import ./flown { store_best }
+import ./rules/flight { Flight }
+import ./rules/lesson { Lesson }
 
 // Ten frames a second is the slowest rate at which the game keeps up with the clock, and a small
 // window is quicker to paint.
@@ -20,6 +23,57 @@ pub fn open_phone(width: Int, height: Int) -> BrowserTab {
   tab.visit("/")
   tab.set_frame_rate(10)
   tab
+}
+
+// Goes on to lesson 1's balcony. With a `best` there, it goes by the top bar, as a person who's
+// back to beat it would.
+pub fn open_phone_balcony(width: Int, height: Int, best: Flight? = none) -> BrowserTab {
+  tab = open_phone(width, height)
+  if best is some(flight) {
+    store_best(tab, :sideways_look, flight)
+    go_to(tab, :sideways_look, by: :tap)
+  } else {
+    work(tab, "Step onto the balcony", :tap)
+  }
+
+  tab
+}
+
+// The ways to work a button.
+pub type Means = click | enter_key | tap | other_thumb
+
+pub fn work(tab: BrowserTab, button: Str, means: Means) {
+  match means {
+    :click => tab.click(button)
+    :enter_key => tab.press_in(button, "enter")
+    :tap => {
+      tab.tap(button)
+
+      // Another tap in the same place that came sooner would be taken for a double tap.
+      wait(600ms)
+    }
+    :other_thumb => {
+      tab.finger_down(button, 15.0, 15.0, finger: 2)
+      tab.finger_up(finger: 2)
+    }
+  }
+}
+
+fn lesson_button(lesson: Lesson) -> Text { "nav button:nth-child({lesson.number()})" }
+
+pub fn go_to(tab: BrowserTab, lesson: Lesson, by: Means = :click) {
+  work(tab, css(lesson_button(lesson)), by)
+}
+
+// Gives up a dive that isn't paused.
+pub fn let_fall(tab: BrowserTab, by: Means = :click) {
+  for button in ["Pause", "Let it fall"] { work(tab, button, by) }
+}
+
+// Launches from the balcony, and gives up at once.
+pub fn fly_a_miss(tab: BrowserTab, by: Means = :click) {
+  work(tab, "Launch", by)
+  let_fall(tab, by: by)
 }
 
 pub fn hold(tab: BrowserTab, key: Str, time: Duration) {
@@ -100,7 +154,7 @@ pub fn tally(tab: BrowserTab) -> Text { tab.texts(css(".tally")).join("") }
 
 // How many feathers the top bar shows for each lesson.
 pub fn feathers_shown(tab: BrowserTab) -> List<Int> {
-  List.filled_by(9, place => tab.count(css("nav button:nth-child({place + 1}) .earned")))
+  Lesson.all.map(lesson => tab.count(css("{lesson_button(lesson)} .earned")))
 }
 
 // What she has to beat, as in "Best 8.80 s".

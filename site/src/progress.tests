@@ -1,8 +1,8 @@
 import random
 import test_tabs { BrowserTab, css, wait }
 import ./playing {
-  catch_by_glancing, headers, record, standing, feathers_shown, watch_and_fly_at_marker,
-  fly_by_gauge, heading, launch_northward, open_game, tally,
+  catch_by_glancing, feathers_shown, fly_a_miss, fly_by_gauge, go_to, headers, heading,
+  launch_northward, let_fall, open_game, record, standing, tally, watch_and_fly_at_marker,
 }
 
 with test_tabs
@@ -81,8 +81,7 @@ fn walk_out(tab: BrowserTab, exit: Exit) {
     :retry => tab.press("r")
     :change_lesson => tab.click("2. The other eye, 0 feathers")
     :let_fall => {
-      if not tab.is_visible("Paused") { tab.click("Pause") }
-      tab.click("Let it fall")
+      if tab.is_visible("Paused") { tab.click("Let it fall") } else { let_fall(tab) }
       tab.click(css(".actions button:first-child"))
     }
     :reload => {
@@ -210,18 +209,16 @@ test "a tab that couldn't save says so, and later adds its scrap to what another
   expect tally(tab) == "1 caught · 2 missed"
 }
 
-fn go_to_open_sky(tab: BrowserTab) { tab.click(css("nav button:last-child")) }
-
 test "the open sky keeps a run, which another lesson leaves alone and a reload in the air ends" {
   set_time_limit(360s)
   tab = open_game()
   for run in 0..3 {
     if run == 2 {
       tab.click("1. The sideways look, 0 feathers")
-      for step in ["Launch", "Pause", "Let it fall"] { tab.click(step) }
+      fly_a_miss(tab)
     }
 
-    go_to_open_sky(tab)
+    go_to(tab, :open_sky)
     expect record(tab) == "Run {run} · Longest {run}"
     catch_by_glancing(tab)
     expect record(tab) == "Run {run + 1} · Longest {run + 1}"
@@ -230,23 +227,23 @@ test "the open sky keeps a run, which another lesson leaves alone and a reload i
 
   for step in ["Another city", "Launch"] { tab.click(step) }
   tab.reload()
-  go_to_open_sky(tab)
+  go_to(tab, :open_sky)
   expect record(tab) == "Run 0 · Longest 3" and tally(tab) == "3 caught · 2 missed"
 
   catch_by_glancing(tab)
   tab.click("Another city")
   tab.click("2. The other eye, 0 feathers")
-  go_to_open_sky(tab)
+  go_to(tab, :open_sky)
   expect record(tab) == "Run 1 · Longest 3" and tab.stored_keys(:local) == ["logbook"]
 }
 
 test "every way of walking out in the open sky ends the run, and keeps the longest" {
   tab = open_game()
   tab.store(:local, "logbook", `{"ends":["caught","caught"],"open_sky_entries":[0,1]}`)
-  go_to_open_sky(tab)
+  go_to(tab, :open_sky)
   expect record(tab) == "Run 2 · Longest 2"
   tab.click("Launch")
   walk_out(tab, each(Exit.all))
-  go_to_open_sky(tab)
+  go_to(tab, :open_sky)
   expect record(tab) == "Run 0 · Longest 2"
 }

@@ -1,7 +1,10 @@
 import test_tabs { BoundingBox, BrowserTab, css, wait }
 import ./flown { catch_in, store_best }
-import ./playing { catch_by_cutting_in, column, find_scrap, hold, launch_on_curve, lead, number_in }
-import ./playing { bearing, open_game, open_phone, record, sight, steer_until }
+import ./playing {
+  bearing, catch_by_cutting_in, column, find_scrap, go_to, hold, launch_on_curve, lead, let_fall,
+  number_in, open_game, open_phone_balcony, record, sight, steer_until,
+}
+import ./rules/lesson { Lesson }
 import ./rules/vector { Vector }
 
 with test_tabs
@@ -33,7 +36,7 @@ test "every balcony shows the way to the drop, whichever way she faces" {
   expect to_go(tab) == "520 m" and tab.count(css(".guess")) == 0
 
   for place, meters in [520, 540, 520, 600, 620, 680, 920, 700] {
-    tab.click(css("nav button:nth-child({place + 1})"))
+    go_to(tab, Lesson.all[place])
     expect to_go(tab) == "{meters} m"
   }
 
@@ -138,21 +141,13 @@ test "the lead is gone after the dive, and in lessons that have no best" {
   store_best(tab, :sideways_look, curve)
   tab.click("Launch")
   expect lead(tab) is not none
-  for step in ["Pause", "Let it fall"] { tab.click(step) }
+  let_fall(tab)
   expect lead(tab) is none and tab.count(css(".to-go")) == 0
 
   for lesson in ["9. Open sky, 0 feathers", "2. The other eye, 0 feathers"] {
     for step in [lesson, "Launch"] { tab.click(step) }
     expect lead(tab) is none
   }
-}
-
-fn open_on_phone(width: Int, height: Int) -> BrowserTab {
-  tab = open_phone(width, height)
-  tab.tap(css("nav button:nth-child(1)"))
-  wait(1s)
-  store_best(tab, :sideways_look, straight_line)
-  tab
 }
 
 // Where the gauge and the five figures are.
@@ -166,7 +161,7 @@ fn is_above(upper: BoundingBox, lower: BoundingBox) -> Bool { upper.y + upper.he
 test "on a phone, either way up, every figure is in view, keeps its place and covers no button" {
   set_time_limit(180s)
   (width, height) = each((360, 640), (667, 375))
-  tab = open_on_phone(width, height)
+  tab = open_phone_balcony(width, height, best: straight_line)
   on_balcony = places(tab)
   launch_on_curve(tab)
   for time_left in ["15.8 s", "12.0 s"] {
@@ -192,7 +187,7 @@ test "on a phone, either way up, every figure is in view, keeps its place and co
 }
 
 test "a finger steers through the lead" {
-  tab = open_on_phone(360, 640)
+  tab = open_phone_balcony(360, 640, best: straight_line)
   tab.tap("Launch")
   (badge, sky) = (tab.bounding_box(css(".lead")), tab.bounding_box(css("canvas")))
   tab.finger_down(css("canvas"), 180.0, badge.y - sky.y + badge.height / 2.0)

@@ -1,7 +1,9 @@
 // These read the canvas back. The camera that they work out takes no notice of the rival.
-import test_tabs { BrowserTab, TestColor, css, open_blank_tab, wait }
+import test_tabs { BrowserTab, TestColor, css, wait }
 import ./flown { catch_in, store_best }
-import ./playing { column, number_in, open_game, readings, record, tally }
+import ./playing {
+  column, fly_a_miss, number_in, open_game, open_phone_balcony, readings, record, tally,
+}
 import ./rules/falcon { Controls }
 import ./rules/flight { Flight }
 import ./rules/lesson { Lesson }
@@ -114,7 +116,7 @@ test "the balcony shows her best's path until it's hidden, and the choice is kep
 
 test "B does nothing where there's no rival to hide" {
   tab = open_game()
-  for step in ["Launch", "Pause", "Let it fall"] { tab.click(step) }
+  fly_a_miss(tab)
   tab.press("b")
   tab.click("9. Open sky, 0 feathers")
   expect not tab.is_visible("Rival") and tab.stored(:local, "is_rival_shown") is none
@@ -123,12 +125,7 @@ test "B does nothing where there's no rival to hide" {
 }
 
 test "a phone reaches the rival's button without scrolling, on the balcony and in a dive" {
-  tab = open_blank_tab()
-  tab.add_touch_screen()
-  tab.resize(360, 640)
-  tab.visit("/")
-  tab.set_frame_rate(10)
-  tab.tap("Step onto the balcony")
+  tab = open_phone_balcony(360, 640)
   for is_shown in ["false", "true"] {
     wait(1s)
     (button, sky) = (tab.bounding_box("Rival"), tab.bounding_box(css("canvas")))
@@ -145,7 +142,8 @@ test "the replay flies her best, even if the rival is hidden" {
   set_time_limit(120s)
   (tab, best) = (open_game(), catch_in(440))
   store_best(tab, :sideways_look, best)
-  for step in ["Rival", "Launch", "Pause", "Let it fall"] { tab.click(step) }
+  tab.click("Rival")
+  fly_a_miss(tab)
   corner = Vector { x: 521.0, y: best.path().map(place => place.y).max() else 0.0 }
   for moment in [150, 300] {
     tab.type("Moment of the replay", "{moment}")

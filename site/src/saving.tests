@@ -3,21 +3,16 @@ import json
 import random
 import test_tabs { BrowserTab, css }
 import ./flown { catch_in, store_best }
-import ./playing { catch_by_cutting_in, catch_by_glancing, catch_with_head_turned, column }
-import ./playing { feathers_shown, open_game, record, tally }
+import ./playing {
+  catch_by_cutting_in, catch_by_glancing, catch_with_head_turned, column, feathers_shown,
+  fly_a_miss, go_to, open_game, record, tally,
+}
 import ./rules/logbook { Logbook }
 
 with test_tabs
 
 fn has_notice(tab: BrowserTab) -> Bool {
   tab.is_visible("Your changes couldn't be saved on this device.")
-}
-
-fn go_to(tab: BrowserTab, number: Int) { tab.click(css("nav button:nth-child({number})")) }
-
-fn fly_a_miss(tab: BrowserTab) {
-  tab.press("r")
-  for step in ["Launch", "Pause", "Let it fall"] { tab.press_in(step, "enter") }
 }
 
 test "a catch that couldn't be saved is saved with the next, and with another tab's miss" {
@@ -31,7 +26,7 @@ test "a catch that couldn't be saved is saved with the next, and with another ta
   other.close()
 
   tab.click("Dismiss")
-  go_to(tab, 3)
+  go_to(tab, :restless_scrap)
   catch_by_glancing(tab)
   for _ in 0..2 {
     expect tally(tab) == "2 caught · 1 missed" and feathers_shown(tab)[..3] == [3, 0, 2]
@@ -39,8 +34,8 @@ test "a catch that couldn't be saved is saved with the next, and with another ta
     tab.reload()
   }
 
-  go_to(tab, 1)
-  fly_a_miss(tab)
+  go_to(tab, :sideways_look)
+  fly_a_miss(tab, by: :enter_key)
   tab.reload()
   expect tally(tab) == "2 caught · 2 missed"
 }
@@ -57,7 +52,8 @@ test "a second catch that can't be saved brings the notice back, and both are sa
   expect has_notice(tab)
 
   tab.set_storage_full(false)
-  fly_a_miss(tab)
+  tab.press("r")
+  fly_a_miss(tab, by: :enter_key)
   tab.reload()
   expect tally(tab) == "2 caught · 1 missed"
 }
@@ -107,11 +103,11 @@ test "a best that couldn't be saved is saved after the next dive, unless a quick
   tab.set_storage_full(false)
   store_best(tab, :sideways_look, catch_in(others_ticks))
 
-  go_to(tab, 2)
-  fly_a_miss(tab)
+  go_to(tab, :other_eye)
+  fly_a_miss(tab, by: :enter_key)
   expect not has_notice(tab)
   for _ in 0..2 {
-    go_to(tab, 1)
+    go_to(tab, :sideways_look)
     expect record(tab) == "Best {quickest}"
     tab.reload()
   }
@@ -129,8 +125,8 @@ test "a switch that can't be saved brings the notice each time" {
 }
 
 fn fly_in_open_sky(tab: BrowserTab, is_caught: Bool) {
-  go_to(tab, 9)
-  if is_caught { catch_by_glancing(tab) } else { fly_a_miss(tab) }
+  go_to(tab, :open_sky)
+  if is_caught { catch_by_glancing(tab) } else { fly_a_miss(tab, by: :enter_key) }
 }
 
 // She has a run of two. One tab then flies a dive that it can't save, and another flies the next.
@@ -149,10 +145,10 @@ test "a scrap that's saved late takes its place in the run, and takes nothing fr
   other.close()
 
   tab.show()
-  go_to(tab, 1)
-  fly_a_miss(tab)
+  go_to(tab, :sideways_look)
+  fly_a_miss(tab, by: :enter_key)
   for _ in 0..2 {
-    go_to(tab, 9)
+    go_to(tab, :open_sky)
     expect record(tab) == run and tally(tab) == "3 caught · 2 missed"
     tab.reload()
   }
@@ -164,10 +160,11 @@ test "a late save keeps the tab's logbook if the saved one is damaged, but not i
   tab = open_game()
   tab.store(:local, "logbook", `{"ends":["caught"]}`)
   tab.set_storage_full(true)
-  fly_a_miss(tab)
+  fly_a_miss(tab, by: :enter_key)
   tab.set_storage_full(false)
   tab.store(:local, "logbook", found)
-  fly_a_miss(tab)
+  tab.press("r")
+  fly_a_miss(tab, by: :enter_key)
   tab.reload()
   expect tally(tab) == count and tab.stored(:local, "logbook.unread") == found
 }

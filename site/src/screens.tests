@@ -1,24 +1,19 @@
 // What's in view on a phone, with no scrolling by hand.
 import test_tabs { BoundingBox, BrowserTab, css, wait }
-import ./flown { catch_in, store_best }
-import ./playing { catch_by_cutting_in, heading, open_phone, record, standing }
+import ./flown { catch_in }
+import ./playing {
+  catch_by_cutting_in, fly_a_miss, go_to, heading, let_fall, open_phone_balcony, record, standing,
+  work,
+}
+import ./rules/lesson { Lesson }
 
 with test_tabs
 
 data Phone { tab: BrowserTab, width: Int, height: Int }
 
-// It opens with a best of 10.00 s in lesson 1, and goes to that lesson's balcony.
-fn open_balcony(width: Int, height: Int) -> Phone {
-  phone = Phone { tab: open_phone(width, height), width, height }
-  store_best(phone.tab, :sideways_look, catch_in(500))
-  phone.tap(css("nav button:first-child"))
-  phone
-}
-
-// A second tap in the same place that came sooner would be taken for a double tap.
-fn Phone.tap(self, button: Str) {
-  @tab.tap(button)
-  wait(600ms)
+// It's on lesson 1's balcony, where her best is 10.00 s.
+fn Phone.new(width: Int, height: Int) -> Phone {
+  Phone { tab: open_phone_balcony(width, height, best: catch_in(500)), width, height }
 }
 
 fn Phone.turn(edit self) {
@@ -64,21 +59,21 @@ fn Phone.expect_whole_dive(self) {
 test "a short screen shows the whole dive, on a second try too, and after it's turned" {
   set_time_limit(120s)
   (width, height) = each((568, 320), (360, 512), (320, 480))
-  var phone = open_balcony(width, height)
+  var phone = Phone(width, height)
   for is_second_try in [false, true] {
     if is_second_try {
-      for step in ["Let it fall", "Try again"] { phone.tap(step) }
+      for step in ["Let it fall", "Try again"] { work(phone.tab, step, :tap) }
     }
 
     phone.expect_whole_dive()
-    phone.tap("Launch")
+    work(phone.tab, "Launch", :tap)
     wait(1400ms)
     phone.expect_whole_dive()
-    phone.tap("Pause")
+    work(phone.tab, "Pause", :tap)
     phone.expect_whole_dive()
   }
 
-  phone.tap("Resume")
+  work(phone.tab, "Resume", :tap)
   for _ in 0..2 {
     phone.turn()
     phone.expect_whole_dive()
@@ -97,21 +92,21 @@ fn Phone.scroll_to_end(self) {
 test "a miss opens on its heading and its reason, however far the last one was scrolled" {
   set_time_limit(120s)
   (width, height) = each((667, 375), (844, 390), (568, 320), (360, 512))
-  phone = open_balcony(width, height)
+  phone = Phone(width, height)
   for _ in 0..2 {
-    for step in ["Launch", "Pause", "Let it fall"] { phone.tap(step) }
+    fly_a_miss(phone.tab, by: :tap)
     expect heading(phone.tab) == "Missed" and phone.cut_off(miss) == []
     expect phone.tab.is_focused("Try again")
     phone.scroll_to_end()
     expect phone.cut_off([".panel .legend"]) == []
-    phone.tap("Try again")
+    work(phone.tab, "Try again", :tap)
   }
 }
 
 test "a balcony opens on its title and her best, and a new best on its banner" {
   set_time_limit(240s)
   (width, height) = each((844, 390), (320, 480))
-  phone = open_balcony(width, height)
+  phone = Phone(width, height)
   expect heading(phone.tab) == "The sideways look" and record(phone.tab) == "Best 10.00 s"
   expect phone.cut_off(balcony) == []
   catch_by_cutting_in(phone.tab)
@@ -132,7 +127,7 @@ const sizes = [
 test "every screen opens with what it's for in view, at any size and however the last was scrolled" {
   set_time_limit(120s)
   (width, height) = each(sizes)
-  phone = open_balcony(width, height)
+  phone = Phone(width, height)
   for key in ["r", "enter", "p", "p"] {
     phone.scroll_to_end()
     phone.tab.press(key)
@@ -147,9 +142,9 @@ test "every screen opens with what it's for in view, at any size and however the
     expect not phone.tab.overflows_horizontally(css(part))
   }
 
-  for number in 1..=9 {
+  for lesson in Lesson.all {
     phone.scroll_to_end()
-    phone.tab.press_in(css("nav button:nth-child({number})"), "enter")
+    go_to(phone.tab, lesson, by: :enter_key)
     phone.expect_whole_dive()
     expect phone.cut_off(balcony) == [] and phone.tab.is_focused("Launch")
   }
@@ -158,16 +153,16 @@ test "every screen opens with what it's for in view, at any size and however the
 test "the notice of a failed save covers nothing that she's flown by, nor the result" {
   set_time_limit(120s)
   (width, height) = each((320, 480), (480, 320), (568, 320), (900, 500))
-  phone = open_balcony(width, height)
+  phone = Phone(width, height)
   phone.tab.set_storage_full(true)
-  phone.tap("Launch")
+  work(phone.tab, "Launch", :tap)
   phone.expect_whole_dive()
   expect phone.cut_off([".save-notice"]) == []
   notice = phone.tab.bounding_box(css(".save-notice"))
   needed = phone.tab.bounding_boxes(css("nav, .sky, .strip, .actions"))
   expect not needed.any(box => box.overlaps(notice))
 
-  for step in ["Pause", "Let it fall"] { phone.tap(step) }
+  let_fall(phone.tab, by: :tap)
   moved = phone.tab.bounding_box(css(".save-notice"))
   expect not phone.tab.bounding_boxes(css("h2, .verdict, .actions")).any(box => box.overlaps(moved))
 }

@@ -2,7 +2,7 @@
 // as she's guessing. sky.tests does the same for the canvas.
 import test_tabs { BrowserTab, css, wait }
 import ./flown { catch_in, store_best }
-import ./playing { are_well_apart, column, find_scrap, lead, number_in, open_game, sight }
+import ./playing { are_well_apart, column, find_scrap, lead, let_fall, number_in, open_game, sight }
 import ./speaker { Listener, Speaker }
 
 with test_tabs
@@ -105,7 +105,7 @@ fn close_in_blind(tab: BrowserTab) -> List<Frame>? {
 
 // Gives up, and returns how close she had come to the real scrap, in meters.
 fn closest_pass(tab: BrowserTab) -> F64 {
-  for step in ["Pause", "Let it fall"] { tab.click(step) }
+  let_fall(tab)
   number_in(tab.texts(css(".verdict"))[0].cut_text("closest pass was ").1 else "")
 }
 

@@ -1,7 +1,10 @@
 // These read the canvas back. Each works out for itself where the camera must be.
-import test_tabs { BrowserTab, TestColor, css, open_blank_tab, wait }
+import test_tabs { BrowserTab, TestColor, css, wait }
 import ./flown { catch_in, store_best }
-import ./playing { are_well_apart, bearing, find_scrap, hold, open_game }
+import ./playing {
+  are_well_apart, bearing, find_scrap, fly_a_miss, go_to, hold, open_game, open_phone,
+}
+import ./rules/lesson { Lesson }
 import ./rules/vector { toward }
 
 with test_tabs
@@ -92,13 +95,9 @@ fn sky_edges(tab: BrowserTab, bottom: F64) -> List<TestColor> {
 // camera.tests checks every lesson's framing. This checks that the page uses it.
 test "no tower's top is cut off by the edge of the sky, or by a phone's buttons" {
   set_time_limit(120s)
-  tab = open_blank_tab()
-  tab.add_touch_screen()
-  tab.resize(360, 640)
-  tab.visit("/")
-  tab.set_frame_rate(10)
-  for number in [1, 7, 8] {
-    tab.click(css("nav button:nth-child({number})"))
+  tab = open_phone(360, 640)
+  for lesson in [Lesson.sideways_look, :long_stoop, :downtown] {
+    go_to(tab, lesson)
     wait(3s)
     pad_top = tab.bounding_box("Turn her head").y - tab.bounding_box(css("canvas")).y
     expect sky_edges(tab, pad_top).all(pixel => pixel.r < 170)
@@ -292,7 +291,7 @@ test "a scrap that she missed drifts on in the replay, to where the ghost catche
   set_time_limit(120s)
   (drop, ghosts_catch) = (Vector { x: 520.0 }, Vector { x: 521.0, y: 38.0 })
   tab = open_game()
-  for step in ["Launch", "Pause", "Let it fall"] { tab.click(step) }
+  fly_a_miss(tab)
   wait(3s)
   expect has_scrap_near(tab, drop) and not has_scrap_near(tab, ghosts_catch)
 

@@ -1,5 +1,5 @@
 import test_tabs { wait }
-import ./playing { find_scrap, launch_northward, open_game, sight }
+import ./playing { find_scrap, launch_northward, let_fall, open_game, sight }
 import ./speaker { Listener }
 
 with test_tabs
@@ -42,7 +42,7 @@ test "with the sound off, a dive and its ending are silent" with Speaker = Liste
   tab.click("Sound")
   launch_northward(tab)
   wait(500ms)
-  for step in ["Pause", "Let it fall"] { tab.click(step) }
+  let_fall(tab)
   expect not Speaker.winds.is_empty() and Speaker.winds.all(((_, volume)) => volume == 0.0)
   expect Speaker.hums.all(volume => volume == 0.0) and Speaker.notes.is_empty()
 }

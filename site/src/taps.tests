@@ -1,56 +1,46 @@
 import test_tabs { BrowserTab, css, wait }
-import ./playing { bearing, heading, open_phone, readings, tally }
+import ./playing {
+  bearing, heading, let_fall, open_phone, open_phone_balcony, readings, tally, work,
+}
 
 with test_tabs
 
 const sky = css("canvas")
 
-fn open_balcony(width: Int = 360, height: Int = 640) -> BrowserTab {
-  tab = open_phone(width, height)
-  tab.tap("Step onto the balcony")
-  wait(1s)
-  tab
-}
-
-fn tap_with_other_thumb(tab: BrowserTab, button: Str) {
-  tab.finger_down(button, 15.0, 15.0, finger: 2)
-  tab.finger_up(finger: 2)
-}
-
 test "one thumb launches, pauses, resumes and hides the rival, while the other works her" {
   set_time_limit(120s)
   (width, height) = each((360, 640), (667, 375))
-  tab = open_balcony(width: width, height: height)
+  tab = open_phone_balcony(width, height)
   tab.finger_down(sky, 200.0, 40.0)
   wait(200ms)
-  tap_with_other_thumb(tab, "Launch")
+  work(tab, "Launch", :other_thumb)
   wait(500ms)
   expect readings(tab)[2] == "15.5 s" and bearing(tab) > 5.0
   tab.finger_move(sky, 200.0, 210.0)
   wait(1s)
   expect readings(tab)[2] == "14.5 s" and bearing(tab) < -5.0
 
-  tap_with_other_thumb(tab, "Pause")
+  work(tab, "Pause", :other_thumb)
   wait(500ms)
   expect tab.is_visible("Paused") and readings(tab)[2] == "14.5 s"
 
   paused_at = bearing(tab)
   tab.finger_up()
   tab.finger_down("Bank left", 20.0, 20.0)
-  tap_with_other_thumb(tab, "Resume")
+  work(tab, "Resume", :other_thumb)
   wait(500ms)
   expect readings(tab)[2] == "14.0 s" and bearing(tab) > paused_at + 30.0
 
   tab.finger_up()
   tab.finger_down("Turn her head", 20.0, 20.0)
-  tap_with_other_thumb(tab, "Rival")
+  work(tab, "Rival", :other_thumb)
   wait(500ms)
   expect tab.attribute("Rival", "aria-pressed") == some("false") and readings(tab)[1] != "×1.00"
   expect tab.count(css(".held")) == 1
 }
 
 test "a thumb that slides off Pause doesn't pause, and a tap by itself pauses for good" {
-  tab = open_balcony()
+  tab = open_phone_balcony(360, 640)
   tab.tap("Launch")
   wait(1s)
   tab.finger_down(sky, 300.0, 140.0)
@@ -93,7 +83,7 @@ fn touch_rival(tab: BrowserTab, gesture: Gesture, other: Str, overlap: Overlap) 
 test "a tap is one press and nothing else is any, wherever and whenever another finger is down" {
   set_time_limit(180s)
   other = each(sky, "Bank left", "Turn her head", css(".strip"))
-  tab = open_balcony()
+  tab = open_phone_balcony(360, 640)
   for overlap in Overlap.all {
     for gesture in Gesture.all {
       before = tab.attribute("Rival", "aria-pressed")
@@ -108,25 +98,26 @@ test "the buttons of every screen work while a thumb rests on the sky" {
   set_time_limit(120s)
   tab = open_phone(820, 1100)
   tab.finger_down(sky, 400.0, 240.0)
-  tap_with_other_thumb(tab, "Step onto the balcony")
-  tap_with_other_thumb(tab, "Sound")
+  work(tab, "Step onto the balcony", :other_thumb)
+  work(tab, "Sound", :other_thumb)
   expect tab.attribute("Sound", "aria-pressed") == some("false")
 
   tab.set_storage_full(true)
-  for step in ["Launch", "Dismiss"] { tap_with_other_thumb(tab, step) }
+  for step in ["Launch", "Dismiss"] { work(tab, step, :other_thumb) }
   expect not tab.is_visible("Dismiss")
   tab.set_storage_full(false)
 
-  for step in ["Pause", "Let it fall", "Replay"] { tap_with_other_thumb(tab, step) }
+  let_fall(tab, by: :other_thumb)
+  work(tab, "Replay", :other_thumb)
   expect heading(tab) == "Missed" and tab.is_visible("Pause")
-  tap_with_other_thumb(tab, "Try again")
+  work(tab, "Try again", :other_thumb)
   expect tab.is_visible("Launch") and tally(tab) == "0 caught · 1 missed"
-  tap_with_other_thumb(tab, "2. The other eye, 0 feathers")
+  work(tab, "2. The other eye, 0 feathers", :other_thumb)
   expect heading(tab) == "The other eye"
 }
 
 test "a pinch that begins on a button doesn't press it" {
-  tab = open_balcony()
+  tab = open_phone_balcony(360, 640)
   tab.finger_down(css(".strip"), 20.0, 10.0)
   tab.finger_down("Launch", 100.0, 15.0, finger: 2)
   tab.finger_move(css(".strip"), 20.0, -100.0)

@@ -1,6 +1,6 @@
 import test_tabs { BrowserTab, css, wait }
 import ./flown { catch_in, store_best }
-import ./playing { hold, open_game }
+import ./playing { fly_a_miss, hold, open_game }
 
 with test_tabs
 
@@ -54,7 +54,7 @@ test "the chart and the replay have her best too, and last until that has finish
   best.track = List.filled(260, best.track[0]) + best.track
   tab = open_game()
   store_best(tab, :sideways_look, best)
-  for step in ["Launch", "Pause", "Let it fall"] { tab.click(step) }
+  fly_a_miss(tab)
   line = chart_line(tab, "polyline.bests")
   expect line.size == 701 and line[260] == "260,48.0" and tab.is_visible("Her best")
 
