@@ -1,7 +1,7 @@
 import test_tabs { becomes_true, css, wait }
 import ./playing {
-  column, feathers_shown, fly_by_gauge, heading, hold, launch_northward, number_in, open_game,
-  tally, watch_and_fly_at_marker,
+  catch_with_head_turned, column, feathers_shown, fly_by_gauge, has_ended, heading, hold,
+  launch_northward, number_in, open_game, tally,
 }
 
 with test_tabs
@@ -87,8 +87,8 @@ test "however a dive ends, tapping Space through its ending keeps the comparison
   tab = open_game()
   hold(tab, "left", aim)
   tab.click("Launch")
-  if ending == "Caught" { watch_and_fly_at_marker(tab) }
-  expect becomes_true(10s, () => tab.count(css(".verdict")) == 1)
+  if ending == "Caught" { catch_with_head_turned(tab) }
+  expect becomes_true(10s, () => has_ended(tab))
   for _ in 0..4 {
     tab.press("space")
     expect column(tab, 2).first() == some(ending)

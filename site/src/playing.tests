@@ -100,6 +100,8 @@ pub fn bearing(tab: BrowserTab) -> F64 {
 
 pub fn heading(tab: BrowserTab) -> Text { tab.texts(css("h2")).join("") }
 
+pub fn has_ended(tab: BrowserTab) -> Bool { tab.count(css(".verdict")) == 1 }
+
 // Turns left on the balcony until her right eye is on the scrap, and launches.
 pub fn launch_northward(tab: BrowserTab) {
   hold(tab, "left", 800ms)
@@ -120,22 +122,8 @@ pub fn are_well_apart(bearings: [F64]) -> Bool {
 
 // Taps the right arrow whenever the gauge shows the marker slipping back, until the dive ends.
 pub fn fly_by_gauge(tab: BrowserTab) {
-  while tab.count(css(".verdict")) == 0 {
+  while not has_ended(tab) {
     if bearing(tab) > 39.0 { hold(tab, "right", 100ms) } else { wait(100ms) }
-  }
-}
-
-// Turns her head for long enough to size the scrap up. Then keeps the marker dead ahead, with her
-// head straight, until the dive ends.
-pub fn watch_and_fly_at_marker(tab: BrowserTab) {
-  hold(tab, "space", 5500ms)
-  while tab.count(css(".verdict")) == 0 {
-    off_course = bearing(tab)
-    if off_course.abs() < 4.0 {
-      wait(100ms)
-    } else {
-      hold(tab, if off_course > 0.0 { "right" } else { "left" }, 100ms)
-    }
   }
 }
 
@@ -186,33 +174,36 @@ pub fn launch_on_curve(tab: BrowserTab) {
   tab.click("Launch")
 }
 
-// Flies straight at the marker, with her head turned until she's ready.
-pub fn catch_with_head_turned(tab: BrowserTab) {
+fn steer_until_ready(tab: BrowserTab, wanted: F64) {
+  while not watching(tab).starts_with("Ready") { steer_marker_to(tab, wanted) }
+}
+
+// Flies straight at the marker, with her head turned until she's ready. That's the ghost's line,
+// which the open sky keeps clear. In a strong wind she needs to glance again when the guess is
+// stale.
+pub fn catch_with_head_turned(tab: BrowserTab, glances: Bool = false) {
   if tab.is_visible("Launch") { tab.click("Launch") }
   tab.key_down("space")
-  while not watching(tab).starts_with("Ready") { steer_marker_to(tab, 0.0) }
+  steer_until_ready(tab, 0.0)
   tab.key_up("space")
-  while tab.count(css(".verdict")) == 0 { steer_marker_to(tab, 0.0) }
+  while not has_ended(tab) {
+    if glances and is_guess_stale(tab) {
+      hold(tab, "space", 300ms)
+    } else {
+      steer_marker_to(tab, 0.0)
+    }
+  }
+
+  expect heading(tab) == "Caught!"
+}
+
+fn is_guess_stale(tab: BrowserTab) -> Bool {
+  sight(tab).strip_prefix("Guessing, within ") is some(radius) and number_in(radius) > 14.0
 }
 
 // Holds the scrap in her left band from the launch until she's ready, and then cuts straight in.
 pub fn catch_by_cutting_in(tab: BrowserTab) {
   launch_on_curve(tab)
-  while not watching(tab).starts_with("Ready") { steer_marker_to(tab, -36.0) }
-  while tab.count(css(".verdict")) == 0 { steer_marker_to(tab, 0.0) }
-}
-
-// Flies the ghost's line, which the open sky keeps clear. Once she's ready, she only turns her head
-// when the guess has grown stale.
-pub fn catch_by_glancing(tab: BrowserTab) {
-  tab.click("Launch")
-  tab.key_down("space")
-  while not watching(tab).starts_with("Ready") { steer_marker_to(tab, 0.0) }
-  tab.key_up("space")
-  while tab.count(css(".verdict")) == 0 {
-    guess = sight(tab).strip_prefix("Guessing, within ").map(number_in) else 0.0
-    if guess > 14.0 { hold(tab, "space", 300ms) } else { steer_marker_to(tab, 0.0) }
-  }
-
-  expect heading(tab) == "Caught!"
+  steer_until_ready(tab, -36.0)
+  while not has_ended(tab) { steer_marker_to(tab, 0.0) }
 }

@@ -1,8 +1,8 @@
 import random
 import test_tabs { BrowserTab, css, wait }
 import ./playing {
-  catch_by_glancing, feathers_shown, fly_a_miss, fly_by_gauge, go_to, headers, heading,
-  launch_northward, let_fall, open_game, record, standing, tally, watch_and_fly_at_marker,
+  catch_with_head_turned, feathers_shown, fly_a_miss, fly_by_gauge, go_to, headers, heading,
+  launch_northward, let_fall, open_game, record, standing, tally,
 }
 
 with test_tabs
@@ -38,8 +38,7 @@ test "a catch earns just the feathers that it's shown to, in its own lesson and 
     `{"ends":["missed"],"feathers_by_lesson":{"narrows":1,"downtown":3}}`,
   )
   tab.click("5. The narrows, 1 feather")
-  tab.click("Launch")
-  watch_and_fly_at_marker(tab)
+  catch_with_head_turned(tab)
   expect tab.texts(css(".goals .earned")) == ["Earned: Catch the scrap", "Earned: Beat the ghost"]
   expect feathers_shown(tab) == [0, 0, 0, 0, 2, 0, 0, 3, 0]
   tab.reload()
@@ -137,7 +136,7 @@ test "a catch is counted even if the saved logbook was cleared during its dive" 
   tab = open_game()
   tab.click("Launch")
   tab.store(:local, "logbook", none)
-  watch_and_fly_at_marker(tab)
+  catch_with_head_turned(tab)
   expect heading(tab) == "Caught!" and feathers_shown(tab)[0] == 2
   expect tally(tab) == "1 caught · 0 missed"
 }
@@ -220,7 +219,7 @@ test "the open sky keeps a run, which another lesson leaves alone and a reload i
 
     go_to(tab, :open_sky)
     expect record(tab) == "Run {run} · Longest {run}"
-    catch_by_glancing(tab)
+    catch_with_head_turned(tab, glances: true)
     expect record(tab) == "Run {run + 1} · Longest {run + 1}"
     expect standing(tab) == "" and headers(tab) == ["Compared", "Fledgling", "Ghost"]
   }
@@ -230,7 +229,7 @@ test "the open sky keeps a run, which another lesson leaves alone and a reload i
   go_to(tab, :open_sky)
   expect record(tab) == "Run 0 · Longest 3" and tally(tab) == "3 caught · 2 missed"
 
-  catch_by_glancing(tab)
+  catch_with_head_turned(tab, glances: true)
   tab.click("Another city")
   tab.click("2. The other eye, 0 feathers")
   go_to(tab, :open_sky)

@@ -4,8 +4,8 @@ import random
 import test_tabs { BrowserTab, css }
 import ./flown { catch_in, store_best }
 import ./playing {
-  catch_by_cutting_in, catch_by_glancing, catch_with_head_turned, column, feathers_shown,
-  fly_a_miss, go_to, open_game, record, tally,
+  catch_by_cutting_in, catch_with_head_turned, column, feathers_shown, fly_a_miss, go_to, open_game,
+  record, tally,
 }
 import ./rules/logbook { Logbook }
 
@@ -27,7 +27,7 @@ test "a catch that couldn't be saved is saved with the next, and with another ta
 
   tab.click("Dismiss")
   go_to(tab, :restless_scrap)
-  catch_by_glancing(tab)
+  catch_with_head_turned(tab, glances: true)
   for _ in 0..2 {
     expect tally(tab) == "2 caught · 1 missed" and feathers_shown(tab)[..3] == [3, 0, 2]
     expect not has_notice(tab)
@@ -126,7 +126,11 @@ test "a switch that can't be saved brings the notice each time" {
 
 fn fly_in_open_sky(tab: BrowserTab, is_caught: Bool) {
   go_to(tab, :open_sky)
-  if is_caught { catch_by_glancing(tab) } else { fly_a_miss(tab, by: :enter_key) }
+  if is_caught {
+    catch_with_head_turned(tab, glances: true)
+  } else {
+    fly_a_miss(tab, by: :enter_key)
+  }
 }
 
 // She has a run of two. One tab then flies a dive that it can't save, and another flies the next.
