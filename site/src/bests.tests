@@ -1,8 +1,8 @@
-import test_tabs { BrowserTab, css, open_blank_tab, wait }
+import test_tabs { BrowserTab, css }
 import ./flown { catch_in, saved_text, store_best }
 import ./playing {
   catch_by_cutting_in, catch_with_head_turned, column, feathers_shown, fly_a_miss, go_to, headers,
-  hold, number_in, open_game, record, standing, tally,
+  number_in, open_game, record, standing, tally,
 }
 import ./rules/pilot { fly_spiral }
 import ./speaker { Listener, Speaker }
@@ -146,30 +146,6 @@ test "a best that can't be saved is said not to be, and stands in that tab" {
   expect record(tab) == "Best {time}"
 }
 
-test "the comparison with her best fits a phone, and a narrow panel" {
-  set_time_limit(120s)
-  tab = open_game()
-  store_best(tab, :sideways_look, catch_in(507))
-  if each(true, false) {
-    catch_with_head_turned(tab)
-  } else {
-    hold(tab, "left", 700ms)
-    tab.click("Launch")
-    wait(11s)
-    expect column(tab, 2)[0] == "Met a tower"
-  }
-
-  for (width, height) in [(360, 640), (320, 640), (667, 375), (1440, 900)] {
-    tab.resize(width, height)
-    for part in ["html", ".panel", ".comparison", ".comparison *"] {
-      expect not tab.overflows_horizontally(css(part))
-    }
-
-    last = tab.bounding_box(css("th", text: "Best"))
-    expect last.x + last.width <= F64(width)
-  }
-}
-
 type Damage = cut_short | one_digit | not_a_best | another_lessons
 
 const other_best = fly_spiral(Lesson.other_eye.course(1), 1, :left)
@@ -223,15 +199,4 @@ test "a lost logbook costs no best" {
   tab.reload()
   tab.click("Step onto the balcony")
   expect record(tab) == "Best 8.80 s"
-}
-
-test "the notice of a lost best is in view in a small window" {
-  (width, height) = each((360, 640), (667, 375))
-  tab = open_blank_tab()
-  tab.resize(width, height)
-  tab.store(:local, "best/sideways_look", "")
-  tab.visit("/")
-  wait(200ms)
-  (notice, panel) = (tab.bounding_box(css("p", text: first_lost)), tab.bounding_box(css(".panel")))
-  expect notice.y >= max(panel.y, 0.0) and notice.y + notice.height <= F64(height)
 }

@@ -1,5 +1,6 @@
 import test_tabs { BrowserTab, css, wait }
 import ./playing { bearing, fly_a_miss, hold, let_fall, open_game, open_phone_balcony, readings }
+import ./viewport { Viewport }
 
 with test_tabs
 
@@ -48,8 +49,8 @@ test "on a phone, a finger aims without launching, and everything needed is on t
   wait(200ms)
   tab.finger_up()
   expect 30.0 < bearing(tab) < 60.0
-  launch = tab.bounding_box("Launch")
-  expect launch.y + launch.height <= 760.0 and not tab.overflows_horizontally(css("html"))
+  phone = Viewport { tab, width: 390, height: 760 }
+  expect phone.cut_off([".panel #launch"]) == [] and phone.overflowing(["html"]) == []
 }
 
 test "two thumbs can bank and turn her head at once, and an interrupted touch lets go of both" {

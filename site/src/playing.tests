@@ -93,6 +93,19 @@ pub fn watching(tab: BrowserTab) -> Text { tab.texts(css(".watched > *")).join("
 // It's none if no lead is shown.
 pub fn lead(tab: BrowserTab) -> Text? { tab.texts(css(".lead")).first() }
 
+pub fn to_go(tab: BrowserTab) -> Text { tab.texts(css(".to-go dd")).join("") }
+
+// It's negative if she's behind. The badge's look has to agree with its words.
+pub fn meters_ahead(tab: BrowserTab) -> F64 {
+  words = lead(tab) else panic("no lead is shown")
+  (is_ahead, is_behind) = (words.ends_with(" m ahead"), words.ends_with(" m behind"))
+  expect (tab.count(css(".lead.ahead")) == 1) == is_ahead
+  expect (tab.count(css(".lead.behind")) == 1) == is_behind
+  if words == "Level" { return 0.0 }
+  expect is_ahead or is_behind
+  if is_ahead { number_in(words) } else { -number_in(words) }
+}
+
 // How many degrees to her right the gauge shows the marker.
 pub fn bearing(tab: BrowserTab) -> F64 {
   tab.attribute(css(".spot"), "cx")?.to_float() else panic("the gauge has no marker")

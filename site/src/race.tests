@@ -1,30 +1,17 @@
-import test_tabs { BoundingBox, BrowserTab, css, wait }
+import test_tabs { css, wait }
 import ./flown { catch_in, store_best }
 import ./playing {
   bearing, catch_by_cutting_in, column, find_scrap, go_to, hold, launch_on_curve, lead, let_fall,
-  number_in, open_game, open_phone_balcony, record, sight, steer_until,
+  meters_ahead, number_in, open_game, open_phone_balcony, record, sight, steer_until, to_go,
 }
 import ./rules/lesson { Lesson }
 import ./rules/vector { Vector }
 
 with test_tabs
 
-fn to_go(tab: BrowserTab) -> Text { tab.texts(css(".to-go dd")).join("") }
-
 // Two bests for lesson 1.
 const curve = catch_in(440)
 const straight_line = catch_in(500)
-
-// It's negative if she's behind. The badge's look has to agree with its words.
-fn meters_ahead(tab: BrowserTab) -> F64 {
-  words = lead(tab) else panic("no lead is shown")
-  (is_ahead, is_behind) = (words.ends_with(" m ahead"), words.ends_with(" m behind"))
-  expect (tab.count(css(".lead.ahead")) == 1) == is_ahead
-  expect (tab.count(css(".lead.behind")) == 1) == is_behind
-  if words == "Level" { return 0.0 }
-  expect is_ahead or is_behind
-  if is_ahead { number_in(words) } else { -number_in(words) }
-}
 
 test "every balcony shows the way to the drop, whichever way she faces" {
   set_time_limit(120s)
@@ -150,42 +137,6 @@ test "the lead is gone after the dive, and in lessons that have no best" {
   }
 }
 
-// Where the gauge and the five figures are.
-fn places(tab: BrowserTab) -> List<BoundingBox> {
-  figures = List.filled_by(5, at => ".instruments dl > :nth-child({at + 1})")
-  (figures + [".gauge"]).map(part => tab.bounding_box(css(part)))
-}
-
-fn is_above(upper: BoundingBox, lower: BoundingBox) -> Bool { upper.y + upper.height <= lower.y }
-
-test "on a phone, either way up, every figure is in view, keeps its place and covers no button" {
-  set_time_limit(180s)
-  (width, height) = each((360, 640), (667, 375))
-  tab = open_phone_balcony(width, height, best: straight_line)
-  on_balcony = places(tab)
-  launch_on_curve(tab)
-  for time_left in ["15.8 s", "12.0 s"] {
-    steer_until(tab, -37.5, time_left)
-    expect places(tab) == on_balcony
-  }
-
-  expect 12.0 <= meters_ahead(tab) <= 28.0 and tab.bounding_box(css(".gauge")).width >= 200.0
-  badge = tab.bounding_box(css(".lead"))
-  for box in on_balcony + [badge] {
-    expect box.x >= 0.0 and box.x + box.width <= F64(width)
-    expect box.y >= 0.0 and box.y + box.height <= F64(height)
-  }
-
-  for part in ["html", ".instruments dl > div"] { expect not tab.overflows_horizontally(css(part)) }
-
-  tab.press("p")
-  (notice, pad) = (tab.bounding_box(css(".pause-notice")), tab.bounding_box(css(".touch-pad")))
-  expect is_above(badge, notice) and is_above(notice, pad)
-  expect on_balcony.all(box => is_above(pad, box))
-  tab.press("b")
-  expect places(tab) == on_balcony
-}
-
 test "a finger steers through the lead" {
   tab = open_phone_balcony(360, 640, best: straight_line)
   tab.tap("Launch")
@@ -193,23 +144,4 @@ test "a finger steers through the lead" {
   tab.finger_down(css("canvas"), 180.0, badge.y - sky.y + badge.height / 2.0)
   wait(700ms)
   expect bearing(tab) > 20.0
-}
-
-// Once she's clear of her own tower, she turns her back on the longest lesson's scrap.
-test "four digits to go fit every screen" {
-  set_time_limit(120s)
-  tab = open_game()
-  tab.click("7. The long stoop, 0 feathers")
-  hold(tab, "left", 2s)
-  tab.click("Launch")
-  wait(1500ms)
-  hold(tab, "left", 600ms)
-  while number_in(to_go(tab)) < 1000.0 { wait(100ms) }
-  tab.press("p")
-  for (width, height) in [(320, 640), (360, 640), (640, 360), (667, 375), (900, 500), (1440, 900)] {
-    tab.resize(width, height)
-    for part in ["html", ".strip", ".instruments dl > div"] {
-      expect not tab.overflows_horizontally(css(part))
-    }
-  }
 }

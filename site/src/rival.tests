@@ -1,9 +1,7 @@
 // These read the canvas back. The camera that they work out takes no notice of the rival.
 import test_tabs { BrowserTab, TestColor, css, wait }
 import ./flown { catch_in, store_best }
-import ./playing {
-  column, fly_a_miss, number_in, open_game, open_phone_balcony, readings, record, tally,
-}
+import ./playing { column, fly_a_miss, number_in, open_game, readings, record, tally }
 import ./rules/falcon { Controls }
 import ./rules/flight { Flight }
 import ./rules/lesson { Lesson }
@@ -122,18 +120,6 @@ test "B does nothing where there's no rival to hide" {
   expect not tab.is_visible("Rival") and tab.stored(:local, "is_rival_shown") is none
   tab.press("b")
   expect tab.stored(:local, "is_rival_shown") is none
-}
-
-test "a phone reaches the rival's button without scrolling, on the balcony and in a dive" {
-  tab = open_phone_balcony(360, 640)
-  for is_shown in ["false", "true"] {
-    wait(1s)
-    (button, sky) = (tab.bounding_box("Rival"), tab.bounding_box(css("canvas")))
-    expect button.x + button.width <= 360.0 and button.y + button.height <= 640.0 and sky.y >= 0.0
-    tab.tap("Rival")
-    expect tab.attribute("Rival", "aria-pressed") == some(is_shown)
-    if tab.is_visible("Launch") { tab.tap("Launch") }
-  }
 }
 
 // She gives up at once. The camera frames the ghost's path, which ends at about (521, 38), and the

@@ -1,6 +1,7 @@
 import test_tabs { BrowserTab, css, open_blank_tab, open_tab, wait }
 import ./playing { feathers_shown, tally }
 import ./rules/marker { seconds_to_size_up }
+import ./viewport { Viewport }
 
 with test_tabs
 
@@ -28,9 +29,9 @@ test "the welcome and the first lesson both explain the watching, and cutting in
 
 const lost_logbook = "Your saved logbook couldn’t be read, so a new one has begun."
 
-fn open_with_logbook(saved: Str?, width: Int = 390, height: Int = 760) -> BrowserTab {
+fn open_with_logbook(saved: Str?) -> BrowserTab {
   tab = open_blank_tab()
-  tab.resize(width, height)
+  tab.resize(390, 760)
   tab.store(:local, "logbook", saved)
   tab.visit("/")
   tab
@@ -74,25 +75,14 @@ test "however a logbook is damaged, the page opens with her progress or else say
   is_kept = tally(tab) == "1 caught · 1 missed" and feathers_shown(tab).sum() == 2
   expect tab.is_visible(lost_logbook) == not is_kept
   if is_kept { return }
-  notice = tab.bounding_box(css("p", text: lost_logbook))
-  expect notice.y + notice.height <= 760.0 and not tab.overflows_horizontally(css("html"))
+  phone = Viewport { tab, width: 390, height: 760 }
+  expect phone.cut_off([".panel .alert"]) == [] and phone.overflowing(["html"]) == []
 
   // The new logbook is saved at its first launch, and reads like any other.
   for step in ["Step onto the balcony", "Launch"] { tab.press_in(step, "enter") }
   tab.reload()
   expect tally(tab) == "0 caught · 1 missed" and not tab.is_visible(lost_logbook)
   expect tab.stored(:local, "logbook.unread") == some(saved)
-}
-
-// In a short window, the panel scrolls down to the button that has the focus.
-test "the notice of a lost logbook stays in view in a small window" {
-  (width, height) = each((320, 640), (667, 375), (900, 500))
-  tab = open_with_logbook("not a logbook", width: width, height: height)
-  wait(200ms)
-  (notice, panel) =
-    (tab.bounding_box(css("p", text: lost_logbook)), tab.bounding_box(css(".panel")))
-  expect notice.y >= max(panel.y, 0.0) and notice.y + notice.height <= F64(height)
-  expect not notice.overlaps(tab.bounding_box("Step onto the balcony"))
 }
 
 test "a logbook that's damaged once the page has read it isn't said to be lost, since it's still here" {
