@@ -135,17 +135,6 @@ test "a miss saves no best, and is compared with the newest one" {
   expect column(tab, 4)[1] == "8.80 s"
 }
 
-test "a best that can't be saved is said not to be, and stands in that tab" {
-  set_time_limit(120s)
-  tab = open_game()
-  tab.set_storage_full(true)
-  catch_with_head_turned(tab)
-  time = column(tab, 2)[1]
-  expect tab.is_visible("Your changes couldn't be saved on this device.")
-  tab.press("r")
-  expect record(tab) == "Best {time}"
-}
-
 type Damage = cut_short | one_digit | not_a_best | another_lessons
 
 const other_best = fly_spiral(Lesson.other_eye.course(1), 1, :left)

@@ -220,3 +220,10 @@ pub fn catch_by_cutting_in(tab: BrowserTab) {
   steer_until_ready(tab, -36.0)
   while not has_ended(tab) { steer_marker_to(tab, 0.0) }
 }
+
+pub fn miss_in_another_tab() {
+  other = open_game()
+  other.click("Launch")
+  other.press("r")
+  other.close()
+}

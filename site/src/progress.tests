@@ -2,7 +2,7 @@ import random
 import test_tabs { BrowserTab, css, wait }
 import ./playing {
   catch_with_head_turned, feathers_shown, fly_a_miss, fly_by_gauge, go_to, headers, heading,
-  launch_northward, let_fall, open_game, record, standing, tally,
+  launch_northward, let_fall, miss_in_another_tab, open_game, record, standing, tally,
 }
 
 with test_tabs
@@ -119,18 +119,6 @@ test "a double click on the sky drops one scrap" {
   expect tally(tab) == "0 caught · 1 missed"
 }
 
-test "the game goes on when the logbook can't be read or saved" {
-  tab = open_game()
-  tab.store(:local, "logbook", `{"ends":["eaten"]}`)
-  tab.set_storage_full(true)
-  for _ in 0..2 {
-    tab.click("Launch")
-    tab.press("r")
-  }
-
-  expect tally(tab) == "0 caught · 2 missed"
-}
-
 test "a catch is counted even if the saved logbook was cleared during its dive" {
   set_time_limit(180s)
   tab = open_game()
@@ -141,30 +129,20 @@ test "a catch is counted even if the saved logbook was cleared during its dive" 
   expect tally(tab) == "1 caught · 0 missed"
 }
 
-type Mishap = cleared | damaged | overwritten | unsaved
+type Mishap = cleared | damaged | overwritten
 
 const one_catch = `{"ends":["caught"]}`
 
 // Launches with one catch in the logbook, and loses the entry that was saved for the new scrap.
 fn launch_and_lose_entry(tab: BrowserTab, mishap: Mishap) {
   tab.store(:local, "logbook", one_catch)
-  tab.set_storage_full(mishap == :unsaved)
   for step in ["Launch", "Pause"] { tab.click(step) }
-  tab.set_storage_full(false)
   match mishap {
     :cleared => tab.store(:local, "logbook", none)
     :damaged => tab.store(:local, "logbook", "not a logbook")
     // This is what a tab would leave if it saved at the same moment.
     :overwritten => tab.store(:local, "logbook", one_catch, is_heard: false)
-    :unsaved => {}
   }
-}
-
-fn miss_in_another_tab() {
-  other = open_game()
-  other.click("Launch")
-  other.press("r")
-  other.close()
 }
 
 test "a scrap ends as one entry of its own, however its first was lost" {
@@ -175,7 +153,6 @@ test "a scrap ends as one entry of its own, however its first was lost" {
     (Mishap.damaged, 0, 1),
     (Mishap.overwritten, 1, 0),
     (Mishap.overwritten, 1, 1),
-    (Mishap.unsaved, 1, 0),
   )
   tab = open_game()
   launch_and_lose_entry(tab, mishap)
@@ -192,18 +169,6 @@ test "a tab keeps its logbook when the saved one is damaged, and saves it at the
   tab.click("Let it fall")
   expect tally(tab) == "1 caught · 1 missed"
   for step in ["Try again", "Launch"] { tab.press_in(step, "enter") }
-  tab.reload()
-  expect tally(tab) == "1 caught · 2 missed"
-}
-
-test "a tab that couldn't save says so, and later adds its scrap to what another has saved since" {
-  set_time_limit(120s)
-  tab = open_game()
-  launch_and_lose_entry(tab, :unsaved)
-  miss_in_another_tab()
-  expect tab.is_visible("Your changes couldn't be saved on this device.")
-  tab.click("Let it fall")
-  expect tally(tab) == "1 caught · 2 missed"
   tab.reload()
   expect tally(tab) == "1 caught · 2 missed"
 }

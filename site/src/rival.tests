@@ -1,15 +1,22 @@
 // These read the canvas back. The camera that they work out takes no notice of the rival.
 import test_tabs { BrowserTab, TestColor, css, wait }
 import ./flown { catch_in, store_best }
+import ./pixels { colors_from_balcony, colors_near }
 import ./playing { column, fly_a_miss, number_in, open_game, readings, record, tally }
 import ./rules/falcon { Controls }
 import ./rules/flight { Flight }
 import ./rules/lesson { Lesson }
 import ./rules/pilot { fly }
 import ./rules/vector { Vector }
-import ./sky { colors_near, colors_from_balcony, is_rival, is_rivals_path }
 
 with test_tabs
+
+// Nothing else on the sky is this green. Her path is fainter than she is.
+fn is_rivals_path(pixel: TestColor) -> Bool {
+  pixel.g > 95 and pixel.g > pixel.r + 10 and pixel.g > pixel.b + 10
+}
+
+fn is_rival(pixel: TestColor) -> Bool { is_rivals_path(pixel) and pixel.g > 200 }
 
 // Her own flight, if she's launched straight and left alone. It's the same in any gusts.
 const untouched = fly(Lesson.sideways_look.course(0), 0, 0.0, _ => Controls {})

@@ -1,11 +1,11 @@
-// What becomes of a dive that ends while storage is full.
+// What a failed save leads to, for the logbook, her bests and the switches.
 import json
 import random
 import test_tabs { BrowserTab, css }
 import ./flown { catch_in, store_best }
 import ./playing {
-  catch_by_cutting_in, catch_with_head_turned, column, feathers_shown, fly_a_miss, go_to, open_game,
-  record, tally,
+  catch_by_cutting_in, catch_with_head_turned, column, feathers_shown, fly_a_miss, go_to,
+  miss_in_another_tab, open_game, record, tally,
 }
 import ./rules/logbook { Logbook }
 
@@ -13,6 +13,37 @@ with test_tabs
 
 fn has_notice(tab: BrowserTab) -> Bool {
   tab.is_visible("Your changes couldn't be saved on this device.")
+}
+
+test "the game goes on when the logbook can't be read or saved" {
+  tab = open_game()
+  tab.store(:local, "logbook", `{"ends":["eaten"]}`)
+  tab.set_storage_full(true)
+  for _ in 0..2 {
+    tab.click("Launch")
+    tab.press("r")
+  }
+
+  expect tally(tab) == "0 caught · 2 missed"
+}
+
+test "a tab that couldn't save a launch says so, and later adds its scrap to what another has saved since" {
+  set_time_limit(120s)
+  other_misses = each(0, 1)
+  tab = open_game()
+  tab.store(:local, "logbook", `{"ends":["caught"]}`)
+  tab.set_storage_full(true)
+  for step in ["Launch", "Pause"] { tab.click(step) }
+  tab.set_storage_full(false)
+  if other_misses == 1 { miss_in_another_tab() }
+
+  // Until it tries to save again, it doesn't see the other's miss.
+  expect has_notice(tab) and tally(tab) == "1 caught · 0 missed"
+  tab.click("Let it fall")
+  for _ in 0..2 {
+    expect tally(tab) == "1 caught · {other_misses + 1} missed"
+    tab.reload()
+  }
 }
 
 test "a catch that couldn't be saved is saved with the next, and with another tab's miss" {
@@ -90,6 +121,17 @@ test "whenever storage fills and empties, two tabs save each scrap once, or say 
     if owed[side] > 0 { expect has_notice(tab) }
     if not is_full { expect not has_notice(tab) }
   }
+}
+
+test "a best that can't be saved is said not to be, and stands in that tab" {
+  set_time_limit(120s)
+  tab = open_game()
+  tab.set_storage_full(true)
+  catch_with_head_turned(tab)
+  time = column(tab, 2)[1]
+  expect has_notice(tab)
+  tab.press("r")
+  expect record(tab) == "Best {time}"
 }
 
 // Her catch takes about 10 s, which is between the two that the other tab might save.

@@ -1,6 +1,7 @@
 // These read the canvas back. Each works out for itself where the camera must be.
 import test_tabs { BrowserTab, TestColor, css, wait }
 import ./flown { catch_in, store_best }
+import ./pixels { color, from_balcony }
 import ./playing {
   are_well_apart, bearing, find_scrap, fly_a_miss, go_to, hold, open_game, open_phone,
 }
@@ -9,46 +10,7 @@ import ./rules/vector { toward }
 
 with test_tabs
 
-// The color at a place in the city, when the camera shows `span` meters across from `middle`.
-fn color(tab: BrowserTab, middle: Vector, span: Vector, place: Vector) -> TestColor {
-  box = tab.bounding_box(css("canvas"))
-  offset = (place - middle) * min(box.width / span.x, box.height / span.y)
-  tab.color_at(css("canvas"), box.width / 2.0 + offset.x, box.height / 2.0 + offset.y)
-}
-
-// The colors for 8 m round a place, since a line is thin and may have gaps.
-pub fn colors_near(
-  tab: BrowserTab,
-  middle: Vector,
-  span: Vector,
-  place: Vector,
-) -> List<TestColor> {
-  List.filled_by(7 * 7, spot => {
-    color(tab, middle, span, place + Vector { x: F64(spot % 7 - 3), y: F64(spot / 7 - 3) } * 2.7)
-  })
-}
-
-// Nothing else on the sky is this green. Her path is fainter than she is.
-pub fn is_rivals_path(pixel: TestColor) -> Bool {
-  pixel.g > 95 and pixel.g > pixel.r + 10 and pixel.g > pixel.b + 10
-}
-
-pub fn is_rival(pixel: TestColor) -> Bool { is_rivals_path(pixel) and pixel.g > 200 }
-
 fn is_scrap_red(pixel: TestColor) -> Bool { pixel == TestColor { r: 232, g: 69, b: 47, a: 255 } }
-
-// From the balcony, the first lesson's towers are framed with 25 m to spare. They run from
-// (-90, -295) to (712, 323).
-const balcony_middle = Vector { x: 311.0, y: 14.0 }
-const balcony_span = Vector { x: 852.0, y: 668.0 }
-
-fn from_balcony(tab: BrowserTab, x: F64, y: F64) -> TestColor {
-  color(tab, balcony_middle, balcony_span, Vector { x, y })
-}
-
-pub fn colors_from_balcony(tab: BrowserTab, place: Vector) -> List<TestColor> {
-  colors_near(tab, balcony_middle, balcony_span, place)
-}
 
 test "the scrap and the towers are drawn where they are, and a band lights up when it's on the scrap" {
   tab = open_game()
