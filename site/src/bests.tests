@@ -2,7 +2,7 @@ import test_tabs { BrowserTab, css }
 import ./flown { catch_in, saved_text, store_best }
 import ./playing {
   catch_by_cutting_in, catch_with_head_turned, column, feathers_shown, fly_a_miss, go_to, headers,
-  number_in, open_game, record, standing, tally,
+  losses, number_in, open_game, record, standing, tally,
 }
 import ./rules/pilot { fly_spiral }
 import ./speaker { Listener, Speaker }
@@ -11,8 +11,6 @@ with test_tabs
 
 const old_logbook =
   `{"ends":["caught","caught","missed"],"feathers_by_lesson":{"sideways_look":3,"other_eye":2}}`
-
-fn notices(tab: BrowserTab) -> List<Text> { tab.texts(css(".alert")) }
 
 test "her first catch is her best in that lesson alone, and a quicker one replaces it" {
   set_time_limit(240s)
@@ -57,7 +55,7 @@ test "every lesson shows its own best, names its own loss, and keeps it through 
 
   for lesson in lessons { tab.store(:local, "best/{lesson.name}", "") }
   tab.reload()
-  expect notices(tab)
+  expect losses(tab)
     == ["The bests of lessons 1, 2, 3, 4, 5, 6, 7 and 8 couldn’t be read, and were lost."]
 }
 
@@ -67,7 +65,7 @@ test "a logbook from before there were bests opens as it was, with none" {
   tab.store(:local, "logbook", old_logbook)
   tab.reload()
   expect tally(tab) == "2 caught · 1 missed" and feathers_shown(tab).sum() == 5
-  expect notices(tab).is_empty()
+  expect losses(tab).is_empty()
   go_to(tab, :open_sky)
   expect record(tab) == "Run 0 · Longest 0"
   for lesson in reverse Lesson.all[..8] {
@@ -160,12 +158,20 @@ const first_lost = "Lesson 1’s best couldn’t be read, and was lost."
 test "a damaged best costs only that best, and the opening screen says which" {
   set_time_limit(120s)
   tab = open_with_damaged_best(each(Damage.all))
-  expect notices(tab) == [first_lost]
+  expect losses(tab) == [first_lost]
   expect tally(tab) == "2 caught · 1 missed" and feathers_shown(tab)[..3] == [3, 2, 0]
   go_to(tab, :other_eye)
   expect record(tab) == "Best {other_best.seconds().to_fixed(2)} s"
   go_to(tab, :sideways_look)
   expect record(tab) == "No best yet"
+}
+
+test "two damaged bests are named together" {
+  tab = open_game()
+  for lesson in Lesson.all[..8] { store_best(tab, lesson, other_best) }
+  for key in ["best/other_eye", "best/long_stoop"] { tab.store(:local, key, "not a best") }
+  tab.reload()
+  expect losses(tab) == ["The bests of lessons 2 and 7 couldn’t be read, and were lost."]
 }
 
 test "the next catch takes a damaged best's place, though it's slower, and ends the notice" {
@@ -176,7 +182,7 @@ test "the next catch takes a damaged best's place, though it's slower, and ends 
   expect standing(tab) == "Her first best."
   time = column(tab, 2)[1]
   tab.reload()
-  expect notices(tab).is_empty()
+  expect losses(tab).is_empty()
   go_to(tab, :sideways_look)
   expect record(tab) == "Best {time}"
 }

@@ -1,6 +1,7 @@
 import test_tabs { BrowserTab, wait }
 import ./playing {
-  bearing, column, find_scrap, fly_a_miss, heading, let_fall, open_game, readings, sight,
+  bearing, column, find_scrap, fly_a_miss, heading, launch_northward, let_fall, open_game, readings,
+  sight,
 }
 
 with test_tabs
@@ -16,6 +17,20 @@ test "a pause stops the scrap, the falcon and the guess, and Space resumes" {
   tab.press("space")
   wait(1s)
   expect readings(tab)[1..] == ["×1.00", "14.0 s"] and not tab.is_visible("Paused")
+}
+
+test "P that's held down pauses once, however often it repeats" {
+  tab = open_game()
+  launch_northward(tab)
+  tab.key_down("p")
+  for _ in 0..5 {
+    wait(100ms)
+    expect tab.is_visible("Paused") and readings(tab)[2] == "16.0 s"
+    tab.key_repeat("p")
+  }
+
+  tab.key_up("p")
+  expect tab.is_visible("Paused")
 }
 
 test "there's nothing to pause on the balcony" {

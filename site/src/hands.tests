@@ -37,6 +37,24 @@ test "a key takes over from a mouse that's resting on the sky" {
   expect bearing(tab).is_near(aimed - 20.0, 0.1)
 }
 
+test "both arrows at once don't turn her, and the one that's left does" {
+  tab = open_game()
+  for key in ["left", "right"] { tab.key_down(key) }
+  wait(1s)
+  expect bearing(tab) == 0.0
+  tab.key_up("right")
+  wait(800ms)
+  tab.key_up("left")
+  expect bearing(tab).is_near(40.0, 0.1)
+}
+
+test "the right mouse button doesn't launch her" {
+  tab = open_game()
+  tab.right_click(sky)
+  wait(500ms)
+  expect tab.is_visible("Launch") and tab.stored_keys(:local).is_empty()
+}
+
 test "she can't be aimed back at the wall" {
   tab = open_game()
   hold(tab, "left", 3s)

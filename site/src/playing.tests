@@ -164,6 +164,13 @@ pub fn record(tab: BrowserTab) -> Text { tab.texts(css(".record")).join("") }
 // What a catch says about her best.
 pub fn standing(tab: BrowserTab) -> Text { tab.texts(css(".standing")).join("") }
 
+pub fn is_switched_on(tab: BrowserTab, button: Str) -> Bool {
+  (tab.attribute(button, "aria-pressed") else panic("that isn't a switch")) == "true"
+}
+
+// What the opening screen says was lost.
+pub fn losses(tab: BrowserTab) -> List<Text> { tab.texts(css(".alert")) }
+
 pub fn headers(tab: BrowserTab) -> List<Text> { tab.texts(css(".comparison thead th")) }
 
 // Holds an arrow for a tenth of a second if the marker has slipped from where it's wanted.

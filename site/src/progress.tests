@@ -2,7 +2,7 @@ import random
 import test_tabs { BrowserTab, css, wait }
 import ./playing {
   catch_with_head_turned, feathers_shown, fly_a_miss, fly_by_gauge, go_to, headers, heading,
-  launch_northward, let_fall, miss_in_another_tab, open_game, record, standing, tally,
+  launch_northward, let_fall, losses, miss_in_another_tab, open_game, record, standing, tally,
 }
 
 with test_tabs
@@ -210,4 +210,26 @@ test "every way of walking out in the open sky ends the run, and keeps the longe
   walk_out(tab, each(Exit.all))
   go_to(tab, :open_sky)
   expect record(tab) == "Run 0 · Longest 2"
+}
+
+test "a saved run that a late miss has split keeps its longest, and goes on from that miss" {
+  set_time_limit(120s)
+  tab = open_game()
+  tab.store(
+    :local,
+    "logbook",
+    """
+      \{"ends":["caught","caught","missed"],"ids":[11,12,13],"feathers_by_lesson":\{"open_sky":2},
+      "open_sky_entries":[0,1,2],"launch_times":[[0,100],[1,300],[2,200]],"longest_before":2}
+      """,
+  )
+  tab.reload()
+  expect losses(tab).is_empty() and tab.count(css(".save-notice")) == 0
+  expect tally(tab) == "2 caught · 1 missed"
+  go_to(tab, :open_sky)
+  expect record(tab) == "Run 1 · Longest 2"
+
+  catch_with_head_turned(tab, glances: true)
+  expect record(tab) == "Run 2 · Longest 2" and tally(tab) == "3 caught · 1 missed"
+  expect tab.is_focused("Another city") and not tab.is_visible("Next lesson")
 }

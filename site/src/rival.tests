@@ -2,7 +2,9 @@
 import test_tabs { BrowserTab, TestColor, css, wait }
 import ./flown { catch_in, store_best }
 import ./pixels { colors_from_balcony, colors_near }
-import ./playing { column, fly_a_miss, number_in, open_game, readings, record, tally }
+import ./playing {
+  column, fly_a_miss, is_switched_on, number_in, open_game, readings, record, tally,
+}
 import ./rules/falcon { Controls }
 import ./rules/flight { Flight }
 import ./rules/lesson { Lesson }
@@ -108,13 +110,13 @@ test "the balcony shows her best's path until it's hidden, and the choice is kep
   (tab, best) = (open_game(), catch_in(440))
   expect not balcony_shows_path(tab, best)
   store_best(tab, :sideways_look, best)
-  expect balcony_shows_path(tab, best) and tab.attribute("Rival", "aria-pressed") == some("true")
+  expect balcony_shows_path(tab, best) and is_switched_on(tab, "Rival")
 
   tab.click("Rival")
   tab.reload()
   tab.click("Step onto the balcony")
   expect not balcony_shows_path(tab, best) and record(tab) == "Best 8.80 s"
-  expect tab.attribute("Rival", "aria-pressed") == some("false")
+  expect not is_switched_on(tab, "Rival")
   tab.press("b")
   expect balcony_shows_path(tab, best)
 }

@@ -5,7 +5,7 @@ import test_tabs { BrowserTab, css }
 import ./flown { catch_in, store_best }
 import ./playing {
   catch_by_cutting_in, catch_with_head_turned, column, feathers_shown, fly_a_miss, go_to,
-  miss_in_another_tab, open_game, record, tally,
+  is_switched_on, miss_in_another_tab, open_game, record, standing, tally,
 }
 import ./rules/logbook { Logbook }
 
@@ -153,6 +153,62 @@ test "a best that couldn't be saved is saved after the next dive, unless a quick
     expect record(tab) == "Best {quickest}"
     tab.reload()
   }
+}
+
+test "a best that couldn't be saved is saved by walking out in the open sky, which has none" {
+  set_time_limit(120s)
+  tab = open_game()
+  tab.set_storage_full(true)
+  go_to(tab, :narrows)
+  catch_with_head_turned(tab)
+  time = column(tab, 2)[1]
+  expect standing(tab) == "Her first best." and has_notice(tab)
+
+  tab.set_storage_full(false)
+  go_to(tab, :open_sky)
+  tab.click("Launch")
+  tab.press("r")
+  expect not has_notice(tab)
+  tab.reload()
+  expect tally(tab) == "1 caught · 1 missed"
+  go_to(tab, :narrows)
+  expect record(tab) == "Best {time}"
+  go_to(tab, :sideways_look)
+  expect record(tab) == "No best yet"
+}
+
+// Cutting in takes about 8.8 s, and flying straight about 10 s.
+test "a slower catch doesn't cost her a best that's still unsaved, even if the saved one is damaged" {
+  set_time_limit(240s)
+  tab = open_game()
+  tab.set_storage_full(true)
+  catch_by_cutting_in(tab)
+  quickest = column(tab, 2)[1]
+  tab.press("r")
+  catch_with_head_turned(tab)
+  expect standing(tab).ends_with("slower than her best.") and column(tab, 4)[1] == quickest
+
+  tab.set_storage_full(false)
+  tab.store(:local, "best/sideways_look", "not a best")
+  tab.press("r")
+  fly_a_miss(tab, by: :enter_key)
+  tab.reload()
+  go_to(tab, :sideways_look)
+  expect record(tab) == "Best {quickest}"
+}
+
+test "two switches that can't be saved share one notice, which stays until both have been" {
+  tab = open_game()
+  tab.set_storage_full(true)
+  for key in ["m", "b"] { tab.press(key) }
+  expect not is_switched_on(tab, "Sound") and not is_switched_on(tab, "Rival")
+  expect has_notice(tab) and tab.count(css(".save-notice")) == 1
+
+  tab.set_storage_full(false)
+  tab.press("m")
+  expect is_switched_on(tab, "Sound") and has_notice(tab)
+  tab.press("b")
+  expect is_switched_on(tab, "Rival") and not has_notice(tab)
 }
 
 test "a switch that can't be saved brings the notice each time" {

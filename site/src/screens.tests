@@ -3,8 +3,8 @@ import test_tabs { BoundingBox, BrowserTab, css, open_blank_tab, open_tab, wait 
 import ./flown { catch_in, store_best }
 import ./playing {
   catch_by_cutting_in, catch_with_head_turned, column, fly_a_miss, go_to, headers, heading, hold,
-  launch_on_curve, let_fall, meters_ahead, number_in, open_game, open_phone_balcony, record,
-  standing, steer_until, to_go, work,
+  is_switched_on, launch_on_curve, let_fall, losses, meters_ahead, number_in, open_game,
+  open_phone_balcony, record, standing, steer_until, to_go, work,
 }
 import ./rules/lesson { Lesson }
 import ./viewport { Viewport, resize }
@@ -227,11 +227,11 @@ test "four digits to go fit every screen" {
 test "a phone reaches the rival's button without scrolling, on the balcony and in a dive" {
   tab = open_phone_balcony(360, 640)
   phone = Viewport { tab, width: 360, height: 640 }
-  for is_shown in ["false", "true"] {
+  for is_shown in [false, true] {
     wait(1s)
     expect phone.cut_off([".panel .rival", "canvas"]) == []
     tab.tap("Rival")
-    expect tab.attribute("Rival", "aria-pressed") == some(is_shown)
+    expect is_switched_on(tab, "Rival") == is_shown
     if tab.is_visible("Launch") { tab.tap("Launch") }
   }
 }
@@ -264,7 +264,7 @@ fn expect_loss_in_view(key: Str, damaged: Str, notice: Str, width: Int, height: 
   tab.store(:local, key, damaged)
   tab.visit("/")
   wait(200ms)
-  expect tab.texts(css(".alert")) == [notice] and window.cut_off([".panel .alert"]) == []
+  expect losses(tab) == [notice] and window.cut_off([".panel .alert"]) == []
   expect not tab.bounding_box(css(".alert")).overlaps(tab.bounding_box("Step onto the balcony"))
 }
 

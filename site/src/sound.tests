@@ -1,5 +1,5 @@
 import test_tabs { wait }
-import ./playing { find_scrap, launch_northward, let_fall, open_game, sight }
+import ./playing { find_scrap, is_switched_on, launch_northward, let_fall, open_game, sight }
 import ./speaker { Listener }
 
 with test_tabs
@@ -10,10 +10,10 @@ test "the sound can be switched by its button or its key, and the choice is kept
   wait(500ms)
   tab.click("Sound")
   tab.reload()
-  expect tab.attribute("Sound", "aria-pressed") == some("false")
+  expect not is_switched_on(tab, "Sound")
   tab.click("Step onto the balcony")
   tab.press("m")
-  expect tab.attribute("Sound", "aria-pressed") == some("true")
+  expect is_switched_on(tab, "Sound")
 }
 
 test "it hums only for sideways sight, roars for a turned head, and is silent in a pause"

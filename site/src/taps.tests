@@ -1,6 +1,6 @@
 import test_tabs { BrowserTab, css, wait }
 import ./playing {
-  bearing, heading, let_fall, open_phone, open_phone_balcony, readings, tally, work,
+  bearing, heading, is_switched_on, let_fall, open_phone, open_phone_balcony, readings, tally, work,
 }
 
 with test_tabs
@@ -35,7 +35,7 @@ test "one thumb launches, pauses, resumes and hides the rival, while the other w
   tab.finger_down("Turn her head", 20.0, 20.0)
   work(tab, "Rival", :other_thumb)
   wait(500ms)
-  expect tab.attribute("Rival", "aria-pressed") == some("false") and readings(tab)[1] != "×1.00"
+  expect not is_switched_on(tab, "Rival") and readings(tab)[1] != "×1.00"
   expect tab.count(css(".held")) == 1
 }
 
@@ -86,9 +86,9 @@ test "a tap is one press and nothing else is any, wherever and whenever another 
   tab = open_phone_balcony(360, 640)
   for overlap in Overlap.all {
     for gesture in Gesture.all {
-      before = tab.attribute("Rival", "aria-pressed")
+      before = is_switched_on(tab, "Rival")
       touch_rival(tab, gesture, other, overlap)
-      was_pressed = tab.attribute("Rival", "aria-pressed") != before
+      was_pressed = is_switched_on(tab, "Rival") != before
       expect (overlap, gesture, was_pressed) == (overlap, gesture, gesture is :tap | :wobbly_tap)
     }
   }
@@ -100,7 +100,7 @@ test "the buttons of every screen work while a thumb rests on the sky" {
   tab.finger_down(sky, 400.0, 240.0)
   work(tab, "Step onto the balcony", :other_thumb)
   work(tab, "Sound", :other_thumb)
-  expect tab.attribute("Sound", "aria-pressed") == some("false")
+  expect not is_switched_on(tab, "Sound")
 
   tab.set_storage_full(true)
   for step in ["Launch", "Dismiss"] { work(tab, step, :other_thumb) }

@@ -1,5 +1,6 @@
+import json
 import test_tabs { BrowserTab, css, open_blank_tab, open_tab, wait }
-import ./playing { feathers_shown, tally }
+import ./playing { feathers_shown, is_switched_on, tally }
 import ./rules/marker { seconds_to_size_up }
 import ./viewport { Viewport }
 
@@ -45,6 +46,23 @@ test "a logbook with one bad value is said to be unreadable, and without it ther
   )
   expect tally(tab) == count and feathers_shown(tab).sum() == feathers
   expect tab.is_visible(lost_logbook) == (value == 7)
+}
+
+test "the opening screen goes on with the first lesson that has no feather, or else the open sky" {
+  (numbers, title) = each(("124", "A restless scrap"), ("123456789", "Open sky"))
+  flown = Lesson.all.filter(lesson => numbers.contains("{lesson.number()}"))
+  feathers = json.encode(Map.of(flown, lesson => ("{lesson.name}", 1)))
+  tab = open_with_logbook(`{"feathers_by_lesson":` + feathers + "}")
+  expect tab.texts(css(".actions button")) == ["Go on with “{title}”"]
+}
+
+test "P, R, M and B do nothing on the opening screen" {
+  tab = open_with_logbook(none)
+  for key in ["p", "r", "m", "b"] {
+    tab.press(key)
+    expect tab.is_visible("Step onto the balcony") and not tab.is_visible("Paused")
+    expect is_switched_on(tab, "Sound") and tab.stored_keys(:local).is_empty()
+  }
 }
 
 test "a first visit says nothing of a lost logbook" {
