@@ -49,15 +49,17 @@ claim never uses Attempt.end except [progress.record_ending]
 claim never uses progress.record_drop except [game.launch]
 claim never uses progress.record_ending except [game.finish_if_over]
 
-// Only the end of a dive can set a best.
-claim never uses Best.judge except [bests.judge]
+// Only the end of a dive can set a best, or save one late.
+claim never uses Best.judge except [bests.judge, bests.save_late]
 claim never uses bests.judge except [game.finish_if_over]
+claim never uses bests.save_late except [game.finish_if_over]
 
 // Nothing else saves at all, so nothing can put another logbook or best in its place.
 claim never uses Storage.set except [
   progress.record_drop,
   progress.record_ending,
   bests.judge,
+  bests.save_late,
   rival.toggle,
   sound.toggle,
 ]

@@ -9,6 +9,8 @@ import ./speaker { Listener, Speaker }
 
 with test_tabs
 
+const set_lessons = Lesson.all.filter(lesson => lesson != :open_sky)
+
 const old_logbook =
   `{"ends":["caught","caught","missed"],"feathers_by_lesson":{"sideways_look":3,"other_eye":2}}`
 
@@ -42,9 +44,8 @@ test "her first catch is her best in that lesson alone, and a quicker one replac
 test "every lesson shows its own best, names its own loss, and keeps it through a miss" {
   set_time_limit(120s)
   tab = open_game()
-  lessons = Lesson.all[..8]
-  for lesson in lessons { store_best(tab, lesson, catch_in(500 + Int(lesson))) }
-  for lesson in lessons {
+  for lesson in set_lessons { store_best(tab, lesson, catch_in(500 + Int(lesson))) }
+  for lesson in set_lessons {
     time = "10.{(2 * Int(lesson)).zero_pad(2)} s"
     go_to(tab, lesson)
     fly_a_miss(tab)
@@ -53,7 +54,7 @@ test "every lesson shows its own best, names its own loss, and keeps it through 
     expect record(tab) == "Best {time}"
   }
 
-  for lesson in lessons { tab.store(:local, "best/{lesson.name}", "") }
+  for lesson in set_lessons { tab.store(:local, "best/{lesson.name}", "") }
   tab.reload()
   expect losses(tab)
     == ["The bests of lessons 1, 2, 3, 4, 5, 6, 7 and 8 couldn’t be read, and were lost."]
@@ -68,7 +69,7 @@ test "a logbook from before there were bests opens as it was, with none" {
   expect losses(tab).is_empty()
   go_to(tab, :open_sky)
   expect record(tab) == "Run 0 · Longest 0"
-  for lesson in reverse Lesson.all[..8] {
+  for lesson in reverse set_lessons {
     go_to(tab, lesson)
     expect record(tab) == "No best yet"
   }
@@ -168,7 +169,7 @@ test "a damaged best costs only that best, and the opening screen says which" {
 
 test "two damaged bests are named together" {
   tab = open_game()
-  for lesson in Lesson.all[..8] { store_best(tab, lesson, other_best) }
+  for lesson in set_lessons { store_best(tab, lesson, other_best) }
   for key in ["best/other_eye", "best/long_stoop"] { tab.store(:local, key, "not a best") }
   tab.reload()
   expect losses(tab) == ["The bests of lessons 2 and 7 couldn’t be read, and were lost."]

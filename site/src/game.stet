@@ -181,6 +181,7 @@ fn finish_if_over() {
   @is_paused = false
   var review = Review(@course, flight)
   progress.record_ending(review)
+  bests.save_late()
   review.best = bests.judge(@lesson, flight)
   playback.show_ending(review)
   @stage = :over(review)

@@ -1,14 +1,12 @@
 // Keeps the logbook in the browser, where every tab shares it.
 import json
-import storage
 import ./rules/attempt { Attempt }
 import ./rules/lesson { Lesson }
 import ./rules/logbook { Logbook, ScrapId }
 import ./rules/review { Review }
 import ./saving
 
-const key = "logbook"
-live saved = storage.slot(key, Logbook(), shows_notice: false)
+live saved = saving.slot("logbook", Logbook(), json.try_decode<Logbook>, json.encode<Logbook>)
 
 // Whether the page opened without the logbook that was saved. Later damage doesn't count, since the
 // page then keeps the one that it has read.
@@ -39,14 +37,6 @@ pub fn record_ending(review: Review) {
 }
 
 fn save(attempts: [Attempt]) {
-  if @saved.has_failed {
-    var newest = saving.read_newest(key, Logbook(), json.try_decode<Logbook>) else copy @logbook
-    newest.record_all(attempts)
-    @saved.set(newest)
-  } else {
-    @saved.change(it => it.record_all(attempts))
-  }
-
-  saving.report(key, @saved.has_failed)
+  @saved.change(it => it.record_all(attempts))
   if not @saved.has_failed { @unsaved.clear() }
 }

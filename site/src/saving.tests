@@ -1,4 +1,4 @@
-// What a failed save leads to, for the logbook, her bests and the switches.
+// Where the logbook, her bests and the switches are saved, and what a failed save leads to.
 import json
 import random
 import test_tabs { BrowserTab, css }
@@ -13,6 +13,26 @@ with test_tabs
 
 fn has_notice(tab: BrowserTab) -> Bool {
   tab.is_visible("Your changes couldn't be saved on this device.")
+}
+
+// A key that was renamed would lose what people have saved under it.
+test "everything is read from the key that it has always had, and saved there again" {
+  tab = open_game()
+  saved = [
+    ("is_rival_shown", "false"),
+    ("is_sound_on", "false"),
+    ("logbook", `{"ends":["caught"]}`),
+  ]
+  for (key, text) in saved { tab.store(:local, key, text) }
+  tab.reload()
+  tab.click("Step onto the balcony")
+  expect not is_switched_on(tab, "Sound") and not is_switched_on(tab, "Rival")
+  expect tally(tab) == "1 caught · 0 missed"
+
+  for button in ["Sound", "Rival", "Launch"] { tab.click(button) }
+  expect tab.stored_keys(:local) == ["is_rival_shown", "is_sound_on", "logbook"]
+  expect scraps_saved(tab) == 2
+  for key in ["is_rival_shown", "is_sound_on"] { expect tab.stored(:local, key) == some("true") }
 }
 
 test "the game goes on when the logbook can't be read or saved" {

@@ -1,12 +1,10 @@
 // The rush of air, a hum while she holds the scrap in a band, and a few notes at the end.
-import storage
 import ./game
 import ./saving
 import ./speaker { Speaker }
 
-const key = "is_sound_on"
-live saved_choice = storage.slot(key, true, shows_notice: false)
-pub live is_on = @saved_choice.value
+live switch = saving.switch("is_sound_on")
+pub live is_on = @switch.is_on
 
 // These notes follow a catch's, if it's a new best.
 const fanfare: List<F64> = [1046.5, 1318.51, 1567.98, 1318.51, 1567.98, 2093.0]
@@ -19,8 +17,7 @@ live look = game.snapshot.look()
 live is_catch = if game.stage is :over(review) { some(review.flight.is_catch()) } else { none }
 
 pub fn toggle() {
-  @saved_choice.set(not @is_on)
-  saving.report(key, @saved_choice.has_failed)
+  @switch.toggle()
   wake()
 }
 
