@@ -42,12 +42,13 @@ claim never uses Scrap.drift except [Dive.tick]
 claim never uses pilot.fly except [Review.new, game.opening_flight, open_sky.make_course]
 claim never uses Review.new except [game.finish_if_over, game.opening_flight]
 
-// Only a dive adds to the logbook, and only its end corrects that or earns feathers.
-claim never uses Logbook.record_all except [progress.record_drop, progress.record_ending]
-claim never uses Attempt.new except [progress.record_drop]
-claim never uses Attempt.end except [progress.record_ending]
-claim never uses progress.record_drop except [game.launch]
-claim never uses progress.record_ending except [game.finish_if_over]
+// Only a launch makes a scrap for the logbook, and only the end of its dive can make it a catch or
+// earn feathers. Either may enter earlier scraps that couldn't be saved at the time.
+claim never uses Logbook.record_all except [progress.save_at_launch, progress.save_at_ending]
+claim never uses Attempt.new except [progress.save_at_launch]
+claim never uses Attempt.end except [progress.save_at_ending]
+claim never uses progress.save_at_launch except [game.launch]
+claim never uses progress.save_at_ending except [game.finish_if_over]
 
 // Only the end of a dive can set a best, or save one late.
 claim never uses Best.judge except [bests.judge, bests.save_late]
@@ -56,8 +57,8 @@ claim never uses bests.save_late except [game.finish_if_over]
 
 // Nothing else saves at all, so nothing can put another logbook or best in its place.
 claim never uses Storage.set except [
-  progress.record_drop,
-  progress.record_ending,
+  progress.save_at_launch,
+  progress.save_at_ending,
   bests.judge,
   bests.save_late,
   rival.toggle,

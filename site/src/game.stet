@@ -103,7 +103,7 @@ pub fn perch(chosen: Lesson) {
 
 pub fn launch() {
   :perched(heading) = @stage else return
-  progress.record_drop(@lesson)
+  progress.save_at_launch(@lesson)
   @rival = @best
   @stage = :diving(Dive(@course, heading, @seed), 0.0)
 }
@@ -180,7 +180,7 @@ fn finish_if_over() {
   flight = dive.flight() else return
   @is_paused = false
   var review = Review(@course, flight)
-  progress.record_ending(review)
+  progress.save_at_ending(review)
   bests.save_late()
   review.best = bests.judge(@lesson, flight)
   playback.show_ending(review)

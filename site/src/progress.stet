@@ -1,8 +1,9 @@
 // Keeps the logbook in the browser, where every tab shares it.
 import json
 import ./rules/attempt { Attempt }
+import ./rules/entry { ScrapId }
 import ./rules/lesson { Lesson }
-import ./rules/logbook { Logbook, ScrapId }
+import ./rules/logbook { Logbook }
 import ./rules/review { Review }
 import ./saving
 
@@ -22,14 +23,16 @@ pub live logbook = @saved.value
 pub live tally = @logbook.tally(@in_air?.scrap)
 pub live run = @logbook.run()
 
-pub fn record_drop(lesson: Lesson) {
+// Enters the new scrap, along with any endings that are still unsaved.
+pub fn save_at_launch(lesson: Lesson) {
   scrap = ScrapId(Random.below(1_000_000_000_000_000))
   attempt = Attempt(scrap, lesson, @logbook.next_launch_time(Clock.now().ms()))
   @in_air = attempt
   save(@unsaved + [attempt])
 }
 
-pub fn record_ending(review: Review) {
+// Enters how the dive ended, along with any earlier endings that are still unsaved.
+pub fn save_at_ending(review: Review) {
   var attempt = @in_air.take() else panic("every dive begins with a drop")
   attempt.end(review)
   @unsaved.push(attempt)

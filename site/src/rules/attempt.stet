@@ -1,7 +1,7 @@
 // One scrap as its own tab knows it, which is all that's needed to enter it in any logbook.
+import ./entry { ScrapId }
 import ./feathers { FeatherCount, count_feathers }
 import ./lesson { Lesson }
-import ./logbook { ScrapId }
 import ./review { Review }
 
 pub type Attempt {

@@ -2,36 +2,26 @@
 //
 // A scrap is written down as a miss when it's dropped, and corrected if she catches it. So it has
 // exactly one entry even if the page is closed halfway through the dive.
+import format { Flat }
 import json { Json }
 import ./attempt { Attempt }
+import ./entry { End, ScrapId }
 import ./feathers { FeatherCount }
 import ./lesson { Lesson }
-import ./run { Run, count_run, longest_never_shrinks }
-
-pub type End = caught | missed
-pub End is Json
-
-// A scrap isn't known by its place in the list, since another takes that if its entry is lost.
-pub type ScrapId = distinct Int
-pub ScrapId is Json
+import ./run { Launches, Run, longest_never_shrinks }
 
 pub type Logbook {
   pub readonly ends: List<End> = [],
   // Whose the last entries are, in the same order. Any before those were saved without ids.
   ids: List<ScrapId> = [],
   feathers_by_lesson: Map<Text, FeatherCount> = Map(),
-  // Which of `ends` were dropped in the open sky.
-  open_sky_entries: List<Int> = [],
-  // When those were launched, by entry, since one that's saved late comes after later ones. Any
-  // that has no time was saved before times were kept, and so comes first.
-  launch_times: Map<Int, Int> = Map(),
-  // Her longest run when the last of those was entered, since a late miss may split it in two.
-  longest_before: Int = 0,
+  // What the run is counted from. Its fields are saved beside these.
+  open_sky: Flat<Launches> = Flat(Launches()),
 }
   claim @ids.size <= @ends.size
-  claim every entry in @open_sky_entries { 0 <= entry < @ends.size }
-  claim every later in 1..@open_sky_entries.size {
-    @open_sky_entries[later - 1] < @open_sky_entries[later]
+  claim every entry in @open_sky.value.entries { 0 <= entry < @ends.size }
+  claim every later in 1..@open_sky.value.entries.size {
+    @open_sky.value.entries[later - 1] < @open_sky.value.entries[later]
   }
 
   // Nothing takes away a feather, an entry or a catch, even a method that's added later.
@@ -43,7 +33,7 @@ pub type Logbook {
       and every number, end in old @ends { end == :missed or @ends[number] == :caught }
   }
 
-  // Her longest run never shrinks.
+  // Her longest run never shrinks. run.stet says why.
   claim every method { @run().longest >= old @run().longest }
 
   // Nothing moves a scrap to another entry.
@@ -53,7 +43,7 @@ pub type Logbook {
 
   // No other method adds an entry, a catch or a feather. app.stet says who records a dive.
   claim every method except [record_drop, record_ending, record_all] {
-    @ends == old @ends and @ids == old @ids and @open_sky_entries == old @open_sky_entries
+    @ends == old @ends and @ids == old @ids and @open_sky_entries() == old @open_sky_entries()
   }
   claim every method except [record_ending, record_all, award] {
     identical(@feathers_by_lesson, old @feathers_by_lesson)
@@ -67,6 +57,8 @@ pub fn Logbook.new() -> Logbook {
 
   Logbook {}
 }
+
+spec fn Logbook.open_sky_entries(self) -> [Int] { @open_sky.value.entries }
 
 // The scrap's place in `ends`.
 fn Logbook.entry_of(self, scrap: ScrapId) -> Int? { @ends.size - @ids.size + try @ids.find(scrap) }
@@ -89,18 +81,14 @@ fn Logbook.record_drop(edit self, attempt: Attempt) {
 
   // It counts toward the run just if it's dropped in the open sky.
   claim if (old self).entry_of(scrap) is none and attempt.lesson == :open_sky {
-    @open_sky_entries == old @open_sky_entries + [old @ends.size]
-      and @launch_times.get(old @ends.size) == some(attempt.launched_at)
+    @open_sky_entries() == old @open_sky_entries() + [old @ends.size]
+      and @open_sky.value.times.get(old @ends.size) == some(attempt.launched_at)
   } else {
-    @open_sky_entries == old @open_sky_entries
+    @open_sky_entries() == old @open_sky_entries()
   }
 
   if @ids.has(attempt.scrap) { return }
-  if attempt.lesson == :open_sky {
-    @longest_before = @run().longest
-    @launch_times[@ends.size] = attempt.launched_at
-    @open_sky_entries.push(@ends.size)
-  }
+  if attempt.lesson == :open_sky { @open_sky.value.add(@ends, attempt.launched_at) }
 
   @ends.push(:missed)
   @ids.push(attempt.scrap)
@@ -125,9 +113,9 @@ fn Logbook.record_ending(edit self, attempt: Attempt) {
   claim @feathers(lesson) == max(old @feathers(lesson), attempt.feathers)
   claim every other: Lesson { other == lesson or @feathers(other) == old @feathers(other) }
   claim if was_lost and lesson == :open_sky {
-    @open_sky_entries == old @open_sky_entries + [old @ends.size]
+    @open_sky_entries() == old @open_sky_entries() + [old @ends.size]
   } else {
-    @open_sky_entries == old @open_sky_entries
+    @open_sky_entries() == old @open_sky_entries()
   }
 
   claim if not is_catch and not was_lost { identical(self, old self) }
@@ -135,10 +123,10 @@ fn Logbook.record_ending(edit self, attempt: Attempt) {
   // Its entry is missing if storage was cleared during the dive, or the drop wasn't saved.
   @record_drop(attempt)
   if not attempt.is_catch() { return }
-  spec before_catch = @open_sky_ends()
+  spec before_catch = @open_sky.value.ends_in_order(@ends)
   @ends[@entry_of(attempt.scrap) else panic("it has just been entered")] = :caught
   @award(attempt.lesson, attempt.feathers)
-  proof longest_never_shrinks(before_catch, @open_sky_ends())
+  proof longest_never_shrinks(before_catch, @open_sky.value.ends_in_order(@ends))
 }
 
 // Enters whatever it lacks of these scraps. One that's still in the air is entered as a miss.
@@ -154,16 +142,16 @@ pub fn Logbook.record_all(edit self, attempts: [Attempt]) {
   }
 
   // The open sky's list gains the new entries that are its own, and no others.
-  claim @open_sky_entries.starts_with(old @open_sky_entries)
+  claim @open_sky_entries().starts_with(old @open_sky_entries())
   claim every number in old @ends.size..@ends.size {
     any attempt in attempts {
       @entry_of(attempt.scrap) == some(number)
-        and @open_sky_entries.has(number) == (attempt.lesson == :open_sky)
+        and @open_sky_entries().has(number) == (attempt.lesson == :open_sky)
     }
   }
 
-  claim every entry in @open_sky_entries {
-    entry >= old @ends.size or old @open_sky_entries.has(entry)
+  claim every entry in @open_sky_entries() {
+    entry >= old @ends.size or old @open_sky_entries().has(entry)
   }
 
   // Every new catch and feather is one that they earned.
@@ -206,29 +194,9 @@ fn Logbook.award(edit self, lesson: Lesson, feathers: FeatherCount) {
   @feathers_by_lesson[lesson.name] = max(@feathers(lesson), feathers)
 }
 
-// A scrap that's still in the air counts as a miss here too, until it's caught.
-pub fn Logbook.run(self) -> Run {
-  counted = count_run(@open_sky_ends())
-  Run { ..counted, longest: max(counted.longest, @longest_before) }
-}
+pub fn Logbook.run(self) -> Run { @open_sky.value.run(@ends) }
 
-fn Logbook.open_sky_ends(self) -> List<End> {
-  in_order_of_launch(@open_sky_entries, @launch_times).map(entry => @ends[entry])
-}
-
-fn in_order_of_launch(entries: [Int], times: Map<Int, Int>) -> List<Int> {
-  claim is_permutation(result, entries)
-  claim every later in 1..result.size {
-    (times.get(result[later - 1]) else 0) <= (times.get(result[later]) else 0)
-  }
-
-  entries.sorted_by(entry => times.get(entry) else 0)
-}
-
-// A clock that has been set back mustn't put a new scrap before those that are here already.
-pub fn Logbook.next_launch_time(self, now: Int) -> Int {
-  max(now, @launch_times.values().max() else now)
-}
+pub fn Logbook.next_launch_time(self, now: Int) -> Int { @open_sky.value.next_time(now) }
 
 pub data Tally { catches: Int, misses: Int }
 

@@ -172,3 +172,14 @@ test "a miss ends the run though the clock has been set back, or the run has no 
   logbook.record_all([Attempt(ScrapId(2), :open_sky, logbook.next_launch_time(5))])
   expect logbook.run() == Run { current: 0, longest: 2 }
 }
+
+test "a logbook is saved with the names that it has always had" {
+  var logbook = Logbook()
+  for number, outcome in [Outcome.caught, Outcome.missed(:fell)] {
+    logbook.record_all([ended(ScrapId(number), outcome, :open_sky, launched_at: 100 + number)])
+  }
+
+  expect json.encode(logbook)
+    == `{"ends":["caught","missed"],"ids":[0,1],"feathers_by_lesson":{"open_sky":3},`
+      + `"open_sky_entries":[0,1],"launch_times":[[0,100],[1,101]],"longest_before":1}`
+}
