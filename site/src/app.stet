@@ -7,6 +7,7 @@ import ./game
 import ./hands
 import ./instruments { Instruments }
 import ./lead { LeadBadge }
+import ./opening
 import ./progress
 import ./rival
 import ./rules/attempt { Attempt }
@@ -27,6 +28,10 @@ import ./top_bar { TopBar }
 import ./touch_pad { TouchPad }
 import ./welcome { Welcome }
 
+// These have only tasks, which start with the page.
+import ./leaving
+import ./scrolling
+
 with Speaker = WebAudio {}
 
 // A copy of the dive would tell where the scrap is, if it were flown on or given up. So only the
@@ -39,8 +44,8 @@ claim never uses Dive.flight except [game.finish_if_over, pilot.fly]
 // So would a second scrap in the same gusts, or a pilot who's sent after one.
 claim never uses Scrap.new except [Dive.new]
 claim never uses Scrap.drift except [Dive.tick]
-claim never uses pilot.fly except [Review.new, game.opening_flight, open_sky.make_course]
-claim never uses Review.new except [game.finish_if_over, game.opening_flight]
+claim never uses pilot.fly except [Review.new, opening.fly, open_sky.make_course]
+claim never uses Review.new except [game.finish_if_over, opening.fly]
 
 // Only a launch makes a scrap for the logbook, and only the end of its dive can make it a catch or
 // earn feathers. Either may enter earlier scraps that couldn't be saved at the time.

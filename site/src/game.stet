@@ -1,5 +1,6 @@
 // The state of play: which lesson it is, and how far through it she has got.
 import ./bests
+import ./opening
 import ./playback
 import ./progress
 import ./rules/course { balcony }
@@ -8,18 +9,14 @@ import ./rules/falcon { Controls, Falcon, ticks_in }
 import ./rules/flight { Flight, Snapshot }
 import ./rules/lesson { Lesson }
 import ./rules/marker { Marker }
-import ./rules/pilot { fly_spiral }
 import ./rules/review { Review }
 import ./rules/sight { can_see }
+import ./rules/slow_motion { pace }
 import ./rules/vector { Vector }
 
 // On the balcony she turns this many degrees a second, and can't face back toward the wall.
 const aiming_rate = 50.0
 const widest_aim = 80.0
-
-// Time slows as she closes on the marker, since the last curl is too quick for a person's hands.
-const slow_motion_range = 130.0
-const slowest_pace = 0.4
 
 pub type Stage =
   | welcome(Review)
@@ -30,12 +27,8 @@ pub type Stage =
 // What the player's hands are asking for. Without a `target` to steer for, `bank` steers.
 pub data Steering { bank: F64, target: Vector?, is_turning_head: Bool }
 
-// The page opens on a flight of this lesson, in these gusts.
-const opening_lesson = Lesson.out_of_sight
-const opening_seed = 3
-
-pub var lesson = opening_lesson
-pub var stage: Stage = :welcome(opening_flight())
+pub var lesson = opening.shown_lesson
+pub var stage: Stage = :welcome(opening.review)
 pub var is_paused = false
 
 // The best that stood at the last launch. It's only there to be drawn, and to measure her lead by.
@@ -43,6 +36,9 @@ pub var rival: Flight? = none
 
 // This picks the gusts. Each scrap has its own, so its path can't be learned by heart.
 var seed = new_seed()
+
+// This tells one balcony from the next, even in the same lesson, without giving away the seed.
+pub var balconies_visited = 0
 
 pub live course = @lesson.course(@seed)
 pub live best = bests.best_in(@lesson)
@@ -79,24 +75,13 @@ pub live has_scrap = if @stage is :perched(heading) {
 tested claim if @stage is :diving(dive, _) { dive.course == @course }
 tested claim if @stage is :over(review) { review.flight.seed == @seed }
 
-fn opening_flight() -> Review {
-  place = opening_lesson.course(opening_seed)
-  Review(place, fly_spiral(place, opening_seed, :right))
-}
-
-// It starts partway through, so that there's a curve to see at once.
-task play_opening_flight {
-  :welcome(review) = @stage else return
-  playback.show_moment(review.flight.seconds() * 0.55)
-  if not Window.matches_media("(prefers-reduced-motion: reduce)") { playback.toggle(review) }
-}
-
 fn new_seed() -> Int { Random.below(1_000_000_000) }
 
 pub fn perch(chosen: Lesson) {
   give_up()
   @lesson = chosen
   @seed = new_seed()
+  @balconies_visited += 1
   @stage = :perched(0.0)
   Window.focus("launch")
 }
@@ -114,30 +99,6 @@ pub fn give_up() {
 }
 
 pub fn set_paused(is_wanted: Bool) { @is_paused = is_wanted and @is_diving }
-
-// A page can be hidden, or put by for Back and Forward, without ever losing the focus.
-pub fn wait_for_leaving() {
-  await Window.wait_for(["blur", "visibilitychange", "pagehide"])
-}
-
-task pause_on_leaving {
-  loop {
-    await wait_for_leaving()
-    set_paused(true)
-  }
-}
-
-// Each screen opens at its top, and then scrolls only as far as it takes to show what it's for.
-// Every balcony has a new seed. Upright it's the page that scrolls, and otherwise the panel.
-task scroll_to_start {
-  run while @has_begun
-  restart on @seed, @is_diving, @is_paused
-
-  for id in ["html", "panel"] { Window.scroll(id, 0, 0) }
-  if not @is_diving {
-    Window.scroll_into_view(if @is_perched { "launch" } else { "verdict" })
-  }
-}
 
 pub fn advance(seconds: F64, steering: Steering) {
   match @stage {
@@ -161,18 +122,6 @@ fn fly(seconds: F64, steering: Steering) {
   }
 
   finish_if_over()
-}
-
-fn pace(dive: Dive) -> F64 {
-  distance = dive.falcon.position.distance_to(dive.marker.last_seen)
-  (distance / slow_motion_range).clamp(slowest_pace, 1.0)
-}
-
-// The slow motion tells nothing that the marker doesn't.
-pub proof fn pace_keeps_secret(one: Dive, other: Dive) {
-  claim if identical((one.falcon, one.marker), (other.falcon, other.marker)) {
-    identical(pace(one), pace(other))
-  }
 }
 
 fn finish_if_over() {

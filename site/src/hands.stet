@@ -111,14 +111,11 @@ pub fn grip(event: PointerEvent, control: Control) {
 
 pub fn release(event: PointerEvent) { @held_by_pointer.swap_remove(event.id) }
 
-// Whatever is let go in another window or page is never reported.
-task release_on_leaving {
-  loop {
-    await game.wait_for_leaving()
-    @held_keys = Set<Text>()
-    @taken_keys = Set<Text>()
-    @held_by_pointer = Map<Int, Control>()
-    @pointer = none
-    @fingers = Map<Int, Vector>()
-  }
+// Whatever is let go in another window or page is never reported, so leaving lets go of it all.
+pub fn let_go() {
+  @held_keys = Set<Text>()
+  @taken_keys = Set<Text>()
+  @held_by_pointer = Map<Int, Control>()
+  @pointer = none
+  @fingers = Map<Int, Vector>()
 }
