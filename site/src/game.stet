@@ -31,8 +31,8 @@ pub var lesson = opening.shown_lesson
 pub var stage: Stage = :welcome(opening.review)
 pub var is_paused = false
 
-// The best that stood at the last launch. It's only there to be drawn, and to measure her lead by.
-pub var rival: Flight? = none
+// The best that stood at the last launch. It's only there for rival.stet to show.
+pub var best_at_launch: Flight? = none
 
 // This picks the gusts. Each scrap has its own, so its path can't be learned by heart.
 var seed = new_seed()
@@ -48,7 +48,7 @@ pub live is_diving = @stage is :diving(_, _)
 pub live is_flying = @is_diving and not @is_paused
 
 // How the catch that she has just made stands with her best.
-pub live standing = if @stage is :over(review) and @lesson != :open_sky {
+pub live standing = if @stage is :over(review) and @lesson.keeps_best {
   review.standing()
 } else {
   none
@@ -89,7 +89,7 @@ pub fn perch(chosen: Lesson) {
 pub fn launch() {
   :perched(heading) = @stage else return
   progress.save_at_launch(@lesson)
-  @rival = @best
+  @best_at_launch = @best
   @stage = :diving(Dive(@course, heading, @seed), 0.0)
 }
 

@@ -4,7 +4,7 @@ import ./game
 import ./rival
 import ./rules/race { lead_over }
 
-live lead = if game.stage is :diving(dive, _) and rival.is_shown and game.rival is some(flight) {
+live lead = if game.stage is :diving(dive, _) and rival.flight is some(flight) {
   some(lead_over(flight, game.snapshot, dive.ticks))
 } else {
   none

@@ -80,12 +80,12 @@ fn draw_stage(pen: Pen, camera: Camera, clock: F64) {
   has_guide = game.lesson.has_guide
   match game.stage {
     :perched(_) => {
-      if rival.is_shown and game.best is some(best) { draw_best_path(pen, camera, best) }
+      if rival.flight is some(best) { draw_best_path(pen, camera, best) }
       scene.draw_perch(pen, camera, game.course, game.snapshot, has_guide, clock)
     }
     :diving(dive, seconds_flown) => {
       seconds = shown_seconds(seconds_flown)
-      if rival.is_shown and game.rival is some(best) { draw_rival(pen, camera, best, seconds) }
+      if rival.flight is some(best) { draw_rival(pen, camera, best, seconds) }
       scene.draw_dive(pen, camera, game.course, dive.track, seconds, has_guide)
     }
     :welcome(review) | :over(review) => {

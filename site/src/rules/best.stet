@@ -6,6 +6,7 @@ import ./lesson { Lesson }
 
 // `flight` is none until she has made a catch there.
 pub type Best { pub readonly lesson: Lesson, pub readonly flight: Flight? = none }
+  // The claims name the open sky, and not `keeps_best`, so that they check that column too.
   claim if @flight is some(flight) { flight.outcome == :caught and @lesson != :open_sky }
 
   // Only a quicker catch replaces a best, even in a method that's added later.
@@ -33,10 +34,10 @@ pub fn Best.judge(edit self, flight: Flight) -> Flight? {
     identical(self, old self)
   }
 
-  standing = copy @flight
-  is_beaten = standing.map(best => flight.ticks() < best.ticks()) else true
-  if flight.is_catch() and is_beaten and @lesson != :open_sky { @flight = flight }
-  standing
+  earlier = copy @flight
+  is_beaten = earlier.map(best => flight.ticks() < best.ticks()) else true
+  if flight.is_catch() and is_beaten and @lesson.keeps_best { @flight = flight }
+  earlier
 }
 
 // One changed digit would still read as a flight, though not one that she flew. So a checksum goes

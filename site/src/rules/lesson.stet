@@ -4,16 +4,16 @@ import ./course { Course }
 import ./courses
 import ./open_sky
 
-pub table Lesson | title: Str          | has_guide: Bool {
-  sideways_look  | "The sideways look" | true
-  other_eye      | "The other eye"     | true
-  restless_scrap | "A restless scrap"  | false
-  out_of_sight   | "Out of sight"      | false
-  narrows        | "The narrows"       | false
-  change_of_eye  | "A change of eye"   | false
-  long_stoop     | "The long stoop"    | false
-  downtown       | "Downtown"          | false
-  open_sky       | "Open sky"          | false
+pub table Lesson | title: Str          | has_guide: Bool | keeps_best: Bool {
+  sideways_look  | "The sideways look" | true            | true
+  other_eye      | "The other eye"     | true            | true
+  restless_scrap | "A restless scrap"  | false           | true
+  out_of_sight   | "Out of sight"      | false           | true
+  narrows        | "The narrows"       | false           | true
+  change_of_eye  | "A change of eye"   | false           | true
+  long_stoop     | "The long stoop"    | false           | true
+  downtown       | "Downtown"          | false           | true
+  open_sky       | "Open sky"          | false           | false
 }
 
 pub Lesson is Json
