@@ -2,7 +2,7 @@
 
 @palette { color: #ffd27a; gray: cool }
 
-/* The canvas has the first seven of these colors too, in picture/pen.stet. */
+/* The canvas has the first eight of these colors too, in picture/pen.stet. */
 :root {
   --night: #12152e;
   --gold: #ffd27a;
@@ -11,6 +11,7 @@
   --ghost: #7fe9ee;
   --cream: #fff4e0;
   --best: #b9f27c;
+  --scrap: #e8452f;
   --panel: #191d3c;
   --line: #30365f;
   --font-size: 0.9375rem;
@@ -277,7 +278,7 @@ canvas.steering { touch-action: none; cursor: crosshair }
 .portrait .band { fill: var(--mist); opacity: 0.2 }
 .portrait.has-scrap .holding { fill: var(--lit); opacity: 0.85 }
 .portrait .scrap { fill: none; stroke: var(--mist); stroke-width: 1.5; stroke-dasharray: 2 2 }
-.portrait.has-scrap .scrap { fill: #e8452f; stroke: var(--night); stroke-dasharray: none }
+.portrait.has-scrap .scrap { fill: var(--scrap); stroke: var(--night); stroke-dasharray: none }
 
 .portrait.ghostly { --lit: var(--ghost) }
 .ghostly .wings { fill: #2f6478; stroke: var(--ghost) }
@@ -357,7 +358,7 @@ canvas.steering { touch-action: none; cursor: crosshair }
 .gauge .band { fill: var(--mist); opacity: 0.25 }
 .has-scrap .gauge .holding { fill: var(--lit); opacity: 0.9 }
 .gauge .spot { fill: var(--mist); opacity: 0.8 }
-.has-scrap .gauge .spot { fill: #e8452f; stroke: var(--night); stroke-width: 0.6; opacity: 1 }
+.has-scrap .gauge .spot { fill: var(--scrap); stroke: var(--night); stroke-width: 0.6; opacity: 1 }
 
 .instruments dl {
   display: grid;

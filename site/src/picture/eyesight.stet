@@ -9,8 +9,8 @@ import ../rules/tower { Tower, clear_distance }
 import ../rules/vector { Vector, toward, turn_between }
 import ./camera { Camera }
 import ./pen {
-  Color, Pen, coral, cream, fill_circle, fill_polygon, glow, gold, mist, night, stroke_line,
-  trace_circle, trace_line,
+  Color, Label, Pen, coral, cream, draw_label, fill_circle, fill_polygon, glow, gold, in_pixels,
+  mist, scrap_red, stroke_line, trace_circle, trace_line,
 }
 
 // Her sight has no limit. This is just past the edge of any canvas.
@@ -83,30 +83,29 @@ pub fn draw_marker(pen: Pen, camera: Camera, marker: Marker, height: F64) {
 // An outer ring fills as she watches, one arc for each second. Once she's ready it closes, and
 // says so.
 fn draw_watching(pen: Pen, camera: Camera, marker: Marker) {
-  pen.save()
-  pen.translate(marker.last_seen.x, marker.last_seen.y)
-  pen.scale(camera.pixels(1.0), camera.pixels(1.0))
-  pen.line_cap = :butt
-  if marker.is_sized_up() {
-    stroke_watching_arc(pen, 0.0, 1.0, gold.css(), 5.0)
-    pen.font = "bold 14px system-ui, sans-serif"
-    pen.text_align = :center
-    pen.stroke_style = night.css()
-    pen.stroke_text("READY", 0, -36)
-    pen.fill_style = gold.css()
-    pen.fill_text("READY", 0, -36)
-  } else {
-    share = 1.0 / F64(seconds_to_size_up)
-    seconds_watched = F64(marker.ticks_watched) / F64(ticks_per_second)
-    for second in 0..seconds_to_size_up {
-      (start, length) = ((F64(second) + 0.08) * share, 0.84 * share)
-      filled = (seconds_watched - F64(second)).clamp(0.0, 1.0)
-      stroke_watching_arc(pen, start, length, mist.css(0.6), 1.5)
-      stroke_watching_arc(pen, start, length * filled, gold.css(), 5.0)
-    }
-  }
+  in_pixels(pen, camera, marker.last_seen, () => stroke_watching_ring(pen, marker))
+  if not marker.is_sized_up() { return }
+  draw_label(pen, camera, marker.last_seen, Label {
+    text: "READY",
+    font: "bold 14px system-ui, sans-serif",
+    color: gold,
+    below: -36.0,
+    outline: 5.0,
+  })
+}
 
-  pen.restore()
+fn stroke_watching_ring(pen: Pen, marker: Marker) {
+  pen.line_cap = :butt
+  if marker.is_sized_up() { return stroke_watching_arc(pen, 0.0, 1.0, gold.css(), 5.0) }
+
+  share = 1.0 / F64(seconds_to_size_up)
+  seconds_watched = F64(marker.ticks_watched) / F64(ticks_per_second)
+  for second in 0..seconds_to_size_up {
+    (start, length) = ((F64(second) + 0.08) * share, 0.84 * share)
+    filled = (seconds_watched - F64(second)).clamp(0.0, 1.0)
+    stroke_watching_arc(pen, start, length, mist.css(0.6), 1.5)
+    stroke_watching_arc(pen, start, length * filled, gold.css(), 5.0)
+  }
 }
 
 // `start` and `length` are in turns, clockwise from the top.
@@ -121,18 +120,21 @@ fn stroke_watching_arc(pen: Pen, start: F64, length: F64, color: Str, width: F64
 // A morsel with a feather still on it. `spin` is in radians.
 pub fn draw_scrap(pen: Pen, camera: Camera, place: Vector, spin: F64) {
   glow(pen, place, camera.pixels(36.0), gold, 0.6)
-  pen.save()
-  pen.translate(place.x, place.y)
-  pen.rotate(spin)
-  pen.scale(camera.pixels(1.0), camera.pixels(1.0))
-  fill_polygon(
-    pen,
-    [Vector {}, Vector { x: 6.0, y: -4.5 }, Vector { x: 13.0, y: -3.0 }, Vector { x: 8.0, y: 1.5 }],
-    cream.css(),
-  )
-  fill_circle(pen, Vector {}, 5.5, "#e8452f")
-  fill_circle(pen, Vector { x: -3.5, y: 2.5 }, 3.8, "#e8452f")
-  pen.restore()
+  in_pixels(pen, camera, place, () => {
+    pen.rotate(spin)
+    fill_polygon(
+      pen,
+      [
+        Vector {},
+        Vector { x: 6.0, y: -4.5 },
+        Vector { x: 13.0, y: -3.0 },
+        Vector { x: 8.0, y: 1.5 },
+      ],
+      cream.css(),
+    )
+    fill_circle(pen, Vector {}, 5.5, scrap_red.css())
+    fill_circle(pen, Vector { x: -3.5, y: 2.5 }, 3.8, scrap_red.css())
+  })
 }
 
 // A haze of places where the scrap might be, out to as far as the wind could have taken it.
@@ -151,12 +153,10 @@ fn draw_guess(pen: Pen, camera: Camera, marker: Marker) {
     fill_circle(pen, place + offset, camera.pixels(1.2), cream.css(min(radius / 50.0, 0.55)))
   }
 
-  pen.save()
-  pen.translate(place.x, place.y)
-  pen.scale(camera.pixels(1.0), camera.pixels(1.0))
-  pen.font = "italic 20px Georgia, serif"
-  pen.text_align = :center
-  pen.fill_style = cream.css()
-  pen.fill_text("?", 0, 7)
-  pen.restore()
+  draw_label(pen, camera, place, Label {
+    text: "?",
+    font: "italic 20px Georgia, serif",
+    color: cream,
+    below: 7.0,
+  })
 }

@@ -1,4 +1,4 @@
-// Small helpers for drawing in meters.
+// Small helpers for drawing, in meters unless they say otherwise.
 import browser
 import math { tau }
 import ../rules/vector { Vector }
@@ -24,12 +24,42 @@ pub const mist = Color(0xa9b4e6)
 pub const ghost_blue = Color(0x7fe9ee)
 pub const cream = Color(0xfff4e0)
 pub const best_green = Color(0xb9f27c)
+pub const scrap_red = Color(0xe8452f)
 
 // From here on, the pen's units are meters of the city.
 pub fn look_through(pen: Pen, camera: Camera, pixel_ratio: F64) {
   scale = camera.zoom * pixel_ratio
   corner = camera.to_world(Vector {})
   pen.set_transform(scale, 0, 0, scale, -corner.x * scale, -corner.y * scale)
+}
+
+// For `draw`, the pen's units are pixels from `place`, so what it draws is the same size at any
+// zoom.
+pub fn in_pixels(pen: Pen, camera: Camera, place: Vector, draw: fn()) {
+  pen.save()
+  pen.translate(place.x, place.y)
+  pen.scale(camera.pixels(1.0), camera.pixels(1.0))
+  draw()
+  pen.restore()
+}
+
+// Its baseline is `below` the place that it labels, and it has a dark edge that's `outline` wide.
+// Both are in pixels.
+pub data Label { text: Str, font: Str, color: Color, below: F64, outline: F64? = none }
+
+pub fn draw_label(pen: Pen, camera: Camera, place: Vector, label: Label) {
+  in_pixels(pen, camera, place, () => {
+    pen.font = label.font
+    pen.text_align = :center
+    if label.outline is some(width) {
+      pen.line_width = width
+      pen.stroke_style = night.css()
+      pen.stroke_text(label.text, 0, label.below)
+    }
+
+    pen.fill_style = label.color.css()
+    pen.fill_text(label.text, 0, label.below)
+  })
 }
 
 pub fn trace_line(pen: Pen, points: [Vector]) {

@@ -8,7 +8,7 @@ import ./bird { draw_bird, wing_spread }
 import ./camera { Camera }
 import ./eyesight { draw_scrap }
 import ./pen {
-  Pen, best_green, cream, fill_circle, ghost_blue, glow, gold, stroke_line, trace_circle,
+  Pen, best_green, cream, fill_circle, ghost_blue, glow, gold, scrap_red, stroke_line, trace_circle,
 }
 import ./rivalry { draw_rival }
 import ./scene { draw_dive }
@@ -29,7 +29,7 @@ pub fn draw_replay(pen: Pen, camera: Camera, course: Course, review: Review, sec
   if seconds < flight.seconds() {
     stroke_line(pen, flight.path(), cream.css(0.25), camera.pixels(1.2))
     draw_dive(pen, camera, course, flight.track, seconds, false)
-    fill_circle(pen, scrap, camera.pixels(3.5), "#e8452f")
+    fill_circle(pen, scrap, camera.pixels(3.5), scrap_red.css())
   } else {
     draw_ending(pen, camera, flight, scrap)
   }

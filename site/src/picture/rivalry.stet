@@ -4,7 +4,7 @@ import ../rules/flight { Flight, snapshot_at }
 import ../rules/vector { Vector }
 import ./bird { draw_bird, wing_spread }
 import ./camera { Camera }
-import ./pen { Pen, best_green, night, stroke_line }
+import ./pen { Label, Pen, best_green, draw_label, stroke_line }
 
 fn draw_path(pen: Pen, camera: Camera, best: Flight) {
   stroke_line(pen, best.path(), best_green.css(0.45), camera.pixels(2.0), dashes: [14.0, 9.0])
@@ -26,15 +26,11 @@ pub fn draw_rival(pen: Pen, camera: Camera, best: Flight, seconds: F64) {
 
 // The word goes `below` pixels under the place.
 fn draw_tag(pen: Pen, camera: Camera, place: Vector, below: F64) {
-  pen.save()
-  pen.translate(place.x, place.y)
-  pen.scale(camera.pixels(1.0), camera.pixels(1.0))
-  pen.font = "bold 11px system-ui, sans-serif"
-  pen.text_align = :center
-  pen.line_width = 3
-  pen.stroke_style = night.css()
-  pen.stroke_text("BEST", 0, below)
-  pen.fill_style = best_green.css()
-  pen.fill_text("BEST", 0, below)
-  pen.restore()
+  draw_label(pen, camera, place, Label {
+    text: "BEST",
+    font: "bold 11px system-ui, sans-serif",
+    color: best_green,
+    below,
+    outline: 3.0,
+  })
 }
