@@ -34,14 +34,14 @@ body { background: var(--night) }
 .game > header {
   display: flex;
   align-items: center;
-  gap: 0.5rem 1.5rem;
+  gap: 0.5rem 0.6rem;
   padding: 0.5rem 1.25rem;
   border-bottom: 1px solid var(--line);
 }
 
 h1 {
   margin: 0;
-  font-size: 1.35rem;
+  font-size: 1rem;
   font-weight: 400;
   font-style: italic;
   overflow: hidden;
@@ -58,7 +58,7 @@ nav {
 .game nav button {
   flex-direction: column;
   gap: 0.2rem;
-  width: 2.6rem;
+  width: 2.1rem;
   height: 2.5rem;
   padding: 0;
   border: 1px solid transparent;
@@ -84,13 +84,14 @@ nav {
 .tally {
   margin: 0;
   color: var(--mist);
+  font-size: 0.75rem;
   font-variant-numeric: tabular-nums;
   white-space: nowrap;
 }
 
 main {
   display: grid;
-  grid-template: "sky panel" minmax(0, 1fr) "strip panel" auto / minmax(0, 1fr) 22.5rem;
+  grid-template: "sky panel" minmax(0, 1fr) "strip panel" auto / minmax(0, 1fr) var(--panel-width);
 }
 
 .sky {
@@ -192,7 +193,7 @@ canvas.steering { touch-action: none; cursor: crosshair }
   display: flex;
   flex-direction: column;
   gap: 0.9rem;
-  padding: 1.4rem 1.5rem;
+  padding: 1rem;
   overflow-y: auto;
   background: var(--panel);
   border-left: 1px solid var(--line);
@@ -300,10 +301,10 @@ canvas.steering { touch-action: none; cursor: crosshair }
 
 .postures figcaption { display: grid; margin: 0.3rem 0 0; color: inherit; text-align: center }
 
-/* It can come with every dive, so it keeps clear of everything that she's flown by. */
+/* It can come with every dive, so each layout puts it clear of everything that she's flown by. */
 .save-notice {
-  position: sticky;
-  bottom: 0;
+  position: var(--notice-position);
+  inset: var(--notice-inset);
   z-index: 5;
   display: flex;
   align-items: center;
@@ -332,18 +333,20 @@ canvas.steering { touch-action: none; cursor: crosshair }
   border-top: 1px solid var(--line);
 }
 
+/* The figures go under the gauge if it would be too small to steer by beside them. */
 .instruments {
   --lit: var(--mist);
   display: flex;
+  flex-wrap: wrap;
   align-items: center;
-  justify-content: space-between;
-  gap: 0.4rem 2rem;
+  justify-content: center;
+  gap: 0.4rem 1rem;
 }
 
 .instruments.has-scrap { --lit: var(--gold) }
 .instruments.has-scrap.head-turned { --lit: var(--coral) }
 
-.sight { flex: 0 1 30rem; min-width: 0 }
+.sight { flex: 99 1 13.5rem; min-width: 0; max-width: 30rem }
 
 .sight p {
   margin: 0 0 0.3rem;
@@ -360,9 +363,12 @@ canvas.steering { touch-action: none; cursor: crosshair }
 .gauge .spot { fill: var(--mist); opacity: 0.8 }
 .has-scrap .gauge .spot { fill: var(--scrap); stroke: var(--night); stroke-width: 0.6; opacity: 1 }
 
+/* Each column has a set width, so that no figure moves as another changes. */
 .instruments dl {
   display: grid;
-  grid-template-columns: 6.5rem 4.75rem 4.75rem 4.5rem 4.5rem;
+  flex-grow: 1;
+  grid-template-columns: var(--figure-columns);
+  justify-content: space-evenly;
   margin: 0;
 }
 
@@ -370,7 +376,7 @@ canvas.steering { touch-action: none; cursor: crosshair }
 
 .instruments dd {
   margin: 0;
-  font-size: 1.25rem;
+  font-size: var(--figure-size);
   font-variant-numeric: tabular-nums;
   white-space: nowrap;
 }
@@ -550,7 +556,7 @@ canvas.steering { touch-action: none; cursor: crosshair }
   background: var(--cream);
 }
 
-/* Touch screens and small ones */
+/* Touch screens */
 
 .controls.for-touch { display: none }
 
@@ -563,91 +569,159 @@ canvas.steering { touch-action: none; cursor: crosshair }
   .controls.for-mouse { display: none }
 }
 
-/* The figures go under the gauge if it would be too small to steer by beside them. */
-@media (max-width: 70rem) {
-  .instruments { flex-wrap: wrap; justify-content: center; column-gap: 1rem }
-  .sight { flex: 99 1 13.5rem; max-width: 30rem }
-  .instruments dd { font-size: 1rem }
+/* Layouts
 
-  .instruments dl {
-    flex-grow: 1;
-    grid-template-columns: 5.1rem 3.4rem 3.7rem 3.7rem 3.6rem;
-    justify-content: space-evenly;
+   A window gets the first of these that fits it. Sizes are in pixels, at the usual 16 to a rem.
+
+     Upright    Under 480 wide. Or up to 656 wide and over 480 tall. Or up to 832 wide, and at least
+                as tall as that. The panel is under the sky, and the page scrolls.
+     Sideways   Up to 480 tall. The panel is beside the sky, and scrolls by itself.
+     Desk       Any other. The panel is beside the sky, as the rules above have it.
+
+   So a phone is Upright or Sideways, as it's held. Two more parts only change the spacing: Tight is
+   for a short window, and Roomy for one that's wider than any phone.
+
+   Each part changes the rules above, and none changes what another has set. The exception is a
+   window of exactly 480 by 480, which gets Sideways and then Upright on top of that. */
+
+/* Desk */
+main {
+  --narrow-panel: 18.5rem;
+  --panel-width: var(--narrow-panel);
+
+  /* Speed, Drag, Lands in, Watched and To go. */
+  --figure-columns: 5.1rem 3.4rem 3.7rem 3.7rem 3.6rem;
+  --figure-size: 1rem;
+
+  /* The notice is at the foot of the panel. */
+  --notice-position: sticky;
+  --notice-inset: auto auto 0;
+
+  /* How much height Upright keeps from the sky: the top bar's two rows, the strip without its
+     gauge, and the panel as far as Launch. Those take 20.3rem on a touch screen, and the rest is a
+     margin under Launch. */
+  --all-but-sky: 20.75rem;
+}
+
+/* Sideways */
+@media (height <= 30rem) and (width >= 30rem) {
+  main {
+    --figure-columns: 4.6rem 3rem 3.4rem 3.5rem 3.3rem;
+    --figure-size: 0.95rem;
+  }
+
+  /* A result needs the whole panel, so its notice goes over the replay. It's just under the top
+     bar, which is 3.1rem tall on a touch screen, and just clear of a narrow panel. */
+  main[data-stage="over"] {
+    --notice-position: fixed;
+    --notice-inset: 3.3rem calc(var(--narrow-panel) + 0.25rem) auto 0.25rem;
+  }
+
+  .game > header { padding-inline: 0.75rem }
+  .strip { padding-inline: 0.5rem }
+  .panel { gap: 0.5rem }
+  .panel h2 { font-size: 1.5rem }
+
+  /* Launch comes before the advice. */
+  main:is([data-stage="perched"], [data-stage="diving"]) .panel > :is(.eyebrow, h2, .actions) { order: -1 }
+
+  /* Up to 600 wide, the title goes, and the panel gives way to the five figures. Beside a replay it
+     keeps its width, and the strip goes under it. */
+  @media (width <= 37.5rem) {
+    h1 { position: absolute; width: 0 }
+    .game > header nav { flex: 1; min-width: 0 }
+    .game nav button { flex: 1; min-width: 0 }
+    .eyebrow { flex-wrap: wrap }
+    .actions button { padding-inline: 0.35rem }
+    main { grid-template-columns: 19rem minmax(0, 1fr) }
+
+    main:is([data-stage="welcome"], [data-stage="over"]) {
+      grid-template: "sky panel" minmax(0, 1fr) "strip strip" auto / 1fr var(--panel-width);
+    }
   }
 }
 
-@media (max-width: 62rem) {
-  main { grid-template-columns: minmax(0, 1fr) 18.5rem }
-  .panel { padding: 1rem }
-  .game > header { column-gap: 0.6rem }
-  .game nav button { width: 2.1rem }
-  h1 { font-size: 1rem }
-  .tally { font-size: 0.75rem }
-}
+/* Upright */
+@media (width < 30rem),
+  (width <= 41rem) and (height > 30rem),
+  (width <= 52rem) and (orientation: portrait) {
+  main {
+    --figure-columns: 25% 17% 18% 19% 21%;
+    --figure-size: 1rem;
 
-/* A short screen has no room to spare. */
-@media (max-height: 30rem), (max-height: 37.5rem) and (max-width: 41rem) {
-  main { --all-but-sky: 17.6rem }
-  .game > header { gap: 0.1rem 0.6rem; padding: 0.15rem 0.75rem }
-  .strip { min-height: 3.75rem; padding: 0.2rem 0.5rem }
-  .instruments { gap: 0.15rem 0.5rem }
-  .instruments :is(p, dt, dd) { margin: 0; line-height: 1.2 }
-  .chart { height: 3rem; overflow: hidden }
-  .speeds, .sight p { font-size: 0.8rem }
-  .instruments dl { grid-template-columns: 4.6rem 3rem 3.4rem 3.5rem 3.3rem }
-  .instruments dd { font-size: 0.95rem }
+    /* The notice is a bar across the top of the screen. */
+    --notice-position: fixed;
+    --notice-inset: 0 0 auto;
 
-  .pause-notice { gap: 0.4rem; padding-inline: 0.7rem 0.3rem }
-  .panel { gap: 0.5rem; padding: 0.5rem 0.75rem }
-  .panel h2 { margin-top: -0.4rem; font-size: 1.5rem }
-  .verdict { font-size: 0.95rem; line-height: 1.3 }
-}
+    /* The sky takes what's left of the first screenful. The gauge is 7.2% as tall as it's wide. */
+    --sky: clamp(150px, 100svh - var(--all-but-sky) - 7.2vw, max(44svh, 16rem));
+    grid-template: "sky" var(--sky) "strip" auto "panel" 1fr / minmax(0, 1fr);
+  }
 
-/* Held sideways, Launch comes before the advice, and a result's notice goes over the replay. */
-@media (max-height: 30rem) and (min-width: 30rem) {
-  .panel:has(> .portrait) > :is(.eyebrow, h2, .actions) { order: -1 }
-  .verdict ~ .save-notice { position: fixed; inset: 3.3rem 18.75rem auto 0.25rem }
-}
-
-/* On the smallest of those, the panel gives way to the five figures, except to show the comparison. */
-@media (max-height: 30rem) and (30rem <= width <= 37.5rem) {
-  h1 { position: absolute; width: 0 }
-  .game > header nav { flex: 1; min-width: 0 }
-  .game nav button { flex: 1; min-width: 0 }
-  .eyebrow { flex-wrap: wrap }
-  .actions button { padding-inline: 0.35rem }
-  main { grid-template-columns: 19rem minmax(0, 1fr) }
-  main:has(.timeline) { grid-template: "sky panel" minmax(0, 1fr) "strip strip" auto / 1fr 18.5rem }
-}
-
-/* Upright, or too narrow for the panel to go beside the sky. */
-@media (max-width: 52rem) and (orientation: portrait),
-  (max-width: 41rem) and (height > 30rem),
-  (width < 30rem) {
   .game { height: auto; min-height: 100dvh }
   .game > header { flex-wrap: wrap; padding-inline: 0.75rem }
   h1 { flex: 1 }
   nav { order: 1; width: 100% }
   .game nav button { flex: 1; min-width: 0 }
 
-  /* The sky leaves room for the top bar, the figures and the panel as far as Launch. The gauge is
-     7.2% as tall as it's wide. */
-  main {
-    --sky: clamp(150px, 100svh - var(--all-but-sky, 20.75rem) - 7.2vw, max(44svh, 16rem));
-    grid-template: "sky" var(--sky) "strip" auto "panel" 1fr / minmax(0, 1fr);
-  }
+  .strip { padding-inline: 1rem }
+  .instruments { flex-flow: column; align-items: stretch }
+  .sight { flex: none; max-width: none }
+  .instruments dl { text-align: center }
+  .timeline { grid-template-columns: 5.75rem 1fr 6rem; gap: 0.6rem }
 
   .panel { border-left: 0; gap: 0.7rem }
   .panel h2 { font-size: 1.5rem }
   .panel > .portrait { display: none }
   .panel > .alert { order: -2 }
   .panel > :is(.eyebrow, h2, .standing, .actions) { order: -1 }
-  .save-notice { position: fixed; inset: 0 0 auto; padding-block: 0; border-radius: 0 }
-  .strip { padding-inline: 1rem }
+  .save-notice { padding-block: 0; border-radius: 0 }
+}
 
-  .instruments { flex-flow: column; align-items: stretch }
-  .sight { flex: none; max-width: none }
-  .instruments dl { grid-template-columns: 25% 17% 18% 19% 21%; text-align: center }
-  .instruments dd { font-size: 1rem }
-  .timeline { grid-template-columns: 5.75rem 1fr 6rem; gap: 0.6rem }
+/* Tight: all of Sideways, and Upright up to 600 tall. */
+@media (height <= 30rem), (height <= 37.5rem) and (width <= 41rem) {
+  /* With the rules here, the top bar, the strip and the panel as far as Launch take 16.9rem. */
+  main { --all-but-sky: 17.6rem }
+
+  .game > header { row-gap: 0.1rem; padding-block: 0.15rem }
+  .pause-notice { gap: 0.4rem; padding-inline: 0.7rem 0.3rem }
+
+  .strip { min-height: 3.75rem; padding-block: 0.2rem }
+  .instruments { gap: 0.15rem 0.5rem }
+  .instruments :is(p, dt, dd) { margin: 0; line-height: 1.2 }
+  .chart { height: 3rem; overflow: hidden }
+  .speeds, .sight p { font-size: 0.8rem }
+
+  .panel { padding: 0.5rem 0.75rem }
+  .panel h2 { margin-top: -0.4rem }
+  .verdict { font-size: 0.95rem; line-height: 1.3 }
+}
+
+/* Roomy: over 992 wide, the top bar and the panel are larger. */
+@media (width > 62rem) {
+  main { --panel-width: 22.5rem }
+  h1 { font-size: 1.35rem }
+  .game nav button { width: 2.6rem }
+  .tally { font-size: inherit }
+
+  @media (height > 30rem) {
+    .game > header { column-gap: 1.5rem }
+    .panel { padding: 1.4rem 1.5rem }
+  }
+}
+
+/* Over 1120 wide, the figures always fit beside the gauge, and on a Desk they're larger too. */
+@media (width > 70rem) {
+  .instruments { flex-wrap: nowrap; justify-content: space-between }
+  .sight { flex: 0 1 30rem; max-width: none }
+  .instruments dl { flex-grow: 0; justify-content: normal }
+
+  @media (height > 30rem) {
+    main {
+      --figure-columns: 6.5rem 4.75rem 4.75rem 4.5rem 4.5rem;
+      --figure-size: 1.25rem;
+    }
+
+    .instruments { column-gap: 2rem }
+  }
 }

@@ -3,7 +3,7 @@ import ./bests
 import ./briefing { Briefing, PauseNotice }
 import ./commands
 import ./debrief { Debrief }
-import ./game
+import ./game { Stage }
 import ./hands
 import ./instruments { Instruments }
 import ./lead { LeadBadge }
@@ -70,6 +70,14 @@ claim never uses Storage.set except [
   sound.toggle,
 ]
 
+// style.css goes by these.
+table stage_name(stage: Stage) -> Str {
+  :welcome(_)   => "welcome"
+  :perched(_)   => "perched"
+  :diving(_, _) => "diving"
+  :over(_)      => "over"
+}
+
 view Page() {
   <div
     class="game dark"
@@ -85,7 +93,7 @@ view Page() {
     on.pointercancel={hands.release(event)}
   >
     <TopBar/>
-    <main>
+    <main data-stage={stage_name(game.stage)}>
       <div class="sky">
         <Sky/>
         <LeadBadge/>
