@@ -174,7 +174,7 @@ pub fn losses(tab: BrowserTab) -> List<Text> { tab.texts(css(".alert")) }
 pub fn headers(tab: BrowserTab) -> List<Text> { tab.texts(css(".comparison thead th")) }
 
 // Holds an arrow for a tenth of a second if the marker has slipped from where it's wanted.
-fn steer_marker_to(tab: BrowserTab, wanted: F64) {
+pub fn steer_marker_to(tab: BrowserTab, wanted: F64) {
   off_course = bearing(tab) - wanted
   if off_course.abs() < 2.0 {
     wait(100ms)
