@@ -1,6 +1,6 @@
 // Leaving the page in the middle of a dive, and coming back to it.
 import test_tabs { BrowserTab, css, open_blank_tab, wait }
-import ./playing { bearing, readings, tally }
+import ./playing { bearing, open_phone, readings, tally }
 
 with test_tabs
 
@@ -70,11 +70,7 @@ fn go_on(tab: BrowserTab, trip: Trip) {
 test "however the page is left, and whatever was held, the dive waits and nothing steers it" {
   set_time_limit(120s)
   (trip, held) = (each(Trip.all), each(Held.all))
-  tab = open_blank_tab()
-  tab.add_touch_screen()
-  tab.resize(360, 640)
-  for address in ["/?elsewhere", "/"] { tab.visit(address) }
-  tab.set_frame_rate(10)
+  tab = open_phone(360, 640, came_from: "/?elsewhere")
   for step in ["Step onto the balcony", "Launch"] { tab.press_in(step, "enter") }
   wait(300ms)
   before = readings(tab)

@@ -15,11 +15,12 @@ pub fn open_game() -> BrowserTab {
   tab
 }
 
-// Opens the page on a touch screen, and leaves it at the opening screen.
-pub fn open_phone(width: Int, height: Int) -> BrowserTab {
+// Opens the page on a touch screen, and leaves it at the opening screen. Back leads to `came_from`.
+pub fn open_phone(width: Int, height: Int, came_from: Str? = none) -> BrowserTab {
   tab = open_blank_tab()
   tab.add_touch_screen()
   tab.resize(width, height)
+  if came_from is some(address) { tab.visit(address) }
   tab.visit("/")
   tab.set_frame_rate(10)
   tab
